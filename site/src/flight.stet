@@ -1,0 +1,74 @@
+// What becomes of the queens that are launched on one day.
+import ./shares { is_rounded_share, share_out }
+
+pub type Weather = fine | rain
+
+// What the queens fly into. `appetite` is the most that the birds will eat.
+pub data Sky { weather: Weather, appetite: Size, free_sites: Size }
+
+// Two large random numbers, which settle who gets the odd ones when a share isn't whole.
+pub data Lots { for_birds: Size, for_sites: Size }
+
+// Each list has a number for each colony, in the order of their seats.
+pub type Flight {
+  pub readonly sky: Sky,
+  pub readonly launched: List<Size>,
+  pub readonly eaten: List<Size>,
+  pub readonly stranded: List<Size>,
+  pub readonly settled: List<Size>,
+}
+  claim @eaten.size == @launched.size and @stranded.size == @launched.size
+  claim @settled.size == @launched.size
+  // Every launched queen is counted exactly once.
+  claim every seat in 0..@launched.size {
+    @launched[seat] == @eaten[seat] + @stranded[seat] + @settled[seat]
+  }
+  // The birds never eat beyond their limit, and no site is settled twice.
+  claim @eaten.sum() <= @sky.appetite and @settled.sum() <= @sky.free_sites
+  // Rain grounds everyone.
+  claim if @sky.weather == :rain { @eaten.sum() == 0 and @settled.sum() == 0 }
+  // On a fine day the birds eat their fill, and then the survivors take all the sites that they
+  // can.
+  claim if @sky.weather == :fine {
+    @eaten.sum() == min(@sky.appetite, @launched.sum())
+      and @settled.sum() == min(@sky.free_sites, @launched.sum() - @eaten.sum())
+  }
+  // Each colony's losses and nests are its exact share of the whole, rounded up or down.
+  claim every seat in 0..@launched.size {
+    @launched.sum() == 0
+      or is_rounded_share(@eaten[seat], @eaten.sum(), @launched[seat], @launched.sum())
+  }
+  claim every seat in 0..@launched.size {
+    @launched.sum() == @eaten.sum()
+      or is_rounded_share(
+        @settled[seat],
+        @settled.sum(),
+        @launched[seat] - @eaten[seat],
+        @launched.sum() - @eaten.sum(),
+      )
+  }
+
+pub fn fly(launched: [Size], sky: Sky, lots: Lots) -> Flight {
+  claim result.launched == launched and result.sky == sky
+
+  is_fine = sky.weather == :fine
+  eaten = take_up_to(if is_fine { sky.appetite } else { 0 }, launched, lots.for_birds)
+  survivors = subtract(launched, eaten)
+  settled = take_up_to(if is_fine { sky.free_sites } else { 0 }, survivors, lots.for_sites)
+  Flight { sky, launched, eaten, stranded: subtract(survivors, settled), settled }
+}
+
+fn take_up_to(limit: Size, queens: [Size], lot: Size) -> List<Size> {
+  total: Int = queens.sum()
+  share_out(min(limit, total), queens, lot % max(total, 1))
+}
+
+pub fn subtract(whole: [Size], part: [Size]) -> List<Size> {
+  require whole.size == part.size and every i in 0..whole.size { part[i] <= whole[i] }
+  claim result.size == whole.size and result.sum() == whole.sum() - part.sum()
+  claim every i in 0..whole.size { result[i] == whole[i] - part[i] }
+
+  var rest = List<Size>()
+  for i, count in whole { rest.push(count - part[i]) }
+  rest
+}
