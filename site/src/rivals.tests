@@ -1,0 +1,47 @@
+const cloudy = Prospect { hint: :cloudy, gulls: 5 }
+
+// It's Thursday, and each of the five neighbors has sent the same number of scouts.
+fn thursday(colony: Colony, hint: Hint, scouts: Size, bluffs: Size = 0) -> Outlook {
+  Outlook {
+    colony,
+    queens: 12,
+    today: Prospect { hint, gulls: 5 },
+    days_ahead: [cloudy, cloudy, cloudy],
+    neighbors: List.filled(5, Neighbor { queens: 12, scouts, bluffs }),
+  }
+}
+
+test "a better forecast brings out more scouts" {
+  expect Hint.all.map(hint => choose_scouts(thursday(:kerb, hint, 0))) == [0, 0, 1, 2, 3]
+}
+
+test "Drain scouts in force on a day that it expects to be wet, and stays home" {
+  outlook = thursday(:drain, :stormy, 1)
+  expect choose_scouts(outlook) == 3 and choose_queens(outlook) == 0
+}
+
+test "a colony with no queens sends no scouts" {
+  expect choose_scouts(Outlook { ..thursday(:kerb, :sunny, 0), queens: 0 }) == 0
+}
+
+test "a busy pavement draws Compost out, unless those scouts have lied before" {
+  expect choose_queens(thursday(:compost, :cloudy, 0)) == 0
+  expect choose_queens(thursday(:compost, :cloudy, 2)) == 12
+  expect choose_queens(thursday(:compost, :cloudy, 2, bluffs: 1)) == 0
+}
+
+test "Rockery launches half when Kerb launches all" {
+  expect choose_queens(thursday(:rockery, :bright, 1)) == 6
+  expect choose_queens(thursday(:kerb, :bright, 1)) == 12
+}
+
+test "more scouts, or a better forecast, never make a rival launch fewer" (colony: Colony) {
+  (i, scouts) = (each(0..4), Size(each(0..3)))
+  launched = choose_queens(thursday(colony, Hint.all[i], scouts))
+  expect choose_queens(thursday(colony, Hint.all[i], scouts + 1)) >= launched
+  expect choose_queens(thursday(colony, Hint.all[i + 1], scouts)) >= launched
+}
+
+test "on Sunday every queen goes" (colony: Colony, hint: Hint) {
+  expect choose_queens(Outlook { ..thursday(colony, hint, 0), days_ahead: [] }) == 12
+}
