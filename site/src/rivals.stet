@@ -7,7 +7,7 @@ import ./week { Gulls, Hint }
 pub data Prospect { hint: Hint, gulls: Gulls }
 
 // What anyone on the pavement can tell about another colony.
-pub data Neighbor { queens: Size, scouts: Size, bluffs: Size }
+pub data Neighbor { queens: Queens, scouts: Scouts, bluffs: Size }
 
 pub data Outlook {
   colony: Colony,

@@ -1,7 +1,7 @@
 const cloudy = Prospect { hint: :cloudy, gulls: 5 }
 
 // It's Thursday, and each of the five neighbors has sent the same number of scouts.
-fn thursday(colony: Colony, hint: Hint, scouts: Size, bluffs: Size = 0) -> Outlook {
+fn thursday(colony: Colony, hint: Hint, scouts: Scouts, bluffs: Size = 0) -> Outlook {
   Outlook {
     colony,
     queens: 12,
@@ -36,7 +36,7 @@ test "Rockery launches half when Kerb launches all" {
 }
 
 test "more scouts, or a better forecast, never make a rival launch fewer" (colony: Colony) {
-  (i, scouts) = (each(0..4), Size(each(0..3)))
+  (i, scouts) = (each(0..4), each(0..3))
   launched = choose_queens(thursday(colony, Hint.all[i], scouts))
   expect choose_queens(thursday(colony, Hint.all[i], scouts + 1)) >= launched
   expect choose_queens(thursday(colony, Hint.all[i + 1], scouts)) >= launched

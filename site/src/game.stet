@@ -1,0 +1,191 @@
+// A week in play. Each day the scouts go out together, then the queens do, and then night falls.
+import ./colonies { Colony, Queens, Scouts, colony_count, hand_size, site_count }
+import ./flight { Flight, Sky, fly }
+import ./rivals { Neighbor, Outlook, Prospect, choose_queens, choose_scouts }
+import ./week { Week, appetite, day_count }
+
+pub type Phase = scouting | launching | evening | over
+
+// What you do. The rivals move at the same moment.
+pub type Move = scout(Scouts) | launch(Queens) | sleep
+
+// Where a colony's queens are now.
+pub data Tally { at_home: Queens = hand_size, eaten: Size = 0, stranded: Size = 0, nests: Size = 0 }
+
+// What everyone saw on a day that has been @diary[@today].flight.
+pub data Entry { scouts: List<Scouts>, flight: Flight }
+  where scouts.size == colony_count and flight.launched.size == colony_count
+
+// The week is private to this file, so that nothing else can peek at it while it's being played.
+pub type Game {
+  week: Week,
+  pub readonly phase: Phase,
+  pub readonly today: Size,
+  pub readonly scouts: List<Scouts>,
+  pub readonly tallies: List<Tally>,
+  pub readonly diary: List<Entry>,
+}
+  claim @today < day_count and @scouts.size == colony_count and @tallies.size == colony_count
+  claim @diary.size == if @phase is :scouting | :launching { @today } else { @today + 1 }
+  // No queen is ever made, lost or counted twice.
+  claim every tally in @tallies {
+    tally.at_home + tally.eaten + tally.stranded + tally.nests == hand_size
+  }
+  claim @tallies.sum(tally => tally.nests) <= site_count
+
+pub fn Game.new(take week: Week) -> Game {
+  Game {
+    week,
+    phase: :scouting,
+    today: 0,
+    scouts: List.filled(colony_count, 0),
+    tallies: List.filled(colony_count, Tally {}),
+    diary: [],
+  }
+}
+
+// Returns false if the move isn't allowed now.
+pub fn Game.play(edit self, move: Move) -> Bool {
+  claim result == (old self).allows(move)
+  claim result or identical(self, old self)
+
+  if not @allows(move) { return false }
+  match move {
+    :scout(count) => @send_scouts(count)
+    :launch(count) => @launch(count)
+    :sleep => @sleep()
+  }
+
+  true
+}
+
+fn Game.allows(self, move: Move) -> Bool {
+  match move {
+    :scout(_) => @phase == :scouting
+    :launch(count) => @phase == :launching and count <= @tally(:you).at_home
+    :sleep => @phase == :evening
+  }
+}
+
+fn Game.send_scouts(edit self, yours: Scouts) {
+  require @phase == :scouting
+
+  @scouts = Colony.all.map(colony => {
+    Scouts(if colony == :you { yours } else { choose_scouts(@outlook(colony)) })
+  })
+
+  @phase = :launching
+}
+
+fn Game.launch(edit self, yours: Queens) {
+  require @phase == :launching and yours <= @tally(:you).at_home
+  claim @diary.size == old @diary.size + 1
+
+  // The rivals choose from how things stood before your choice.
+  claim every colony: Colony {
+    @diary[@today].flight.launched[colony.seat()]
+      == if colony == :you { yours } else { choose_queens((old self).outlook(colony)) }
+  }
+
+  claim @diary[@today].flight.sky == (old self).sky()
+  claim every seat in 0..colony_count {
+    @tallies[seat] == tally_after((old @tallies)[seat], @diary[@today].flight, seat)
+  }
+
+  launched = Colony.all.map(colony => {
+    Size(if colony == :you { yours } else { choose_queens(@outlook(colony)) })
+  })
+
+  flight = fly(launched, @sky(), @week.days[@today].lots)
+  @tallies = List.filled_by(colony_count, seat => tally_after(@tallies[seat], flight, seat))
+  @diary.push(Entry { scouts: @scouts, flight })
+  @phase = :evening
+}
+
+fn Game.sky(self) -> Sky {
+  day = @week.days[@today]
+  Sky { weather: day.weather, appetite: appetite(day.gulls), free_sites: @free_sites() }
+}
+
+fn tally_after(tally: Tally, flight: Flight, seat: Int) -> Tally {
+  Tally {
+    at_home: tally.at_home - flight.launched[seat],
+    eaten: tally.eaten + flight.eaten[seat],
+    stranded: tally.stranded + flight.stranded[seat],
+    nests: tally.nests + flight.settled[seat],
+  }
+}
+
+fn Game.sleep(edit self) {
+  require @phase == :evening
+
+  if @is_last_day() {
+    @phase = :over
+    return
+  }
+
+  @today += 1
+  @scouts = List.filled(colony_count, 0)
+  @phase = :scouting
+}
+
+// The week ends early once nothing could change the map.
+pub fn Game.is_last_day(self) -> Bool {
+  @today == day_count - 1 or @free_sites() == 0 or @tallies.all(tally => tally.at_home == 0)
+}
+
+pub fn Game.tally(self, colony: Colony) -> Tally { @tallies[colony.seat()] }
+
+pub fn Game.free_sites(self) -> Size { site_count - @tallies.sum(tally => tally.nests) }
+
+// A colony's own view of each day of the week.
+fn Game.forecast(self, colony: Colony) -> List<Prospect> {
+  @week.days.map(day => Prospect { hint: day.hints[colony.seat()], gulls: day.gulls })
+}
+
+pub fn Game.your_forecast(self) -> List<Prospect> { @forecast(:you) }
+
+// Everyone's forecasts are turned face up when the game is over.
+pub fn Game.revealed_week(self) -> Week? {
+  claim (result is none) == (@phase != :over)
+
+  if @phase == :over { @week } else { none }
+}
+
+fn Game.outlook(self, colony: Colony) -> Outlook {
+  forecast = @forecast(colony)
+  Outlook {
+    colony,
+    queens: @tally(colony).at_home,
+    today: forecast[@today],
+    days_ahead: forecast[@today + 1..],
+    neighbors: Colony.all.filter(other => other != colony).map(other => @neighbor(other)),
+  }
+}
+
+pub fn Game.neighbor(self, colony: Colony) -> Neighbor {
+  Neighbor {
+    queens: @tally(colony).at_home,
+    scouts: @scouts[colony.seat()],
+    bluffs: @diary.count(entry => entry.is_bluff(colony)),
+  }
+}
+
+// A colony is caught bluffing if others fly, and it launches fewer queens than it sent scouts.
+pub fn Entry.is_bluff(self, colony: Colony) -> Bool {
+  launched = @flight.launched[colony.seat()]
+  launched < @scouts[colony.seat()] and @flight.launched.sum() > launched
+}
+
+// Deal a rival the same forecast in a week with any other weather, lots and hints for the others,
+// and it can't tell the difference.
+pub proof fn rivals_cannot_peek(game: Game, other: Game, rival: Colony) {
+  require game.today == other.today and game.scouts == other.scouts
+  require game.tallies == other.tallies and game.diary == other.diary
+  require every i in 0..day_count {
+    game.week.days[i].gulls == other.week.days[i].gulls
+      and game.week.days[i].hints[rival.seat()] == other.week.days[i].hints[rival.seat()]
+  }
+
+  claim game.outlook(rival) == other.outlook(rival)
+}
