@@ -11,10 +11,11 @@ fn play_day(edit game: Game, scouts: Scouts, queens: Queens) {
   expect game.play(:scout(scouts)) and game.play(:launch(queens)) and game.play(:sleep)
 }
 
-test "when everyone flies, the gulls take two each and the garden fills" {
+test "when everyone flies, the gulls take their twelve and the garden fills" {
   var game = Game(steady_week(:fine, :sunny))
   play_day(edit game, 3, 12)
-  expect game.tallies.all(tally => tally.at_home == 0 and tally.eaten == 2)
+  expect game.tallies.map(tally => tally.at_home) == [0, 0, 0, 1, 0, 0]
+  expect game.tallies.sum(tally => tally.eaten) == 12
   expect game.tallies.all(tally => 6 <= tally.nests <= 7) and game.free_sites() == 0
   expect game.phase == :over
 }

@@ -18,19 +18,19 @@ pub data Outlook {
 }
 
 // The numbers are points, on the same scale as a forecast's percentage. `haste` is added every day,
-// `herding` for each scout that's believed, and `caution` is how many more points it takes for the
-// colony to launch all of its queens and not just half.
+// and `herding` for each scout that's believed. `caution` is how many points it takes to go from
+// risking a third of the queens to risking them all.
 data Temper { haste: Int, herding: Int, caution: Int }
 
 table temper(colony: Colony) -> Temper {
-  :kerb          => Temper { haste: 12, herding: 9, caution: 0 }
-  :compost       => Temper { haste: -25, herding: 15, caution: 8 }
-  :rockery       => Temper { haste: 0, herding: 10, caution: 40 }
-  :sundial       => Temper { haste: 22, herding: 5, caution: 12 }
-  :drain or :you => Temper { haste: 0, herding: 10, caution: 12 }
+  :kerb          => Temper { haste: 22, herding: 9, caution: 45 }
+  :compost       => Temper { haste: -12, herding: 15, caution: 35 }
+  :rockery       => Temper { haste: 8, herding: 10, caution: 80 }
+  :sundial       => Temper { haste: 32, herding: 5, caution: 30 }
+  :drain or :you => Temper { haste: 4, herding: 11, caution: 40 }
 }
 
-const points_to_fly = 105
+const points_to_fly = 100
 
 pub fn choose_scouts(outlook: Outlook) -> Scouts {
   if outlook.queens == 0 { return 0 }
@@ -53,9 +53,9 @@ pub fn choose_queens(outlook: Outlook) -> Queens {
 
   mood = temper(outlook.colony)
   points = keenness(outlook) + mood.haste + believed_scouts(outlook.neighbors, mood.herding)
-  if points >= points_to_fly + mood.caution { return outlook.queens }
-  if points >= points_to_fly { return (outlook.queens + 1) / 2 }
-  0
+  if points < points_to_fly { return 0 }
+  third = hand_size / 3
+  min(outlook.queens, third + 2 * third * (points - points_to_fly) / mood.caution)
 }
 
 // How much a colony likes today, before it has seen any scouts. It's choosier while it has days to
@@ -63,7 +63,7 @@ pub fn choose_queens(outlook: Outlook) -> Queens {
 fn keenness(outlook: Outlook) -> Int {
   today = appeal(outlook.today)
   better_days = outlook.days_ahead.count(day => appeal(day) > today)
-  today + 15 - 4 * outlook.days_ahead.size - 5 * better_days
+  today + 30 - 10 * outlook.days_ahead.size - 4 * better_days
 }
 
 fn appeal(day: Prospect) -> Int { day.hint.percent_fine - 5 * (day.gulls - 4) }

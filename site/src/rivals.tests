@@ -27,12 +27,13 @@ test "a colony with no queens sends no scouts" {
 test "a busy pavement draws Compost out, unless those scouts have lied before" {
   expect choose_queens(thursday(:compost, :cloudy, 0)) == 0
   expect choose_queens(thursday(:compost, :cloudy, 2)) == 12
-  expect choose_queens(thursday(:compost, :cloudy, 2, bluffs: 1)) == 0
+  expect choose_queens(thursday(:compost, :cloudy, 2, bluffs: 1)) == 5
+  expect choose_queens(thursday(:compost, :cloudy, 2, bluffs: 2)) == 0
 }
 
-test "Rockery launches half when Kerb launches all" {
+test "on the same signs, Rockery risks fewer queens than Kerb" {
   expect choose_queens(thursday(:rockery, :bright, 1)) == 6
-  expect choose_queens(thursday(:kerb, :bright, 1)) == 12
+  expect choose_queens(thursday(:kerb, :bright, 1)) == 9
 }
 
 test "more scouts, or a better forecast, never make a rival launch fewer" (colony: Colony) {
