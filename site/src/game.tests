@@ -1,4 +1,5 @@
 import ./flight { Lots, Weather }
+import ./helpers { Plans, finished_game }
 import ./week { Day, Hint, WeekNumber, deal }
 
 // A week in which every day is the same, and everyone has the same hint.
@@ -55,14 +56,8 @@ test "what you launch changes nothing that the rivals launch" (number: WeekNumbe
   expect game.diary[0].flight.launched[1..] == other.diary[0].flight.launched[1..]
 }
 
-test "the tallies add up the diary" (number: WeekNumber, days: [(Scouts, Queens); 7]) {
-  var game = Game(deal(number))
-  for (scouts, queens) in days {
-    if game.phase != :over {
-      play_day(edit game, scouts, min(queens, game.tally(:you).at_home))
-    }
-  }
-
+test "the tallies add up the diary" (number: WeekNumber, plans: Plans) {
+  game = finished_game(number, plans)
   expect game.phase == :over
   for seat, tally in game.tallies {
     expect tally.eaten == game.diary.sum(entry => entry.flight.eaten[seat])

@@ -1,0 +1,29 @@
+import ./helpers { Plans, finished_game }
+import ./week { WeekNumber }
+
+test "each settled queen gets a site of her own" (number: WeekNumber, plans: Plans) {
+  game = finished_game(number, plans)
+  nests = place_nests(game.diary)
+  expect Set.of(nests.map(nest => nest.site)).size == nests.size
+  for colony in Colony.all {
+    expect nests.count(nest => nest.colony == colony) == game.tally(colony).nests
+  }
+}
+
+test "a nest stays where it is as the week goes on" (number: WeekNumber, plans: Plans) {
+  diary = finished_game(number, plans).diary
+  for days in 0..diary.size {
+    expect place_nests(diary[..days]) == place_nests(diary).filter(nest => nest.day < days)
+  }
+}
+
+test "the sites are on the lawn, and clear of each other" {
+  for site in 0..site_count {
+    spot = site_position(site)
+    expect 0.0 < spot.x < 1.0 and 0.0 < spot.y < 1.0
+    for other in 0..site {
+      gap = spot - site_position(other)
+      expect gap.x.hypot(gap.y) > 0.08
+    }
+  }
+}
