@@ -1,0 +1,20 @@
+// Where things stand in the picture of the garden, which is 600 units high and varies in width.
+import ./colonies { Colony }
+import ./garden { home_position, site_position }
+import ./geometry { Point, mix }
+
+pub const fence_top = 318.0
+pub const lawn_top = 368.0
+pub const pavement_top = 516.0
+
+pub fn home_spot(colony: Colony, width: F64) -> Point {
+  Point { x: home_position(colony).x * width, y: 560.0 }
+}
+
+pub fn site_spot(site: Int, width: F64) -> Point {
+  place = site_position(site)
+  Point {
+    x: mix(0.02, 0.98, place.x) * width,
+    y: mix(lawn_top + 14.0, pavement_top - 6.0, place.y),
+  }
+}
