@@ -2,4 +2,71 @@
 
 @palette { color: #ffc933; gray: warm }
 
-canvas { display: block; width: 880px; height: 520px }
+/* The page is the soil under the garden. Each view's own styles are beside its code. */
+:root {
+  --soil: #1f1813;
+  --soil-light: #32271f;
+  --seam: #4d3e32;
+  --cream: #f7eeda;
+  --faint: #bfae99;
+  --gold: #ffc933;
+  --font-heading: "Iowan Old Style", "Palatino Linotype", Palatino, Georgia, serif;
+}
+
+body { background: var(--soil); color: var(--cream) }
+h1, h2, h3 { margin: 0 }
+h2 { font-family: var(--font-heading) }
+b { white-space: nowrap }
+
+.game {
+  display: grid;
+  grid-template: auto auto minmax(0, 1fr) / minmax(0, 1fr);
+  gap: 12px;
+  max-width: 1560px;
+  height: clamp(760px, 100dvh, 980px);
+  margin-inline: auto;
+  padding: 10px 20px 18px;
+  background: none;
+  color: var(--cream);
+}
+
+.masthead { display: flex; align-items: center; gap: 4px }
+.masthead h1 { font-size: 1.8rem; white-space: nowrap; color: var(--gold) }
+.masthead p { flex: 1; margin: 4px 14px 0; color: var(--faint) }
+
+main { display: grid; grid-template: minmax(0, 1fr) / minmax(0, 1fr) 380px; gap: 12px }
+
+.board { display: grid; grid-template-rows: 1fr auto; overflow: hidden; border-radius: 14px }
+.picture { position: relative }
+.picture canvas { position: absolute; inset: 0; width: 100%; height: 100% }
+
+.panel {
+  display: flex;
+  flex-direction: column;
+  gap: 12px;
+  overflow-y: auto;
+  padding: 16px 18px;
+  border-radius: 14px;
+  outline: none;
+  background: var(--soil-light);
+}
+
+.panel h2 { font-size: 1.45rem }
+.panel h3 { font: 700 1rem var(--font-sans) }
+.panel p { margin: 0 }
+.panel header p { margin-top: 4px }
+.panel .primary { flex: none; min-height: 44px; margin-top: auto; font-size: 1rem; font-weight: 700 }
+
+@media (max-width: 1099px) {
+  .masthead p { visibility: hidden; height: 0; margin: 0 }
+}
+
+@media (max-width: 959px) {
+  .game { gap: 8px; height: auto; padding: 6px 8px 16px }
+  .masthead h1 { font-size: 1.35rem }
+  main { grid-template: auto / minmax(0, 1fr); gap: 8px }
+  .picture { aspect-ratio: 3 / 2; width: 100%; max-height: 70dvh }
+  .panel { gap: 8px; padding: 10px 12px 12px }
+  .panel h2 { font-size: 1.15rem }
+  .panel header p { margin: 0; font-size: 0.875rem }
+}

@@ -1,17 +1,32 @@
-import browser
-import ./paint/brush
-import ./paint/scene { paint_scene }
-
-fn animate(canvas: HTMLCanvasElement) {
-  loop {
-    now = await Window.next_frame()
-    paint_scene(brush.fit(canvas) else return, now / 1000.0)
-  }
-}
+import ./session
+import ./views/forecast { Forecast }
+import ./views/garden_view { GardenView }
+import ./views/morning { Morning }
+import ./views/plaques { Plaques }
 
 view Page() {
-  <main>
-    <h1>"Flying Ant Day"</h1>
-    <canvas role="img" aria-label="The garden" on.mount={await animate(element)}></canvas>
-  </main>
+  <div class="game dark">
+    <header class="masthead">
+      <h1>"Flying Ant Day"</h1>
+      <p>"Fly alone and be eaten. Guess the day that everyone else will fly."</p>
+    </header>
+    <Forecast game={session.game}/>
+    <main>
+      <div class="board">
+        <GardenView/>
+        <Plaques game={session.game}/>
+      </div>
+      <section class="panel" aria-label="Your turn" tabindex="-1">
+        match session.game.phase {
+          :scouting | :launching => <Morning/>
+          :evening => <button class="primary" on.click={session.play(:sleep)}>
+            "Next morning"
+          </button>
+          :over => <button class="primary" on.click={session.start_new_week()}>
+            "Play a new week"
+          </button>
+        }
+      </section>
+    </main>
+  </div>
 }

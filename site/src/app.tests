@@ -1,10 +1,88 @@
-import test_tabs { css, open_tab, wait }
+import test_tabs { css, open_tab }
+import ./driver { open_at, open_week, step }
 
-test "the garden is painted, with sky above grass" with test_tabs {
+with test_tabs
+
+test "the first morning shows your forecast, the gulls and a full hand" {
+  tab = open_at(:monday)
+  expect tab.texts(css(".chance"))[..3] == ["10% fine", "10% fine", "90% fine"]
+  expect tab.texts(css(".detail"))[..3] == ["6 gulls", "7 gulls", "5 gulls"]
+  expect tab.texts(css(".conditions"))
+    == ["6 gulls will eat up to 18 queens. The lawn has 40 free sites."]
+  expect tab.count(css(".queen")) == 12 and tab.is_disabled("Stay home today")
+}
+
+test "the rivals' scouts show only once you've sent yours" {
+  tab = open_at(:monday)
+  expect tab.texts(css(".plaques .scouts")).all(text => text == "")
+  step(tab, "Send 2 scouts")
+  expect tab.texts(css(".plaques .scouts"))
+    == ["2 scouts", "0 scouts", "0 scouts", "1 scout", "3 scouts", "0 scouts"]
+  expect tab.is_disabled("Send 3 scouts")
+}
+
+test "cards are picked up and put down, and those that fly leave your hand" {
+  tab = open_at(:monday)
+  step(tab, "Send 0 scouts")
+  tab.click("All")
+  expect tab.is_visible("Launch 12 queens")
+  tab.click("None")
+  expect tab.is_visible("Stay home today")
+  tab.click("Queen 5")
+  tab.click("Queen 5")
+  expect tab.count(css(".queen[aria-pressed=true]")) == 4
+  step(tab, "Launch 4 queens")
+  step(tab, "Next morning")
+  expect tab.count(css(".queen")) == 8 and tab.count(css(".queen[aria-pressed=true]")) == 0
+}
+
+test "the plaques and the row of days keep the score" {
+  tab = open_at(:wednesday_evening)
+  expect tab.texts(css(".plaques .queens"))
+    == ["0 queens", "3 queens", "0 queens", "2 queens", "1 queen", "5 queens"]
+  expect tab.texts(css(".plaques .nests"))
+    == ["8 nests", "7 nests", "8 nests", "4 nests", "8 nests", "5 nests"]
+  expect tab.texts(css(".plaques .bluffs")).filter(text => text != "") == ["1 bluff", "1 bluff"]
+  expect tab.texts(css(".flown .chance")) == ["Rain", "Rain", "Fine"]
+  expect tab.texts(css(".flown .detail")) == ["4 flew", "0 flew", "57 flew"]
+}
+
+test "a reload keeps the game, so a move can't be taken back" {
   tab = open_tab("/")
-  wait(100ms)
+  forecast = tab.texts(css(".forecast li"))
+  step(tab, "Send 1 scout")
+  tab.reload()
+  expect tab.texts(css(".forecast li")) == forecast and tab.is_disabled("Send 1 scout")
+}
+
+test "a second tab follows the first, and drops the cards that it had picked up" {
+  first = open_at(:wednesday_scouted)
+  first.click("All")
+  second = open_tab("/")
+  second.click("Queen 9")
+  step(second, "Launch 9 queens")
+  step(first, "Next morning")
+  expect first.count(css(".queen")) == 3 and first.count(css(".queen[aria-pressed=true]")) == 0
+}
+
+test "a save that's been tampered with still gives a game" {
+  expect open_week(0, "").is_visible("Monday morning")
+  expect open_week(306, `"sleep",{"launch":3}`).count(css(".queen")) == 12
+}
+
+test "the game can be played when nothing can be saved" {
+  tab = open_at(:monday)
+  tab.set_storage_full(true)
+  step(tab, "Send 2 scouts")
+  step(tab, "Stay home today")
+  expect tab.is_visible("Next morning")
+}
+
+test "the garden is painted, with sky above grass" {
+  tab = open_at(:monday)
+  step(tab, "Send 0 scouts")
   box = tab.bounding_box(css("canvas"))
-  sky = tab.color_at(css("canvas"), 5.0, 2.0)
+  sky = tab.color_at(css("canvas"), 20.0, 4.0)
   grass = tab.color_at(css("canvas"), 2.0, box.height * 0.75)
   expect sky.b > sky.r and grass.g > grass.r and grass.g > grass.b
 }

@@ -1,4 +1,5 @@
 // A week in play. Each day the scouts go out together, then the queens do, and then night falls.
+import json { Json }
 import ./colonies { Colony, Queens, Scouts, colony_count, hand_size, site_count }
 import ./flight { Flight, Sky, fly }
 import ./rivals { Neighbor, Outlook, Prospect, choose_queens, choose_scouts }
@@ -8,6 +9,7 @@ pub type Phase = scouting | launching | evening | over
 
 // What you do. The rivals move at the same moment.
 pub type Move = scout(Scouts) | launch(Queens) | sleep
+pub Move is Json
 
 // Where a colony's queens are now.
 pub data Tally { at_home: Queens = hand_size, eaten: Size = 0, stranded: Size = 0, nests: Size = 0 }

@@ -1,0 +1,36 @@
+// Steps that the page tests share. Most of them play week 306, which goes like this if you send two
+// scouts on Monday, none on Tuesday, and two scouts and all twelve queens on Wednesday.
+//
+//               weather  gulls  scouts        launched          eaten         settled
+//   Monday      rain     6      2 0 0 1 3 0   0 0 0 4 0 0
+//   Tuesday     rain     7      0 2 0 0 3 0
+//   Wednesday   fine     5      2 2 1 2 1 2   12 9 12 6 11 7    3 2 4 1 3 2   8 7 8 4 8 5
+import test_tabs { BrowserTab, open_blank_tab, wait }
+
+const to_wednesday = `{"scout":2},{"launch":0},"sleep",{"scout":0},{"launch":0},"sleep"`
+
+// How far through the week to start.
+pub table Progress  | moves: Text {
+  monday            | ""
+  monday_evening    | `{"scout":2},{"launch":0}`
+  wednesday         | to_wednesday
+  wednesday_scouted | to_wednesday + `,{"scout":2}`
+  wednesday_evening | to_wednesday + `,{"scout":2},{"launch":12}`
+  finished          | to_wednesday + `,{"scout":2},{"launch":12},"sleep"`
+}
+
+pub fn open_at(progress: Progress) -> BrowserTab { open_week(306, progress.moves) }
+
+pub fn open_week(number: Int, moves: Str) -> BrowserTab {
+  tab = open_blank_tab()
+  tab.set_frame_rate(4)
+  tab.store(:local, "game", "\{\"week\":{number},\"moves\":[{moves}]\}")
+  tab.visit("/")
+  tab
+}
+
+// Clicks, and waits for whatever that starts to play out.
+pub fn step(tab: BrowserTab, button: Str) {
+  tab.click(button)
+  wait(1500ms)
+}

@@ -1,0 +1,22 @@
+// A game is saved as its week's number and your moves, and everything else is worked out again.
+import json { Json }
+import ./game { Game, Move }
+import ./week { WeekNumber, deal }
+
+pub data Save { week: WeekNumber, moves: List<Move> = [] }
+pub Save is Json
+
+// A move that's out of turn can only come from a save that was edited, and is passed over.
+pub fn Save.replay(self) -> Game {
+  var game = Game(deal(@week))
+  for move in @moves { _ = game.play(move) }
+  game
+}
+
+// Returns false if the move isn't allowed now.
+pub fn Save.add(edit self, move: Move) -> Bool {
+  var game = @replay()
+  if not game.play(move) { return false }
+  @moves.push(move)
+  true
+}

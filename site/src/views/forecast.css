@@ -1,0 +1,48 @@
+.forecast {
+  display: grid;
+  grid-template-columns: repeat(7, minmax(0, 1fr));
+  gap: 8px;
+  margin: 0;
+  padding: 0;
+  list-style: none;
+}
+
+li {
+  display: grid;
+  grid-template-columns: auto 1fr;
+  align-items: center;
+  column-gap: 12px;
+  margin: 0;
+  padding: 8px 14px;
+  border: 2px solid transparent;
+  border-radius: 12px;
+  background: var(--soil-light);
+  line-height: 1.25;
+}
+
+li.flown { border-color: var(--soil-light); background: none }
+li.today { border-color: var(--gold) }
+li .weather { grid-area: 1 / 1 / 4; font-size: 36px }
+
+h2 { font: 600 0.8rem var(--font-sans); color: var(--faint); letter-spacing: 0 }
+.today h2 { color: var(--gold) }
+p { margin: 0; white-space: nowrap }
+.chance { font-size: 1.05rem; font-weight: 700 }
+.detail { font-size: 0.8rem; color: var(--faint) }
+
+.weather { display: inline-flex }
+.weather :global(svg) { width: 1em; height: 1em; stroke-width: 1.6 }
+.sunny, .fine { color: #ffc933 }
+.bright { color: #f7e3a1 }
+.cloudy { color: #cfcac4 }
+.showery, .rain { color: #8fb8e6 }
+.stormy { color: #8f97f0 }
+
+@media (max-width: 1099px) {
+  .forecast { gap: 4px }
+  li { grid-template-columns: 1fr; justify-items: center; padding: 4px 0; border-radius: 9px }
+  li .weather { grid-area: auto; font-size: 22px }
+  .roomy { display: none }
+  .chance { font-size: 0.9rem }
+  h2, .detail { font-size: 0.72rem }
+}

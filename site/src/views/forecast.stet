@@ -1,0 +1,54 @@
+// The row of days across the top: your forecast for those to come, and the facts for those gone by.
+import icons { Icon }
+import ../flight { Flight, Weather }
+import ../game { Game }
+import ../rivals { Prospect }
+import ../week { Hint, day_names }
+
+pub view Forecast(game: Game) {
+  <ol class="forecast" aria-label="Your forecast">
+    for day, prospect in game.your_forecast() key day {
+      is_today = day == game.today and game.phase != :over
+      <li class.today={is_today} class.flown={day < game.diary.size}>
+        <h2>{day_names[day][..3]}<span class="roomy">{day_names[day][3..]}</span></h2>
+        if game.diary.get(day) is some(entry) {
+          <Outcome flight={entry.flight}/>
+        } else {
+          <Outlook prospect={prospect}/>
+        }
+      </li>
+    }
+  </ol>
+}
+
+view Outlook(prospect: Prospect) {
+  <HintIcon hint={prospect.hint}/>
+  <p class="chance">"{prospect.hint.percent_fine}%"<span class="roomy">" fine"</span></p>
+  <p class="detail">"{prospect.gulls} gulls"</p>
+}
+
+view Outcome(flight: Flight) {
+  <WeatherIcon weather={flight.sky.weather}/>
+  <p class="chance">
+    if flight.sky.weather == :fine { "Fine" } else { "Rain" }
+  </p>
+  <p class="detail">"{flight.launched.sum()} flew"</p>
+}
+
+pub view HintIcon(hint: Hint) {
+  <span class="weather {hint.name}" role="img" aria-label={hint.title}>
+    match hint {
+      :stormy => <Icon name={icons.cloud_lightning}/>
+      :showery => <Icon name={icons.cloud_drizzle}/>
+      :cloudy => <Icon name={icons.cloud}/>
+      :bright => <Icon name={icons.cloud_sun}/>
+      :sunny => <Icon name={icons.sun}/>
+    }
+  </span>
+}
+
+pub view WeatherIcon(weather: Weather) {
+  <span class="weather {weather.name}">
+    <Icon name={if weather == :fine { icons.sun } else { icons.cloud_rain }}/>
+  </span>
+}

@@ -1,0 +1,17 @@
+// The canvas, which is painted afresh in every frame.
+import browser
+import ../paint/brush
+import ../paint/scene { paint_scene }
+
+fn animate(canvas: HTMLCanvasElement) {
+  loop {
+    now = await Window.next_frame()
+    paint_scene(brush.fit(canvas) else return, now / 1000.0)
+  }
+}
+
+pub view GardenView() {
+  <div class="picture">
+    <canvas role="img" aria-label="The garden" on.mount={await animate(element)}></canvas>
+  </div>
+}

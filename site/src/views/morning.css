@@ -1,0 +1,60 @@
+.step {
+  display: flex;
+  flex-direction: column;
+  gap: 8px;
+  padding-top: 12px;
+  border-top: 1px solid var(--seam);
+}
+
+.step:last-child { flex: 1 }
+.step:not(.now) :is(h3, p) { color: var(--faint) }
+.step.now h3 { color: var(--gold) }
+.step > p { font-size: 0.875rem }
+.title { display: flex; align-items: center }
+.title h3 { flex: 1 }
+
+.scout-choices { display: grid; grid-template-columns: repeat(4, 1fr); gap: 6px }
+.scout-choices button { gap: 0; height: 48px; padding: 0; border: 1px solid var(--seam); background: none }
+.scout-choices button:enabled { border-color: var(--gold); color: var(--gold) }
+.scout-choices button:enabled:hover { background: var(--seam) }
+.scout-choices button.sent { border-color: var(--gold); color: var(--gold); opacity: 1 }
+.scout-choices :global(.ant) { width: 24px; height: 30px; margin-inline: -2px }
+
+.hand { display: grid; grid-template-columns: repeat(6, 1fr); gap: 8px 6px; padding-top: 4px }
+
+.queen {
+  position: relative;
+  display: grid;
+  place-items: center;
+  aspect-ratio: 5 / 7;
+  padding: 8px 2px 0;
+  border-radius: 7px;
+  background: var(--cream);
+  box-shadow: 0 2px 3px #0008;
+  color: #33231a;
+  transition: translate 0.15s, background 0.15s, rotate 0.15s;
+}
+
+.queen:disabled { opacity: 0.55 }
+.queen:enabled:hover, .queen:has(~ .queen:enabled:hover) { translate: 0 -2px }
+.queen[aria-pressed="true"] { background: var(--gold); translate: 0 -4px; rotate: -2deg }
+.rank { position: absolute; top: 2px; left: 5px; font: 700 0.75rem var(--font-heading) }
+.queen :global(.ant) { width: 100%; height: auto }
+
+.queen :global(.wing) {
+  fill: #ffffffb0;
+  stroke: #8a7a66;
+  stroke-width: 0.6;
+  rotate: -20deg;
+  transition: rotate 0.25s;
+}
+
+.queen[aria-pressed="true"] :global(.wing) { rotate: -52deg }
+
+/* A phone has room for one step at a time, and for the hand in one overlapping row. */
+@media (max-width: 959px) {
+  .step:not(.now) { display: none }
+  .step { padding-top: 6px }
+  .hand { grid-template-columns: repeat(12, 1fr); gap: 0; padding-right: 18px }
+  .queen { width: calc(100% + 18px); max-width: 60px; box-shadow: -1px 1px 3px #0008 }
+}

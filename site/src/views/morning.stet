@@ -1,0 +1,83 @@
+// The morning's two choices: how many scouts to send, and then how many queens.
+import ../colonies { most_scouts }
+import ../session
+import ../week { appetite, day_names }
+import ./ant { Ant }
+
+pub view Morning() {
+  live game = session.game
+  live gulls = @game.your_forecast()[@game.today].gulls
+
+  <header>
+    <h2>"{day_names[@game.today]} morning"</h2>
+    <p class="conditions">
+      "{@gulls} gulls will eat up to " <b>"{appetite(@gulls)} queens"</b> ". The lawn has "
+      <b>{@game.free_sites().with_noun("free site", "free sites")}</b> "."
+    </p>
+  </header>
+  <ScoutStep/>
+  <LaunchStep/>
+}
+
+view ScoutStep() {
+  live is_now = session.game.phase == :scouting
+
+  <section class="step" class.now={@is_now}>
+    <h3>"1. Send scouts"</h3>
+    <p>"Everyone sees them, and takes them to mean that you’ll fly. You don’t have to."</p>
+    <div class="scout-choices">
+      for count in 0..=most_scouts {
+        <button
+          aria-label="Send {count.with_noun("scout", "scouts")}"
+          class.sent={not @is_now and session.game.neighbor(:you).scouts == count}
+          disabled={not @is_now}
+          on.click={session.play(:scout(count))}
+        >
+          if count == 0 { "None" }
+          for _ in 0..count { <Ant/> }
+        </button>
+      }
+    </div>
+  </section>
+}
+
+view LaunchStep() {
+  live is_now = session.game.phase == :launching
+
+  <section class="step" class.now={@is_now}>
+    <div class="title">
+      <h3>"2. Launch queens in secret"</h3>
+      <button class="ghost small" disabled={not @is_now} on.click={session.pick(0)}>"None"</button>
+      <button class="ghost small" disabled={not @is_now} on.click={session.pick(session.hand)}>
+        "All"
+      </button>
+    </div>
+    <div class="hand" role="group" aria-label="Your hand">
+      for number in 1..=session.hand { <Card number={number} is_enabled={@is_now}/> }
+    </div>
+    if session.hand == 0 {
+      <p>"Your hand is empty, but your scouts can still mislead."</p>
+    }
+    <button class="primary" disabled={not @is_now} on.click={session.play(:launch(session.picked))}>
+      if session.picked == 0 {
+        "Stay home today"
+      } else {
+        "Launch {session.picked.with_noun("queen", "queens")}"
+      }
+    </button>
+  </section>
+}
+
+// A card picks up itself and all those before it. The last one that's up can be put down again.
+view Card(number: Int, is_enabled: Bool) {
+  <button
+    class="plain queen"
+    aria-label="Queen {number}"
+    aria-pressed={number <= session.picked}
+    disabled={not is_enabled}
+    on.click={session.pick(if number == session.picked { number - 1 } else { number })}
+  >
+    <span class="rank">{number}</span>
+    <Ant has_wings={true}/>
+  </button>
+}

@@ -1,0 +1,35 @@
+.plaques {
+  display: grid;
+  grid-template-columns: repeat(6, minmax(0, 1fr));
+  gap: 2px;
+  margin: 0;
+  padding: 0;
+  list-style: none;
+}
+
+li {
+  display: grid;
+  grid-template-columns: auto auto;
+  justify-content: space-between;
+  margin: 0;
+  padding: 8px 12px 10px;
+  border-top: 4px solid;
+  background: var(--soil-light);
+}
+
+h2 { grid-column: 1 / -1; font-size: 1.1rem; color: inherit }
+p { min-height: 1lh; margin: 0; font-size: 0.85rem; white-space: nowrap; color: var(--cream) }
+.character { grid-column: 1 / -1; margin-bottom: 4px; font-size: 0.78rem; color: var(--faint) }
+.nests, .bluffs { text-align: end }
+.scouts { font-weight: 700; color: inherit }
+.bluffs { font-style: italic; color: var(--faint) }
+
+@media (max-width: 1199px) {
+  li { grid-template-columns: 1fr; justify-items: center; padding: 4px 0 }
+}
+
+@media (max-width: 759px) {
+  h2 { font-size: 0.76rem }
+  p { font-size: 0.7rem; line-height: 1.3 }
+  .character { display: none }
+}
