@@ -57,6 +57,12 @@ main { display: grid; grid-template: minmax(0, 1fr) / minmax(0, 1fr) 380px; gap:
 .panel header p { margin-top: 4px }
 .panel .primary { flex: none; min-height: 44px; margin-top: auto; font-size: 1rem; font-weight: 700 }
 
+.panel .eyebrow { margin: 0; font-size: 0.8rem; font-weight: 700; color: var(--gold) }
+.panel .aside { font-size: 0.875rem; color: var(--faint) }
+
+.ledger { flex: none; --row-background: var(--soil-light); border: 0; background: none }
+.ledger :is(th, td) { height: auto; padding: 7px 6px; border-color: var(--seam); background: none }
+
 @media (max-width: 1099px) {
   .masthead p { visibility: hidden; height: 0; margin: 0 }
 }

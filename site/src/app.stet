@@ -1,4 +1,5 @@
 import ./session
+import ./views/evening { Evening }
 import ./views/forecast { Forecast }
 import ./views/garden_view { GardenView }
 import ./views/morning { Morning }
@@ -19,9 +20,7 @@ view Page() {
       <section class="panel" aria-label="Your turn" tabindex="-1">
         match session.game.phase {
           :scouting | :launching => <Morning/>
-          :evening => <button class="primary" on.click={session.play(:sleep)}>
-            "Next morning"
-          </button>
+          :evening => <Evening entry={session.game.diary[session.game.today]}/>
           :over => <button class="primary" on.click={session.start_new_week()}>
             "Play a new week"
           </button>

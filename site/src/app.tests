@@ -1,5 +1,5 @@
 import test_tabs { css, open_tab }
-import ./driver { open_at, open_week, step }
+import ./driver { open_at, open_week, rows, step }
 
 with test_tabs
 
@@ -45,6 +45,32 @@ test "the plaques and the row of days keep the score" {
   expect tab.texts(css(".plaques .bluffs")).filter(text => text != "") == ["1 bluff", "1 bluff"]
   expect tab.texts(css(".flown .chance")) == ["Rain", "Rain", "Fine"]
   expect tab.texts(css(".flown .detail")) == ["4 flew", "0 flew", "57 flew"]
+}
+
+// Wednesday's five gulls eat 15, and the rivals have 56 queens left. So with 28 others, 6 queens
+// share 19 nests among 34, and with 56 others they share all 40 among 62.
+test "the odds follow the cards that are picked up" {
+  tab = open_at(:wednesday_scouted)
+  expect tab.texts(css(".odds dt")) == ["alone", "with 28 others", "with 56 others"]
+  expect tab.texts(css(".odds dd")) == ["0.0 nests", "7.5 nests", "7.1 nests"]
+  tab.click("Queen 6")
+  expect tab.texts(css(".odds dd")) == ["0.0 nests", "3.4 nests", "3.9 nests"]
+}
+
+test "the evening's report accounts for every queen that flew" {
+  tab = open_at(:wednesday_evening)
+  expect tab.is_visible("It’s Flying Ant Day!")
+    and tab.is_visible("Your 12 queens founded 8 nests.")
+  expect rows(tab, ".ledger") == [
+    "You 12 3 1 8", "Kerb 9 2 0 7", "Compost 12 4 0 8", "Rockery 6 1 1 4", "Drain 11 3 0 8",
+    "Sundial 7 2 0 5",
+  ]
+}
+
+test "a wet evening's report lists who was stranded, and who bluffed" {
+  tab = open_at(:monday_evening)
+  expect tab.is_visible("Rained off") and rows(tab, ".ledger") == ["Rockery 4 0 4 0"]
+  expect tab.has_text(css(".panel"), "You and Drain were caught bluffing.")
 }
 
 test "a reload keeps the game, so a move can't be taken back" {

@@ -5,7 +5,7 @@
 //   Monday      rain     6      2 0 0 1 3 0   0 0 0 4 0 0
 //   Tuesday     rain     7      0 2 0 0 3 0
 //   Wednesday   fine     5      2 2 1 2 1 2   12 9 12 6 11 7    3 2 4 1 3 2   8 7 8 4 8 5
-import test_tabs { BrowserTab, open_blank_tab, wait }
+import test_tabs { BrowserTab, css, open_blank_tab, wait }
 
 const to_wednesday = `{"scout":2},{"launch":0},"sleep",{"scout":0},{"launch":0},"sleep"`
 
@@ -33,4 +33,10 @@ pub fn open_week(number: Int, moves: Str) -> BrowserTab {
 pub fn step(tab: BrowserTab, button: Str) {
   tab.click(button)
   wait(1500ms)
+}
+
+// A table's rows, each with a space between its cells.
+pub fn rows(tab: BrowserTab, table: Str) -> List<Text> {
+  cells = tab.texts(css("{table} tbody :is(td, th)"))
+  cells.chunks(tab.count(css("{table} thead th"))).map(row => row.join(" "))
 }

@@ -3,7 +3,7 @@ import json { Json }
 import ./colonies { Colony, Queens, Scouts, colony_count, hand_size, site_count }
 import ./flight { Flight, Sky, fly }
 import ./rivals { Neighbor, Outlook, Prospect, choose_queens, choose_scouts }
-import ./week { Week, appetite, day_count }
+import ./week { Gulls, Week, appetite, day_count }
 
 pub type Phase = scouting | launching | evening | over
 
@@ -137,6 +137,8 @@ pub fn Game.is_last_day(self) -> Bool {
 }
 
 pub fn Game.tally(self, colony: Colony) -> Tally { @tallies[colony.seat()] }
+
+pub fn Game.gulls(self) -> Gulls { @week.days[@today].gulls }
 
 pub fn Game.free_sites(self) -> Size { site_count - @tallies.sum(tally => tally.nests) }
 

@@ -51,6 +51,21 @@
 
 .queen[aria-pressed="true"] :global(.wing) { rotate: -52deg }
 
+.odds { font-size: 0.8rem; color: var(--faint) }
+.odds dl { display: grid; grid-template-columns: repeat(3, 1fr); gap: 6px; margin: 4px 0 0 }
+
+.odds dl div {
+  display: flex;
+  flex-direction: column-reverse;
+  align-items: center;
+  padding: 5px 0;
+  border-radius: 8px;
+  background: var(--soil);
+}
+
+.odds dt { font-size: inherit; font-weight: 400 }
+.odds dd { margin: 0; font-size: 0.95rem; font-weight: 700; color: var(--cream) }
+
 /* A phone has room for one step at a time, and for the hand in one overlapping row. */
 @media (max-width: 959px) {
   .step:not(.now) { display: none }

@@ -1,12 +1,13 @@
 // The morning's two choices: how many scouts to send, and then how many queens.
 import ../colonies { most_scouts }
+import ../odds { expected_nests }
 import ../session
 import ../week { appetite, day_names }
 import ./ant { Ant }
 
 pub view Morning() {
   live game = session.game
-  live gulls = @game.your_forecast()[@game.today].gulls
+  live gulls = @game.gulls()
 
   <header>
     <h2>"{day_names[@game.today]} morning"</h2>
@@ -58,6 +59,7 @@ view LaunchStep() {
     if session.hand == 0 {
       <p>"Your hand is empty, but your scouts can still mislead."</p>
     }
+    if @is_now and session.hand > 0 { <Odds/> }
     <button class="primary" disabled={not @is_now} on.click={session.play(:launch(session.picked))}>
       if session.picked == 0 {
         "Stay home today"
@@ -80,4 +82,28 @@ view Card(number: Int, is_enabled: Bool) {
     <span class="rank">{number}</span>
     <Ant has_wings={true}/>
   </button>
+}
+
+// What the cards that you've picked up would win if none, half or all of the rivals' queens flew
+// too. Until you pick any, it's what your whole hand would win.
+view Odds() {
+  live game = session.game
+  live yours = if session.picked == 0 { session.hand } else { session.picked }
+  live rival_queens = @game.tallies.sum(tally => tally.at_home) - session.hand
+
+  <div class="odds">
+    <p>"If it’s fine, {@yours.with_noun("queen", "queens")} would found on average"</p>
+    <dl>
+      for halves in 0..=2 {
+        others = @rival_queens * halves / 2
+        nests = expected_nests(@yours, others, appetite(@game.gulls()), @game.free_sites())
+        <div>
+          <dt>
+            if others == 0 { "alone" } else { "with {others.with_noun("other", "others")}" }
+          </dt>
+          <dd>"{nests.to_fixed(1)} nests"</dd>
+        </div>
+      }
+    </dl>
+  </div>
 }

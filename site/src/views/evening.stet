@@ -1,0 +1,33 @@
+// The report on the day's flight.
+import ../colonies { Colony }
+import ../flight { Flight }
+import ../game { Entry }
+import ../report
+import ../session
+import ../week { day_names }
+import ./ledger { Ledger, Line }
+
+fn lines(flight: Flight) -> List<Line> {
+  Colony.all.filter(colony => flight.launched[colony.seat()] > 0).map(colony => Line {
+    colony,
+    flew: flight.launched[colony.seat()],
+    eaten: flight.eaten[colony.seat()],
+    stranded: flight.stranded[colony.seat()],
+    nests: flight.settled[colony.seat()],
+  })
+}
+
+pub view Evening(entry: Entry) {
+  <header>
+    <p class="eyebrow">"{day_names[session.game.today]} evening"</p>
+    <h2>{report.headline(entry.flight)}</h2>
+    <p class="your-day">{report.your_day(entry.flight)}</p>
+  </header>
+  if entry.flight.launched.sum() > 0 {
+    <Ledger lines={lines(entry.flight)} label="Today’s flight"/>
+  }
+  if report.bluffs_called(entry) is some(news) { <p class="aside">{news}</p> }
+  <button class="primary" on.click={session.play(:sleep)}>
+    if session.game.is_last_day() { "See the map" } else { "Next morning" }
+  </button>
+}
