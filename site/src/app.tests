@@ -1,4 +1,4 @@
-import test_tabs { css, open_tab }
+import test_tabs { css, open_tab, wait }
 import ./driver { open_at, open_week, rows, step }
 
 with test_tabs
@@ -71,6 +71,14 @@ test "a wet evening's report lists who was stranded, and who bluffed" {
   tab = open_at(:monday_evening)
   expect tab.is_visible("Rained off") and rows(tab, ".ledger") == ["Rockery 4 0 4 0"]
   expect tab.has_text(css(".panel"), "You and Drain were caught bluffing.")
+}
+
+test "a move can't be made straight after another, as by a double click" {
+  tab = open_at(:monday_evening)
+  tab.click("Next morning")
+  expect tab.is_disabled("Send 3 scouts")
+  wait(2s)
+  expect tab.is_visible("Tuesday morning") and tab.is_enabled("Send 3 scouts")
 }
 
 test "a reload keeps the game, so a move can't be taken back" {

@@ -32,7 +32,7 @@ pub fn open_week(number: Int, moves: Str) -> BrowserTab {
 // Clicks, and waits for whatever that starts to play out.
 pub fn step(tab: BrowserTab, button: Str) {
   tab.click(button)
-  wait(1500ms)
+  wait(2500ms)
 }
 
 // A table's rows, each with a space between its cells.

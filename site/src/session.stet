@@ -1,12 +1,16 @@
-// The page's state: the game that's being played, and the cards that you've picked up.
+// The page's state: the game, the cards that you've picked up, and how far the last move has played
+// out. A move is saved as soon as it's made, and what follows on the canvas is only a replay of it.
 import storage
 import ./colonies { Queens }
-import ./game { Move }
+import ./game { Game, Move }
 import ./save { Save }
 import ./week { WeekNumber, last_week_number }
 
+// By this many seconds, any move has played out.
+const long_ago = 60.0
+
 var first_week = random_week()
-live saved = storage.slot("game", Save { week: @first_week }, on.outside_change: @picked = 0)
+live saved = storage.slot("game", Save { week: @first_week }, on.outside_change: catch_up())
 
 pub live week_number = @saved.value.week
 pub live game = @saved.value.replay()
@@ -15,6 +19,28 @@ pub live hand = @game.tally(:you).at_home
 // How many queens you're about to launch.
 pub var picked: Queens = 0
 
+// The seconds since the last move. No move is taken while one is playing out, so the second half of
+// a double click can't make the next choice for you.
+pub var elapsed = long_ago
+pub live is_busy = @elapsed < running_time(@game)
+
+fn running_time(state: Game) -> F64 {
+  if state.phase == :evening { 1.7 } else { 0.7 }
+}
+
+task play_out {
+  run while @is_busy
+
+  var last_frame = await Window.next_frame()
+  loop {
+    now = await Window.next_frame()
+
+    // A hidden tab gets no frames, so a long gap counts as a short one.
+    @elapsed += min(now - last_frame, 250.0) / 1000.0
+    last_frame = now
+  }
+}
+
 fn random_week() -> WeekNumber { 1 + Random.below(last_week_number) }
 
 pub fn pick(count: Int) {
@@ -22,10 +48,21 @@ pub fn pick(count: Int) {
 }
 
 pub fn play(move: Move) {
-  if @saved.change(it => it.add(move)) { @picked = 0 }
+  if not @is_busy and @saved.change(it => it.add(move)) { begin_replay() }
 }
 
 pub fn start_new_week() {
   @saved.set(Save { week: random_week() })
+  begin_replay()
+}
+
+fn begin_replay() {
   @picked = 0
+  @elapsed = 0.0
+}
+
+// Another tab has moved.
+fn catch_up() {
+  @picked = 0
+  @elapsed = long_ago
 }

@@ -1,7 +1,7 @@
 // Where things stand in the picture of the garden, which is 600 units high and varies in width.
 import ./colonies { Colony }
 import ./garden { home_position, site_position }
-import ./geometry { Point, mix }
+import ./geometry { Point, mix, scatter }
 
 pub const fence_top = 318.0
 pub const lawn_top = 368.0
@@ -17,4 +17,9 @@ pub fn site_spot(site: Int, width: F64) -> Point {
     x: mix(0.02, 0.98, place.x) * width,
     y: mix(lawn_top + 14.0, pavement_top - 6.0, place.y),
   }
+}
+
+// The gulls stand spaced out along the fence.
+pub fn perch_spot(gull: Int, gulls: Int, width: F64) -> Point {
+  Point { x: (F64(gull) + 0.3 + 0.4 * scatter(gull, 20)) / F64(gulls) * width, y: fence_top - 22.0 }
 }

@@ -13,13 +13,13 @@ fn across(brush: Brush, width: F64) -> Int { (brush.width / width).to_int_clampe
 
 pub fn paint_houses(brush: Brush, light: Light) {
   for i in 0..across(brush, house_width) {
-    corner = Point { x: F64(i) * house_width - 10.0, y: mix(252.0, 276.0, scatter(i, 10)) }
+    corner = Point { x: F64(i) * house_width - 10.0, y: mix(232.0, 252.0, scatter(i, 10)) }
     if i % 4 == 2 { continue }
     brush.at(corner, 1.0, 0.0, () => paint_house(brush, light, walls[i % walls.size]))
   }
 
   for i in 0..across(brush, 4.0 * house_width) {
-    center = Point { x: (4.0 * F64(i) + 2.5) * house_width - 10.0, y: 272.0 }
+    center = Point { x: (4.0 * F64(i) + 2.5) * house_width - 10.0, y: 250.0 }
     brush.at(center, 1.0, 0.0, () => paint_tree(brush, light))
   }
 }
@@ -40,6 +40,14 @@ fn paint_tree(brush: Brush, light: Light) {
     shade = if i < 7 { 0x3f7350 } else { 0x548a58 }
     (x, y) = (mix(-58.0, 58.0, scatter(i, 11)), mix(-40.0, 60.0, scatter(i, 12)))
     brush.dot(light.on(shade), x, y - F64(i), mix(42.0, 24.0, F64(i) / 14.0))
+  }
+}
+
+// A dark hedge behind the fence makes the gulls stand out.
+pub fn paint_hedge(brush: Brush, light: Light) {
+  for i in 0..=across(brush, 30.0) {
+    leaves = light.on(if i % 2 == 0 { 0x35634a } else { 0x3b6c4e })
+    brush.oval(leaves, F64(i) * 30.0, fence_top - 10.0, 30.0, mix(34.0, 44.0, scatter(i, 21)))
   }
 }
 

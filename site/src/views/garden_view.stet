@@ -1,12 +1,15 @@
 // The canvas, which is painted afresh in every frame.
 import browser
 import ../paint/brush
-import ../paint/scene { paint_scene }
+import ../paint/scene { Scene }
+import ../session
+
+live scene = Scene(session.game)
 
 fn animate(canvas: HTMLCanvasElement) {
   loop {
     now = await Window.next_frame()
-    paint_scene(brush.fit(canvas) else return, now / 1000.0)
+    @scene.paint(brush.fit(canvas) else return, session.elapsed, now / 1000.0)
   }
 }
 

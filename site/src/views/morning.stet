@@ -31,7 +31,7 @@ view ScoutStep() {
         <button
           aria-label="Send {count.with_noun("scout", "scouts")}"
           class.sent={not @is_now and session.game.neighbor(:you).scouts == count}
-          disabled={not @is_now}
+          disabled={not @is_now or session.is_busy}
           on.click={session.play(:scout(count))}
         >
           if count == 0 { "None" }
@@ -60,7 +60,11 @@ view LaunchStep() {
       <p>"Your hand is empty, but your scouts can still mislead."</p>
     }
     if @is_now and session.hand > 0 { <Odds/> }
-    <button class="primary" disabled={not @is_now} on.click={session.play(:launch(session.picked))}>
+    <button
+      class="primary"
+      disabled={not @is_now or session.is_busy}
+      on.click={session.play(:launch(session.picked))}
+    >
       if session.picked == 0 {
         "Stay home today"
       } else {
