@@ -57,6 +57,8 @@ main { display: grid; grid-template: minmax(0, 1fr) / minmax(0, 1fr) 380px; gap:
 .panel header p { margin-top: 4px }
 .panel .primary { flex: none; min-height: 44px; margin-top: auto; font-size: 1rem; font-weight: 700 }
 
+.panel .quiet { flex: none; min-height: 38px; border: 1px solid var(--seam); background: none }
+.panel .quiet:hover { background: var(--seam) }
 .panel .eyebrow { margin: 0; font-size: 0.8rem; font-weight: 700; color: var(--gold) }
 .panel .aside { font-size: 0.875rem; color: var(--faint) }
 

@@ -32,7 +32,8 @@ pub fn open_week(number: Int, moves: Str) -> BrowserTab {
 // Clicks, and waits for whatever that starts to play out.
 pub fn step(tab: BrowserTab, button: Str) {
   tab.click(button)
-  wait(2500ms)
+  wait(1s)
+  if tab.is_visible("Skip ahead") { tab.click("Skip ahead") }
 }
 
 // A table's rows, each with a space between its cells.

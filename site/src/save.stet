@@ -13,6 +13,11 @@ pub fn Save.replay(self) -> Game {
   game
 }
 
+// The game as it stood before the last move.
+pub fn Save.replay_all_but_last(self) -> Game {
+  Save { week: @week, moves: @moves[..max(0, @moves.size - 1)] }.replay()
+}
+
 // Returns false if the move isn't allowed now.
 pub fn Save.add(edit self, move: Move) -> Bool {
   var game = @replay()

@@ -2,12 +2,13 @@
 // out. A move is saved as soon as it's made, and what follows on the canvas is only a replay of it.
 import storage
 import ./colonies { Queens }
-import ./game { Game, Move }
+import ./game { Move }
 import ./save { Save }
+import ./swarm { Swarm }
 import ./week { WeekNumber, last_week_number }
 
 // By this many seconds, any move has played out.
-const long_ago = 60.0
+pub const long_ago = 60.0
 
 var first_week = random_week()
 live saved = storage.slot("game", Save { week: @first_week }, on.outside_change: catch_up())
@@ -22,11 +23,13 @@ pub var picked: Queens = 0
 // The seconds since the last move. No move is taken while one is playing out, so the second half of
 // a double click can't make the next choice for you.
 pub var elapsed = long_ago
-pub live is_busy = @elapsed < running_time(@game)
+pub live swarm = Swarm(@game)
+live running_time = if @game.phase == :evening { @swarm.seconds() } else { 0.7 }
+pub live is_busy = @elapsed < @running_time
+pub live is_flying = @is_busy and @game.phase == :evening
 
-fn running_time(state: Game) -> F64 {
-  if state.phase == :evening { 1.7 } else { 0.7 }
-}
+// The scores wait for the queens to land.
+pub live shown_game = if @is_flying { @saved.value.replay_all_but_last() } else { @game }
 
 task play_out {
   run while @is_busy
@@ -58,11 +61,15 @@ pub fn start_new_week() {
 
 fn begin_replay() {
   @picked = 0
-  @elapsed = 0.0
+  @elapsed = if wants_stillness() { @running_time - 0.5 } else { 0.0 }
 }
+
+pub fn skip_replay() { @elapsed = long_ago }
+
+pub fn wants_stillness() -> Bool { Window.matches_media("(prefers-reduced-motion: reduce)") }
 
 // Another tab has moved.
 fn catch_up() {
   @picked = 0
-  @elapsed = long_ago
+  skip_replay()
 }

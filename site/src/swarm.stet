@@ -3,7 +3,8 @@
 import math { tau }
 import ./colonies { Colony }
 import ./flight { Flight }
-import ./garden { Nest }
+import ./game { Game }
+import ./garden { Nest, place_nests }
 import ./geometry { Point, ease, mix, scatter }
 import ./stage { home_spot, perch_spot, site_spot }
 import ./week { queens_per_gull }
@@ -18,8 +19,14 @@ pub data Swarm { flyers: List<Flyer> = [], gulls: Int }
 // A gull passes a waypoint this often, and each of its catches is one of them.
 const swoop_time = 1.05
 
-// `new_nests` are the nests that this flight founded.
-pub fn Swarm.new(flight: Flight, gulls: Int, new_nests: [Nest]) -> Swarm {
+// Today's swarm. Until the evening, that's just the gulls.
+pub fn Swarm.new(game: Game) -> Swarm {
+  if game.phase != :evening { return Swarm { gulls: game.gulls() } }
+  new_nests = place_nests(game.diary).filter(nest => nest.day == game.today)
+  choreograph(game.diary[game.today].flight, game.gulls(), new_nests)
+}
+
+fn choreograph(flight: Flight, gulls: Int, new_nests: [Nest]) -> Swarm {
   var swarm = Swarm { gulls }
   for i, colony in mingled(flight.eaten) {
     (gull, catch_number) = (i % gulls, i / gulls)

@@ -1,4 +1,3 @@
-import ./garden { place_nests }
 import ./helpers { Plans, finished_game }
 import ./week { WeekNumber }
 
@@ -9,7 +8,10 @@ fn flights_and_films(number: WeekNumber, plans: Plans) -> List<(Flight, Swarm)> 
   nests = place_nests(game.diary)
   List.filled_by(game.diary.size, day => {
     flight = game.diary[day].flight
-    (flight, Swarm(flight, game.your_forecast()[day].gulls, nests.filter(nest => nest.day == day)))
+    (
+      flight,
+      choreograph(flight, game.your_forecast()[day].gulls, nests.filter(nest => nest.day == day)),
+    )
   })
 }
 

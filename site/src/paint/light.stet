@@ -11,13 +11,14 @@ pub fn Color.css(self, opacity: F64 = 1.0) -> Text {
   "rgb({@red.round()} {@green.round()} {@blue.round()} / {opacity.to_fixed(2)})"
 }
 
-// `tint` multiplies the color of everything on the ground. The last three run from 0 to 1.
+// `tint` multiplies the color of everything on the ground. The last four run from 0 to 1.
 pub data Light {
   zenith: Color,
   horizon: Color,
   cloud: Color,
   tint: Color,
   sun: F64 = 0.0,
+  sun_height: F64 = 0.0,
   mist: F64 = 0.0,
   rain: F64 = 0.0,
 }
@@ -38,6 +39,15 @@ pub const sunshine = Light {
   horizon: rgb(0xd9f0f2),
   cloud: rgb(0xffffff),
   tint: rgb(0xfffdf0),
+  sun: 1.0,
+  sun_height: 1.0,
+}
+
+pub const sunset = Light {
+  zenith: rgb(0x4f86c6),
+  horizon: rgb(0xffc477),
+  cloud: rgb(0xffe6c4),
+  tint: rgb(0xffe9c6),
   sun: 1.0,
 }
 

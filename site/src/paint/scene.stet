@@ -1,37 +1,47 @@
 // Paints the garden, from back to front.
 import ../colonies { Colony }
 import ../game { Game }
-import ../garden { Nest, place_nests }
+import ../garden { Nest }
 import ../geometry { ease }
-import ../stage { perch_spot }
+import ../swarm { Swarm }
 import ./brush { Brush }
-import ./creatures { paint_gull }
+import ./flyers { paint_flyer, paint_gulls }
 import ./ground
-import ./light { Light, dawn, downpour, night, sunshine }
+import ./light { Light, dawn, downpour, night, sunset, sunshine }
 import ./sky
 import ./street
 
 // All that a frame needs to know about the game, which is worked out once for each move.
-pub data Scene { game: Game, nests: List<Nest> }
-
-pub fn Scene.new(game: Game) -> Scene { Scene { game, nests: place_nests(game.diary) } }
+pub data Scene { game: Game, nests: List<Nest>, swarm: Swarm }
 
 // `elapsed` is the seconds since the last move, and `clock` only keeps things stirring.
 pub fn Scene.paint(self, brush: Brush, elapsed: F64, clock: F64) {
   light = @light(elapsed)
   paint_backdrop(brush, light, clock)
-  for nest in @nests { ground.paint_nest(brush, light, nest, 1.0) }
-  march = if @game.phase == :launching { ease(elapsed, 0.0, 0.6) } else { 1.0 }
+  for nest in @nests.sorted_by(nest => nest.site) {
+    ground.paint_nest(brush, light, nest, @growth(nest, elapsed))
+  }
+
+  march = @march(elapsed)
   for colony in Colony.all {
     ground.paint_home(brush, light, colony, @game.neighbor(colony).scouts, march, clock)
   }
 
-  for gull in 0..@game.gulls() {
-    perch = perch_spot(gull, @game.gulls(), brush.width)
-    brush.at(perch, 1.0, 0.0, () => paint_gull(brush, light, none))
-  }
-
+  for flyer in @swarm.flyers { paint_flyer(brush, flyer, elapsed) }
+  paint_gulls(brush, light, @swarm, elapsed)
   sky.paint_rain(brush, light, clock)
+}
+
+// A nest that's founded today springs up when its queen lands.
+fn Scene.growth(self, nest: Nest, elapsed: F64) -> F64 {
+  queen = @swarm.flyers.first_where(flyer => flyer.fate == :settled(nest.site)) else return 1.0
+  ease(elapsed, queen.ends_at - 0.1, queen.ends_at + 0.3)
+}
+
+// The scouts come out when they're sent, and go back in as the queens leave.
+fn Scene.march(self, elapsed: F64) -> F64 {
+  part = ease(elapsed, 0.0, 0.6)
+  if @game.phase == :launching { part } else { 1.0 - part }
 }
 
 fn Scene.light(self, elapsed: F64) -> Light {
@@ -40,7 +50,8 @@ fn Scene.light(self, elapsed: F64) -> Light {
     :launching => dawn
     :evening | :over => {
       is_fine = @game.diary[@game.today].flight.sky.weather == :fine
-      dawn.toward(if is_fine { sunshine } else { downpour }, ease(elapsed, 0.5, 1.7))
+      daylight = sunshine.toward(sunset, ease(elapsed, @swarm.seconds() - 3.0, @swarm.seconds()))
+      dawn.toward(if is_fine { daylight } else { downpour }, ease(elapsed, 0.5, 1.7))
     }
   }
 }

@@ -8,7 +8,7 @@ import ./light { Light, rgb }
 pub fn paint_sky(brush: Brush, light: Light, clock: F64) {
   brush.band(0.0, lawn_top, light.zenith.css(), light.horizon.css())
 
-  sun = Point { x: brush.width * 0.8, y: mix(190.0, 92.0, light.sun) }
+  sun = Point { x: brush.width * 0.8, y: mix(180.0, 80.0, light.sun_height) }
   sunlight = rgb(0xfff4c8)
   brush.glow(sunlight.css(0.8 * light.sun + 0.45 * light.mist), sunlight.css(0.0), sun, 230.0)
   brush.dot(sunlight.css(light.sun), sun.x, sun.y, 34.0)

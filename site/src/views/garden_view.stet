@@ -1,15 +1,26 @@
 // The canvas, which is painted afresh in every frame.
 import browser
+import ../garden { place_nests }
 import ../paint/brush
 import ../paint/scene { Scene }
 import ../session
 
-live scene = Scene(session.game)
+live scene = Scene {
+  game: session.game,
+  nests: place_nests(session.game.diary),
+  swarm: session.swarm,
+}
 
 fn animate(canvas: HTMLCanvasElement) {
   loop {
     now = await Window.next_frame()
-    @scene.paint(brush.fit(canvas) else return, session.elapsed, now / 1000.0)
+    (elapsed, clock) = if session.wants_stillness() {
+      (session.long_ago, 0.0)
+    } else {
+      (session.elapsed, now / 1000.0)
+    }
+
+    @scene.paint(brush.fit(canvas) else return, elapsed, clock)
   }
 }
 

@@ -1,0 +1,19 @@
+// A running count while the queens are in the air.
+import ../session
+
+pub view Flying() {
+  live count = session.swarm.count(session.elapsed)
+
+  <header>
+    <h2>
+      if session.swarm.flyers.is_empty() { "The sky stays empty…" } else { "Up they go!" }
+    </h2>
+  </header>
+  <dl class="count">
+    <div><dt>"Flying"</dt><dd>"{@count.flying}"</dd></div>
+    <div><dt>"Eaten"</dt><dd>"{@count.eaten}"</dd></div>
+    <div><dt>"Stranded"</dt><dd>"{@count.stranded}"</dd></div>
+    <div><dt>"Settled"</dt><dd>"{@count.settled}"</dd></div>
+  </dl>
+  <button class="quiet" on.click={session.skip_replay()}>"Skip ahead"</button>
+}
