@@ -1,4 +1,5 @@
 import ./session
+import ./views/ending { Ending }
 import ./views/evening { Evening }
 import ./views/flying { Flying }
 import ./views/forecast { Forecast }
@@ -23,9 +24,7 @@ view Page() {
           :scouting | :launching => <Morning/>
           :evening if session.is_flying => <Flying/>
           :evening => <Evening entry={session.game.diary[session.game.today]}/>
-          :over => <button class="primary" on.click={session.start_new_week()}>
-            "Play a new week"
-          </button>
+          :over => <Ending/>
         }
       </section>
     </main>

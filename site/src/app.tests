@@ -111,8 +111,39 @@ test "someone who wants less motion doesn't sit through the flight" {
   expect tab.is_visible("You stayed home.")
 }
 
+test "the week ends with the standings, and counts once in your record" {
+  tab = open_at(:wednesday_evening)
+  tab.click("See the map")
+  expect tab.is_disabled("Play a new week")
+  tab.reload()
+  expect tab.is_visible("You, Compost and Drain share the garden")
+  expect rows(tab, ".ledger") == [
+    "You 12 3 1 8", "Compost 12 4 0 8", "Drain 11 3 0 8", "Kerb 9 2 0 7", "Sundial 7 2 0 5",
+    "Rockery 10 1 5 4",
+  ]
+  expect tab.texts(css(".record")) == ["Weeks won or shared: 1 of 1"]
+
+  step(tab, "Play a new week")
+  expect tab.is_visible("Monday morning") and tab.count(css(".queen")) == 12
+  expect tab.has_text(css(".conditions"), "40 free sites")
+  expect (tab.stored(:local, "game") else "").contains(`"record":{"played":1,"won":1}`)
+}
+
+test "once your hand is empty, you can skip to the map" {
+  tab = open_at(:monday_evening)
+  expect not tab.is_visible("Skip to the map")
+  step(tab, "Next morning")
+  step(tab, "Send 0 scouts")
+  tab.click("All")
+  step(tab, "Launch 12 queens")
+  step(tab, "Skip to the map")
+  expect rows(tab, ".ledger").has("You 12 0 12 0")
+  expect tab.texts(css(".record")) == ["Weeks won or shared: 0 of 1"]
+}
+
 test "a reload keeps the game, so a move can't be taken back" {
   tab = open_tab("/")
+  tab.set_frame_rate(4)
   forecast = tab.texts(css(".forecast li"))
   step(tab, "Send 1 scout")
   tab.reload()
@@ -123,6 +154,7 @@ test "a second tab follows the first, and drops the cards that it had picked up"
   first = open_at(:wednesday_scouted)
   first.click("All")
   second = open_tab("/")
+  second.set_frame_rate(4)
   second.click("Queen 9")
   step(second, "Launch 9 queens")
   step(first, "Next morning")

@@ -1,9 +1,13 @@
 // A game is saved as its week's number and your moves, and everything else is worked out again.
 import json { Json }
 import ./game { Game, Move }
+import ./standings { winners }
 import ./week { WeekNumber, deal }
 
-pub data Save { week: WeekNumber, moves: List<Move> = [] }
+// How you've done in all the weeks that you've finished.
+pub data Record { played: Size = 0, won: Size = 0 }
+
+pub data Save { week: WeekNumber, moves: List<Move> = [], record: Record = Record {} }
 pub Save is Json
 
 // A move that's out of turn can only come from a save that was edited, and is passed over.
@@ -23,5 +27,22 @@ pub fn Save.add(edit self, move: Move) -> Bool {
   var game = @replay()
   if not game.play(move) { return false }
   @moves.push(move)
+  if game.phase == :over {
+    @record.played += 1
+    if winners(game).has(:you) { @record.won += 1 }
+  }
+
   true
+}
+
+// Sits out the rest of the week, sending nobody.
+pub fn Save.finish(edit self) {
+  loop {
+    match @replay().phase {
+      :scouting => _ = @add(:scout(0))
+      :launching => _ = @add(:launch(0))
+      :evening => _ = @add(:sleep)
+      :over => return
+    }
+  }
 }

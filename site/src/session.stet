@@ -14,6 +14,7 @@ var first_week = random_week()
 live saved = storage.slot("game", Save { week: @first_week }, on.outside_change: catch_up())
 
 pub live week_number = @saved.value.week
+pub live record = @saved.value.record
 pub live game = @saved.value.replay()
 pub live hand = @game.tally(:you).at_home
 
@@ -24,7 +25,13 @@ pub var picked: Queens = 0
 // a double click can't make the next choice for you.
 pub var elapsed = long_ago
 pub live swarm = Swarm(@game)
-live running_time = if @game.phase == :evening { @swarm.seconds() } else { 0.7 }
+
+live running_time = match @game.phase {
+  :scouting | :launching => 0.7
+  :evening => @swarm.seconds()
+  :over => 1.5
+}
+
 pub live is_busy = @elapsed < @running_time
 pub live is_flying = @is_busy and @game.phase == :evening
 
@@ -54,8 +61,14 @@ pub fn play(move: Move) {
   if not @is_busy and @saved.change(it => it.add(move)) { begin_replay() }
 }
 
+pub fn finish_week() {
+  @saved.change(it => it.finish())
+  begin_replay()
+}
+
 pub fn start_new_week() {
-  @saved.set(Save { week: random_week() })
+  week = random_week()
+  @saved.change(it => it = Save { week, record: it.record })
   begin_replay()
 }
 

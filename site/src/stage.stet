@@ -23,3 +23,9 @@ pub fn site_spot(site: Int, width: F64) -> Point {
 pub fn perch_spot(gull: Int, gulls: Int, width: F64) -> Point {
   Point { x: (F64(gull) + 0.3 + 0.4 * scatter(gull, 20)) / F64(gulls) * width, y: fence_top - 22.0 }
 }
+
+// Where a site is on the final map, which gives the lawn most of the picture.
+pub fn map_spot(site: Int, width: F64) -> Point {
+  place = site_position(site)
+  Point { x: mix(0.03, 0.97, place.x) * width, y: mix(112.0, pavement_top - 8.0, place.y) }
+}

@@ -3,11 +3,13 @@ import ../colonies { Colony }
 import ../game { Game }
 import ../garden { Nest }
 import ../geometry { ease }
+import ../standings { winners }
 import ../swarm { Swarm }
 import ./brush { Brush }
 import ./flyers { paint_flyer, paint_gulls }
 import ./ground
 import ./light { Light, dawn, downpour, night, sunset, sunshine }
+import ./map { paint_map }
 import ./sky
 import ./street
 
@@ -16,6 +18,14 @@ pub data Scene { game: Game, nests: List<Nest>, swarm: Swarm }
 
 // `elapsed` is the seconds since the last move, and `clock` only keeps things stirring.
 pub fn Scene.paint(self, brush: Brush, elapsed: F64, clock: F64) {
+  if @game.phase == :over {
+    paint_map(brush, @nests, winners(@game), elapsed)
+  } else {
+    @paint_garden(brush, elapsed, clock)
+  }
+}
+
+fn Scene.paint_garden(self, brush: Brush, elapsed: F64, clock: F64) {
   light = @light(elapsed)
   paint_backdrop(brush, light, clock)
   for nest in @nests.sorted_by(nest => nest.site) {

@@ -27,6 +27,9 @@ pub view Evening(entry: Entry) {
     <Ledger lines={lines(entry.flight)} label="Today’s flight"/>
   }
   if report.bluffs_called(entry) is some(news) { <p class="aside">{news}</p> }
+  if session.hand == 0 and not session.game.is_last_day() {
+    <button class="quiet" on.click={session.finish_week()}>"Skip to the map"</button>
+  }
   <button class="primary" on.click={session.play(:sleep)}>
     if session.game.is_last_day() { "See the map" } else { "Next morning" }
   </button>

@@ -58,6 +58,7 @@ view LaunchStep() {
     </div>
     if session.hand == 0 {
       <p>"Your hand is empty, but your scouts can still mislead."</p>
+      <button class="quiet" on.click={session.finish_week()}>"Skip to the map"</button>
     }
     if @is_now and session.hand > 0 { <Odds/> }
     <button

@@ -1,0 +1,125 @@
+// The final map: the garden from above, with a line from each colony to each of its new nests.
+import browser
+import math { tau }
+import ../colonies { Colony, colony_count, site_count }
+import ../garden { Nest }
+import ../geometry { Point, ease, mix, scatter }
+import ../stage { home_spot, map_spot, pavement_top }
+import ./brush { Brush, height }
+
+const ink = "#4a3524"
+const paper = "#f3e7c9"
+const serif = `"Iowan Old Style", "Palatino Linotype", Palatino, Georgia, serif`
+
+pub fn paint_map(brush: Brush, nests: [Nest], winners: [Colony], elapsed: F64) {
+  paint_paper(brush, nests.size)
+  for colony in Colony.all {
+    paint_territory(
+      brush,
+      colony,
+      nests.filter(nest => nest.colony == colony),
+      ease(elapsed, 0.5, 1.4),
+    )
+  }
+
+  for nest in nests { paint_route(brush, nest, ease(elapsed, 0.0, 1.0)) }
+  for site in 0..site_count { paint_empty_site(brush, map_spot(site, brush.width)) }
+  for i, nest in nests {
+    appears_at = 0.5 + 0.015 * F64(i)
+    size = ease(elapsed, appears_at, appears_at + 0.3)
+    brush.at(map_spot(nest.site, brush.width), size, 0.0, () => {
+      paint_marker(brush, nest.colony, nest.colony.title[..1])
+    })
+  }
+
+  for colony in Colony.all {
+    brush.at(home_spot(colony, brush.width) + Point { y: 8.0 }, 1.35, 0.0, () => {
+      paint_marker(brush, colony, "{nests.count(nest => nest.colony == colony)}")
+      if winners.has(colony) { paint_crown(brush) }
+    })
+  }
+}
+
+fn paint_paper(brush: Brush, nest_count: Int) {
+  brush.band(0.0, height, paper, "#ead9b0")
+  write(brush, "The New Nests", "italic 700 32px", Point { x: brush.width / 2.0, y: 32.0 })
+  write(brush, "{nest_count} of {site_count} sites settled", "italic 17px", Point {
+    x: brush.width / 2.0,
+    y: 60.0,
+  })
+
+  brush.box("#e2e0b0", 0.0, 92.0, brush.width, pavement_top - 92.0)
+  for i in 0..70 {
+    x = F64(i) / 69.0 * brush.width
+    brush.dot(
+      if i % 2 == 0 { "#9fae7c" } else { "#b2bd8a" },
+      x,
+      90.0,
+      mix(9.0, 15.0, scatter(i, 50)),
+    )
+    (tuft_x, y) = (scatter(i, 51) * brush.width, mix(120.0, pavement_top - 6.0, scatter(i, 52)))
+    brush.line("#b2bd8a", 1.2, [(tuft_x - 3.0, y - 6.0), (tuft_x, y), (tuft_x + 3.0, y - 7.0)])
+  }
+
+  brush.line(ink, 1.5, [(0.0, pavement_top), (brush.width, pavement_top)])
+  for i in 1..colony_count {
+    x = F64(i) / F64(colony_count) * brush.width
+    brush.line(ink, 1.0, [(x, pavement_top), (x, height)])
+  }
+}
+
+// A wash of color round a colony's nests. It's one path, so that it's even where they overlap.
+fn paint_territory(brush: Brush, colony: Colony, nests: [Nest], spread: F64) {
+  brush.pen.begin_path()
+  for nest in nests {
+    spot = map_spot(nest.site, brush.width)
+    brush.pen.move_to(spot.x, spot.y)
+    brush.pen.ellipse(spot.x, spot.y, 0.062 * brush.width * spread, 46.0 * spread, 0, 0, tau)
+  }
+
+  brush.pen.fill_style = "{colony.color}66"
+  brush.pen.fill()
+}
+
+fn paint_route(brush: Brush, nest: Nest, progress: F64) {
+  home = home_spot(nest.colony, brush.width)
+  end = home.toward(map_spot(nest.site, brush.width), progress)
+  brush.pen.begin_path()
+  brush.pen.move_to(home.x, home.y)
+  brush.pen.quadratic_curve_to(home.x, mix(home.y, end.y, 0.7), end.x, end.y)
+  brush.pen.set_line_dash([1.0, 6.0])
+  brush.pen.stroke_style = "{ink}99"
+  brush.pen.line_width = 1.8
+  brush.pen.stroke()
+  brush.pen.set_line_dash(List<F64>())
+}
+
+fn paint_empty_site(brush: Brush, spot: Point) {
+  brush.dot("#a79a74", spot.x, spot.y, 8.0)
+  brush.dot(paper, spot.x, spot.y, 6.5)
+}
+
+// A letter as well as a color, for those who can't tell the colors apart.
+fn paint_marker(brush: Brush, colony: Colony, label: Str) {
+  brush.dot(ink, 0.0, 0.0, 18.0)
+  brush.dot(colony.color, 0.0, 0.0, 16.0)
+  write(brush, label, "700 18px", Point { y: 1.0 })
+}
+
+fn paint_crown(brush: Brush) {
+  outline = [
+    (-11.0, -16.0), (-14.0, -31.0), (-6.0, -25.0), (0.0, -34.0), (6.0, -25.0), (14.0, -31.0),
+    (11.0, -16.0), (-11.0, -16.0),
+  ]
+
+  brush.shape("#ffd95e", outline)
+  brush.line(ink, 1.5, outline)
+}
+
+fn write(brush: Brush, text: Str, style: Str, center: Point) {
+  brush.pen.font = "{style} {serif}"
+  brush.pen.text_align = :center
+  brush.pen.text_baseline = :middle
+  brush.pen.fill_style = ink
+  brush.pen.fill_text(text, center.x, center.y)
+}

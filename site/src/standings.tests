@@ -1,0 +1,22 @@
+import ./helpers { Plans, finished_game }
+import ./week { WeekNumber, deal }
+
+// driver.tests tells the story of week 306.
+fn week_306(wednesday: Int) -> Game {
+  finished_game(306, [(2, 0), (0, 0), (2, wednesday), (0, 0), (0, 0), (0, 0), (0, 0)])
+}
+
+expect verdict(week_306(12)) == "You, Compost and Drain share the garden"
+expect reason_for_ending(week_306(12)) == "Every site is taken."
+expect reason_for_ending(week_306(1)) == "The week is over."
+expect verdict(Game(deal(306))) == "Nobody founded a nest"
+
+test "the verdict names whoever is alone at the top" (number: WeekNumber, plans: Plans) {
+  game = finished_game(number, plans)
+  order = ranked(game)
+  nests = order.map(colony => game.tally(colony).nests)
+  expect nests.reversed() == game.tallies.map(tally => tally.nests).sorted()
+  if nests[0] == nests[1] { return }
+  expect verdict(game)
+    == if order[0] == :you { "The garden is yours!" } else { "{order[0].title} takes the garden" }
+}

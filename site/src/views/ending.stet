@@ -1,0 +1,26 @@
+// The result of the week, beside the map.
+import ../colonies { hand_size }
+import ../game { Game }
+import ../session
+import ../standings
+import ./ledger { Ledger, Line }
+
+fn lines(game: Game) -> List<Line> {
+  standings.ranked(game).map(colony => {
+    tally = game.tally(colony)
+    flew = hand_size - tally.at_home
+    Line { colony, flew, eaten: tally.eaten, stranded: tally.stranded, nests: tally.nests }
+  })
+}
+
+pub view Ending() {
+  <header>
+    <p class="eyebrow">{standings.reason_for_ending(session.game)}</p>
+    <h2>{standings.verdict(session.game)}</h2>
+  </header>
+  <Ledger lines={lines(session.game)} label="The whole week"/>
+  <p class="aside record">"Weeks won or shared: {session.record.won} of {session.record.played}"</p>
+  <button class="primary" disabled={session.is_busy} on.click={session.start_new_week()}>
+    "Play a new week"
+  </button>
+}
