@@ -63,7 +63,13 @@ main { display: grid; grid-template: minmax(0, 1fr) / minmax(0, 1fr) 380px; gap:
 .panel .aside { font-size: 0.875rem; color: var(--faint) }
 
 .ledger { flex: none; --row-background: var(--soil-light); border: 0; background: none }
-.ledger :is(th, td) { height: auto; padding: 7px 6px; border-color: var(--seam); background: none }
+.ledger :is(th, td) { height: auto; padding: 7px 6px; border-color: var(--seam); background: var(--soil-light) }
+.reveal td { vertical-align: top }
+
+dialog { border: 1px solid var(--seam); background: var(--soil-light); color: var(--cream) }
+dialog.reading { width: min(900px, 100vw - 16px); max-width: none }
+dialog.reading > header { display: flex; align-items: center; justify-content: space-between }
+dialog.reading h2 { font-size: 1.6rem; color: var(--gold) }
 
 @media (max-width: 1099px) {
   .masthead p { visibility: hidden; height: 0; margin: 0 }

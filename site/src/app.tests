@@ -1,5 +1,6 @@
 import test_tabs { css, open_tab, wait }
 import ./driver { open_at, open_week, rows, step }
+import ./week { deal }
 
 with test_tabs
 
@@ -127,6 +128,20 @@ test "the week ends with the standings, and counts once in your record" {
   expect tab.is_visible("Monday morning") and tab.count(css(".queen")) == 12
   expect tab.has_text(css(".conditions"), "40 free sites")
   expect (tab.stored(:local, "game") else "").contains(`"record":{"played":1,"won":1}`)
+}
+
+test "at the end, every forecast is turned face up" {
+  tab = open_at(:finished)
+  tab.click("See what everyone knew")
+  expect tab.texts(css(".reveal th"))[..4] == ["Colony", "Mon: rain", "Tue: rain", "Wed: fine"]
+  cells = tab.texts(css(".reveal td"))
+  expect cells[..5] == ["You", "10% 2 scouts, a bluff", "10%", "90% 2 scouts 12 flew", "90%"]
+  expect cells[24] == "Rockery" and cells[25].ends_with("1 scout 4 flew")
+  days = deal(306).days
+  expect tab.texts(css(".reveal .hint"))
+    == [0, 1, 2, 3, 4, 5].flat_map(seat => days.map(day => "{day.hints[seat].percent_fine}%"))
+  tab.click("Close")
+  expect tab.count(css(".reveal")) == 0
 }
 
 test "once your hand is empty, you can skip to the map" {

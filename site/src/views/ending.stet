@@ -4,6 +4,7 @@ import ../game { Game }
 import ../session
 import ../standings
 import ./ledger { Ledger, Line }
+import ./reveal { Reveal }
 
 fn lines(game: Game) -> List<Line> {
   standings.ranked(game).map(colony => {
@@ -14,12 +15,18 @@ fn lines(game: Game) -> List<Line> {
 }
 
 pub view Ending() {
+  var is_revealing = false
+
   <header>
     <p class="eyebrow">{standings.reason_for_ending(session.game)}</p>
     <h2>{standings.verdict(session.game)}</h2>
   </header>
   <Ledger lines={lines(session.game)} label="The whole week"/>
   <p class="aside record">"Weeks won or shared: {session.record.won} of {session.record.played}"</p>
+  <button class="quiet" on.click={@is_revealing = true}>"See what everyone knew"</button>
+  if @is_revealing and session.game.revealed_week() is some(week) {
+    <Reveal week={week} diary={session.game.diary} on.close={@is_revealing = false}/>
+  }
   <button class="primary" disabled={session.is_busy} on.click={session.start_new_week()}>
     "Play a new week"
   </button>
