@@ -64,6 +64,7 @@ main { display: grid; grid-template: minmax(0, 1fr) / minmax(0, 1fr) 380px; gap:
 
 .ledger { flex: none; --row-background: var(--soil-light); border: 0; background: none }
 .ledger :is(th, td) { height: auto; padding: 7px 6px; border-color: var(--seam); background: var(--soil-light) }
+.reveal { margin-top: 10px }
 .reveal td { vertical-align: top }
 
 dialog { border: 1px solid var(--seam); background: var(--soil-light); color: var(--cream) }
@@ -72,12 +73,16 @@ dialog.reading > header { display: flex; align-items: center; justify-content: s
 dialog.reading h2 { font-size: 1.6rem; color: var(--gold) }
 
 @media (max-width: 1099px) {
-  .masthead p { visibility: hidden; height: 0; margin: 0 }
+  .masthead { flex-wrap: wrap }
+  .masthead h1 { flex: 1 }
+  .masthead p { order: 1; flex: 100%; margin: 0; font-size: 0.85rem }
+  .masthead:not(.opening) p { display: none }
 }
 
 @media (max-width: 959px) {
   .game { gap: 8px; height: auto; padding: 6px 8px 16px }
   .masthead h1 { font-size: 1.35rem }
+  .masthead button span { display: none }
   main { grid-template: auto / minmax(0, 1fr); gap: 8px }
   .picture { aspect-ratio: 3 / 2; width: 100%; max-height: 70dvh }
   .panel { gap: 8px; padding: 10px 12px 12px }

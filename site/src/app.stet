@@ -1,32 +1,63 @@
+// The page's frame. README.md has a guide to the other files.
+import icons { Icon }
+import widgets/shortcuts
+import ./keys
+import ./narration { narrate }
 import ./session
 import ./views/ending { Ending }
 import ./views/evening { Evening }
 import ./views/flying { Flying }
 import ./views/forecast { Forecast }
 import ./views/garden_view { GardenView }
+import ./views/help { Help }
 import ./views/morning { Morning }
 import ./views/plaques { Plaques }
 
 view Page() {
-  <div class="game dark">
-    <header class="masthead">
-      <h1>"Flying Ant Day"</h1>
-      <p>"Fly alone and be eaten. Guess the day that everyone else will fly."</p>
-    </header>
+  var listener = shortcuts.Listener()
+  live narration = narrate(session.shown_game)
+
+  <div
+    class="game dark"
+    on.keydown={if @listener.press(event, keys.commands) is some(order) { keys.obey(order) }}
+  >
+    <Masthead/>
     <Forecast game={session.shown_game}/>
     <main>
       <div class="board">
-        <GardenView/>
+        <GardenView description={@narration}/>
         <Plaques game={session.shown_game}/>
       </div>
-      <section class="panel" aria-label="Your turn" tabindex="-1">
-        match session.game.phase {
-          :scouting | :launching => <Morning/>
-          :evening if session.is_flying => <Flying/>
-          :evening => <Evening entry={session.game.diary[session.game.today]}/>
-          :over => <Ending/>
-        }
-      </section>
+      <Panel/>
     </main>
+    <p class="sr-only narration" role="status">{@narration}</p>
   </div>
+}
+
+view Masthead() {
+  var shows_help = false
+
+  <header
+    class="masthead"
+    class.opening={session.game.today == 0 and session.game.phase == :scouting}
+  >
+    <h1>"Flying Ant Day"</h1>
+    <p>"Found the most nests. Fly alone and you’re eaten, so guess the day that everyone flies."</p>
+    <button class="ghost" aria-label="How to play" on.click={@shows_help = true}>
+      <Icon name={icons.circle_question_mark}/><span>"How to play"</span>
+    </button>
+  </header>
+  if @shows_help { <Help on.close={@shows_help = false}/> }
+}
+
+// The panel takes the focus when the button that had it goes, so that Tab carries on from there.
+view Panel() {
+  <section class="panel" aria-label="Your turn" tabindex="-1">
+    match session.game.phase {
+      :scouting | :launching => <Morning/>
+      :evening if session.is_flying => <Flying/>
+      :evening => <Evening entry={session.game.diary[session.game.today]}/>
+      :over => <Ending/>
+    }
+  </section>
 }

@@ -156,6 +156,47 @@ test "once your hand is empty, you can skip to the map" {
   expect tab.texts(css(".record")) == ["Weeks won or shared: 0 of 1"]
 }
 
+test "a day can be played from the keyboard, and keys that are out of turn do nothing" {
+  tab = open_at(:wednesday)
+  for key in ["l", "n", "a", "2", "l"] { tab.press(key) }
+  wait(1s)
+  expect tab.is_visible("Stay home today")
+  for key in ["left", "a", "right", "left", "left", "right"] { tab.press(key) }
+  expect tab.is_visible("Launch 11 queens")
+  for key in ["l", "n"] { tab.press(key) }
+  expect tab.has_text(css(".your-day"), "Your 11 queens")
+  tab.press("n")
+  expect tab.is_visible("See what everyone knew")
+}
+
+test "the rules open and close, and keys make no moves behind them" {
+  tab = open_at(:monday)
+  tab.click("How to play")
+  expect tab.is_visible("Sites are scarce")
+  tab.press("3")
+  tab.press("escape")
+  expect not tab.is_visible("Sites are scarce") and tab.is_enabled("Send 3 scouts")
+}
+
+test "each step of the day is narrated" {
+  tab = open_at(:wednesday)
+  var heard = tab.texts(css(".narration"))
+  step(tab, "Send 2 scouts")
+  tab.click("All")
+  for button in ["Launch 12 queens", "See the map"] {
+    heard.append(tab.texts(css(".narration")))
+    step(tab, button)
+  }
+
+  expect heard + tab.texts(css(".narration")) == [
+    "Wednesday dawns, with 5 gulls on the fence.",
+    "Scouts on the pavement: You 2, Kerb 2, Compost 1, Rockery 2, Drain 1, Sundial 2.",
+    "15 eaten, 2 stranded, 40 settled. It’s Flying Ant Day!",
+    "The map of new nests: You 8, Kerb 7, Compost 8, Rockery 4, Drain 8, Sundial 5. "
+      + "You, Compost and Drain share the garden",
+  ]
+}
+
 test "a reload keeps the game, so a move can't be taken back" {
   tab = open_tab("/")
   tab.set_frame_rate(4)

@@ -24,8 +24,8 @@ fn animate(canvas: HTMLCanvasElement) {
   }
 }
 
-pub view GardenView() {
+pub view GardenView(description: Str) {
   <div class="picture">
-    <canvas role="img" aria-label="The garden" on.mount={await animate(element)}></canvas>
+    <canvas role="img" aria-label={description} on.mount={await animate(element)}></canvas>
   </div>
 }

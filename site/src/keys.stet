@@ -1,0 +1,30 @@
+// Playing from the keyboard.
+import widgets/shortcuts { Command }
+import ./colonies { Scouts, hand_size }
+import ./session
+
+pub type Order = scout(Scouts) | more | fewer | all_in | launch | go_on
+
+pub const commands: List<Command<Order>> = [
+  Command { id: :scout(0), label: "Send no scouts", keys: "0" },
+  Command { id: :scout(1), label: "Send one scout", keys: "1" },
+  Command { id: :scout(2), label: "Send two scouts", keys: "2" },
+  Command { id: :scout(3), label: "Send three scouts", keys: "3" },
+  Command { id: :more, label: "Pick up a queen", keys: "right" },
+  Command { id: :fewer, label: "Put one down", keys: "left" },
+  Command { id: :all_in, label: "Pick up all of them", keys: "a" },
+  Command { id: :launch, label: "Launch, or stay home", keys: "l" },
+  Command { id: :go_on, label: "Skip ahead, or go on", keys: "n" },
+]
+
+// The session ignores an order that's out of turn.
+pub fn obey(order: Order) {
+  match order {
+    :scout(count) => session.play(:scout(count))
+    :more => session.pick(session.picked + 1)
+    :fewer => session.pick(session.picked - 1)
+    :all_in => session.pick(hand_size)
+    :launch => session.play(:launch(session.picked))
+    :go_on => if session.is_flying { session.skip_replay() } else { session.play(:sleep) }
+  }
+}
