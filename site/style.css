@@ -33,6 +33,7 @@ b { white-space: nowrap }
 .masthead { display: flex; align-items: center; gap: 4px }
 .masthead h1 { font-size: 1.8rem; white-space: nowrap; color: var(--gold) }
 .masthead p { flex: 1; margin: 4px 14px 0; color: var(--faint) }
+.masthead small { margin-right: 8px; white-space: nowrap; color: var(--faint) }
 
 main { display: grid; grid-template: minmax(0, 1fr) / minmax(0, 1fr) 380px; gap: 12px }
 
@@ -82,7 +83,7 @@ dialog.reading h2 { font-size: 1.6rem; color: var(--gold) }
 @media (max-width: 959px) {
   .game { gap: 8px; height: auto; padding: 6px 8px 16px }
   .masthead h1 { font-size: 1.35rem }
-  .masthead button span { display: none }
+  .masthead :is(small, button span) { display: none }
   main { grid-template: auto / minmax(0, 1fr); gap: 8px }
   .picture { aspect-ratio: 3 / 2; width: 100%; max-height: 70dvh }
   .panel { gap: 8px; padding: 10px 12px 12px }

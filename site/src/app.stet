@@ -1,6 +1,8 @@
 // The page's frame. README.md has a guide to the other files.
 import icons { Icon }
+import widgets/dialog
 import widgets/shortcuts
+import widgets/toasts
 import ./keys
 import ./narration { narrate }
 import ./session
@@ -12,6 +14,7 @@ import ./views/garden_view { GardenView }
 import ./views/help { Help }
 import ./views/morning { Morning }
 import ./views/plaques { Plaques }
+import ./weeks
 
 view Page() {
   var listener = shortcuts.Listener()
@@ -31,6 +34,8 @@ view Page() {
       <Panel/>
     </main>
     <p class="sr-only narration" role="status">{@narration}</p>
+    <dialog.ConfirmDialog/>
+    <toasts.ToastList/>
   </div>
 }
 
@@ -43,6 +48,10 @@ view Masthead() {
   >
     <h1>"Flying Ant Day"</h1>
     <p>"Found the most nests. Fly alone and you’re eaten, so guess the day that everyone flies."</p>
+    <small>"Week {session.week_number}"</small>
+    <button class="ghost" aria-label="New week" on.click={weeks.ask_for_new_week()}>
+      <Icon name={icons.shuffle}/><span>"New week"</span>
+    </button>
     <button class="ghost" aria-label="How to play" on.click={@shows_help = true}>
       <Icon name={icons.circle_question_mark}/><span>"How to play"</span>
     </button>

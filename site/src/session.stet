@@ -16,6 +16,7 @@ live saved = storage.slot("game", Save { week: @first_week }, on.outside_change:
 pub live week_number = @saved.value.week
 pub live record = @saved.value.record
 pub live game = @saved.value.replay()
+pub live is_under_way = not @saved.value.moves.is_empty() and @game.phase != :over
 pub live hand = @game.tally(:you).at_home
 
 // How many queens you're about to launch.
@@ -66,8 +67,9 @@ pub fn finish_week() {
   begin_replay()
 }
 
-pub fn start_new_week() {
-  week = random_week()
+pub fn start_new_week() { start_week(random_week()) }
+
+pub fn start_week(week: WeekNumber) {
   @saved.change(it => it = Save { week, record: it.record })
   begin_replay()
 }

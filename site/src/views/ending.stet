@@ -3,6 +3,7 @@ import ../colonies { hand_size }
 import ../game { Game }
 import ../session
 import ../standings
+import ../weeks
 import ./ledger { Ledger, Line }
 import ./reveal { Reveal }
 
@@ -24,6 +25,7 @@ pub view Ending() {
   <Ledger lines={lines(session.game)} label="The whole week"/>
   <p class="aside record">"Weeks won or shared: {session.record.won} of {session.record.played}"</p>
   <button class="quiet" on.click={@is_revealing = true}>"See what everyone knew"</button>
+  <button class="quiet" on.click={weeks.copy_challenge()}>"Challenge a friend"</button>
   if @is_revealing and session.game.revealed_week() is some(week) {
     <Reveal week={week} diary={session.game.diary} on.close={@is_revealing = false}/>
   }

@@ -1,0 +1,50 @@
+// Moving to another week: a fresh one, or one that a friend has sent a link to.
+import browser
+import router
+import widgets/dialog
+import widgets/toasts
+import ./session
+import ./week { WeekNumber }
+
+fn may_leave(question: Str) -> Bool {
+  if not session.is_under_way { return true }
+  await dialog.confirm(
+    question,
+    detail: "The week that you’re playing will be lost.",
+    accept: "Leave it",
+    decline: "Keep playing",
+  )
+}
+
+pub action ask_for_new_week() {
+  skip if running
+
+  if await may_leave("Start a new week?") { session.start_new_week() }
+}
+
+// The number is taken out of the address, or a reload would bring that week back.
+task follow_link {
+  text = router.query("week") else return
+  router.replace("?")
+  week = WeekNumber.of(text.to_int() else 0) else {
+    toasts.show("That link doesn’t name a week.", kind: :warning)
+    return
+  }
+
+  if week != session.week_number and await may_leave("Play week {week} from this link?") {
+    session.start_week(week)
+  }
+}
+
+pub action copy_challenge() {
+  skip if running
+
+  (page_address, _) = window.location.href.cut('?')
+  link = "{page_address}?week={session.week_number}"
+  nests = session.game.tally(:you).nests.with_noun("nest", "nests")
+  if await Clipboard.write("I founded {nests} in Flying Ant Day. Try the same week: {link}") {
+    toasts.show("Copied. Your friend will be dealt the same week.", kind: :success)
+  } else {
+    toasts.show("This browser wouldn’t copy it. The link is {link}", kind: :warning, duration: 0s)
+  }
+}

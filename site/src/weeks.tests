@@ -1,0 +1,57 @@
+import test_tabs { css, wait }
+import ./driver { open_at, step }
+
+with test_tabs
+
+test "a new week is asked about only while one is under way" {
+  tab = open_at(:monday)
+  step(tab, "New week")
+  expect not tab.is_visible("Start a new week?") and not tab.is_visible("Week 306")
+
+  step(tab, "Send 1 scout")
+  tab.click("All")
+  tab.click("New week")
+  expect tab.is_visible("Start a new week?")
+  tab.click("Keep playing")
+  expect tab.is_visible("Launch 12 queens")
+  tab.click("New week")
+  step(tab, "Leave it")
+  expect tab.is_enabled("Send 1 scout") and tab.count(css(".queen[aria-pressed=true]")) == 0
+}
+
+test "a new week can be started in the middle of a flight" {
+  tab = open_at(:wednesday_scouted)
+  tab.click("Stay home today")
+  wait(1s)
+  tab.click("New week")
+  step(tab, "Leave it")
+  expect tab.is_enabled("Send 1 scout") and tab.count(css(".flown")) == 0
+}
+
+test "a challenge links to the same week" {
+  tab = open_at(:finished)
+  tab.click("Challenge a friend")
+  message = tab.copied() else ""
+  expect message.starts_with("I founded 8 nests") and message.ends_with("/?week=306")
+}
+
+test "a link deals its week once, and then leaves the address" {
+  tab = open_at(:finished)
+  tab.visit("/?week=77")
+  expect tab.is_visible("Week 77") and tab.is_visible("Monday morning")
+  wait(1s)
+  step(tab, "New week")
+  tab.reload()
+  expect not tab.is_visible("Week 77")
+}
+
+test "a link doesn't wipe out a game without asking" {
+  tab = open_at(:wednesday)
+  tab.visit("/?week=306")
+  expect tab.is_enabled("Send 1 scout") and tab.count(css("dialog")) == 0
+  tab.visit("/?week=77")
+  tab.click("Keep playing")
+  expect tab.is_visible("Week 306") and tab.is_visible("Wednesday morning")
+  tab.visit("/?week=soon")
+  expect tab.is_visible("That link doesn’t name a week.") and tab.is_visible("Week 306")
+}
