@@ -1,0 +1,45 @@
+import test_tabs { css, open_tab, wait }
+import ./driver { open_at, open_week, step }
+
+with test_tabs
+
+test "a move can't be made straight after another, as by a double click" {
+  tab = open_at(:monday_evening)
+  tab.click("Next morning")
+  expect tab.is_disabled("Send 3 scouts")
+  wait(2s)
+  expect tab.is_visible("Tuesday morning") and tab.is_enabled("Send 3 scouts")
+}
+
+test "a reload keeps the game, so a move can't be taken back" {
+  tab = open_tab("/")
+  tab.set_frame_rate(4)
+  forecast = tab.texts(css(".forecast li"))
+  step(tab, "Send 1 scout")
+  tab.reload()
+  expect tab.texts(css(".forecast li")) == forecast and tab.is_disabled("Send 1 scout")
+}
+
+test "a second tab follows the first, and drops the cards that it had picked up" {
+  first = open_at(:wednesday_scouted)
+  first.click("All")
+  second = open_tab("/")
+  second.set_frame_rate(4)
+  second.click("Queen 9")
+  step(second, "Launch 9 queens")
+  step(first, "Next morning")
+  expect first.count(css(".queen")) == 3 and first.count(css(".queen[aria-pressed=true]")) == 0
+}
+
+test "a save that's been tampered with still gives a game" {
+  expect open_week(0, "").is_visible("Monday morning")
+  expect open_week(306, `"sleep",{"launch":3}`).count(css(".queen")) == 12
+}
+
+test "the game can be played when nothing can be saved" {
+  tab = open_at(:monday)
+  tab.set_storage_full(true)
+  step(tab, "Send 2 scouts")
+  step(tab, "Stay home today")
+  expect tab.is_visible("Next morning")
+}

@@ -1,0 +1,49 @@
+import test_tabs { css }
+import ../driver { open_at, rows, step }
+import ../week { deal }
+
+with test_tabs
+
+test "the week ends with the standings, and counts once in your record" {
+  tab = open_at(:wednesday_evening)
+  tab.click("See the map")
+  expect tab.is_disabled("Play a new week")
+  tab.reload()
+  expect tab.is_visible("You, Compost and Drain share the garden")
+  expect rows(tab, ".ledger") == [
+    "You 12 3 1 8", "Compost 12 4 0 8", "Drain 11 3 0 8", "Kerb 9 2 0 7", "Sundial 7 2 0 5",
+    "Rockery 10 1 5 4",
+  ]
+  expect tab.texts(css(".record")) == ["Weeks won or shared: 1 of 1"]
+
+  step(tab, "Play a new week")
+  expect tab.is_visible("Monday morning") and tab.count(css(".queen")) == 12
+  expect tab.has_text(css(".conditions"), "40 free sites")
+  expect (tab.stored(:local, "game") else "").contains(`"record":{"played":1,"won":1}`)
+}
+
+test "at the end, every forecast is turned face up" {
+  tab = open_at(:finished)
+  tab.click("See what everyone knew")
+  expect tab.texts(css(".reveal th"))[..4] == ["Colony", "Mon: rain", "Tue: rain", "Wed: fine"]
+  cells = tab.texts(css(".reveal td"))
+  expect cells[..5] == ["You", "10% 2 scouts, a bluff", "10%", "90% 2 scouts 12 flew", "90%"]
+  expect cells[24] == "Rockery" and cells[25].ends_with("1 scout 4 flew")
+  days = deal(306).days
+  expect tab.texts(css(".reveal .hint"))
+    == [0, 1, 2, 3, 4, 5].flat_map(seat => days.map(day => "{day.hints[seat].percent_fine}%"))
+  tab.click("Close")
+  expect tab.count(css(".reveal")) == 0
+}
+
+test "once your hand is empty, you can skip to the map" {
+  tab = open_at(:monday_evening)
+  expect not tab.is_visible("Skip to the map")
+  step(tab, "Next morning")
+  step(tab, "Send 0 scouts")
+  tab.click("All")
+  step(tab, "Launch 12 queens")
+  step(tab, "Skip to the map")
+  expect rows(tab, ".ledger").has("You 12 0 12 0")
+  expect tab.texts(css(".record")) == ["Weeks won or shared: 0 of 1"]
+}
