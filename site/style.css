@@ -13,7 +13,7 @@
   --font-heading: "Iowan Old Style", "Palatino Linotype", Palatino, Georgia, serif;
 }
 
-body { background: var(--soil); color: var(--cream) }
+html, body { background: var(--soil); color: var(--cream) }
 h1, h2, h3 { margin: 0 }
 h2 { font-family: var(--font-heading) }
 b { white-space: nowrap }
@@ -23,7 +23,7 @@ b { white-space: nowrap }
   grid-template: auto auto minmax(0, 1fr) / minmax(0, 1fr);
   gap: 12px;
   max-width: 1560px;
-  height: clamp(760px, 100dvh, 980px);
+  height: clamp(620px, 100dvh, 980px);
   margin-inline: auto;
   padding: 10px 20px 18px;
   background: none;
@@ -86,7 +86,9 @@ dialog.reading h2 { font-size: 1.6rem; color: var(--gold) }
   .masthead :is(small, button span) { display: none }
   main { grid-template: auto / minmax(0, 1fr); gap: 8px }
   .picture { aspect-ratio: 3 / 2; width: 100%; max-height: 70dvh }
-  .panel { gap: 8px; padding: 10px 12px 12px }
+  .panel { gap: 8px; overflow: visible; padding: 10px 12px 12px }
+  .panel .primary { position: sticky; bottom: 8px; z-index: 2 }
+  .ledger :is(th, td) { padding-block: 3px }
   .panel h2 { font-size: 1.15rem }
   .panel header p { margin: 0; font-size: 0.875rem }
 }

@@ -63,3 +63,20 @@ test "the garden is painted, with sky above grass" {
   grass = tab.color_at(css("canvas"), 2.0, box.height * 0.75)
   expect sky.b > sky.r and grass.g > grass.r and grass.g > grass.b
 }
+
+test "every screen fits a phone, and the whole hand can be reached" {
+  tab = open_at(:wednesday)
+  tab.resize(360, 740)
+  for button in ["Send 2 scouts", "Queen 12", "Launch 12 queens", "See the map"] {
+    step(tab, button)
+    expect not tab.overflows_horizontally(css("html"))
+    expect not tab.overflows_horizontally(css(".panel"))
+  }
+}
+
+test "on a small laptop, the launch button shows without scrolling" {
+  tab = open_at(:wednesday_scouted)
+  tab.resize(1366, 650)
+  button = tab.bounding_box("Stay home today")
+  expect button.y + button.height <= 650.0
+}

@@ -9,12 +9,12 @@ pub type Queens = Int where 0 <= it <= hand_size
 pub type Scouts = Int where 0 <= it <= most_scouts
 
 pub table Colony | title: Str | color: Literal | character: Str {
-  you            | "You"      | "#ffc933"      | "Under the doorstep"
+  you            | "You"      | "#ffc933"      | "Under the step"
   kerb           | "Kerb"     | "#ff6b4a"      | "Impatient"
-  compost        | "Compost"  | "#4fdcc0"      | "Follows the crowd"
+  compost        | "Compost"  | "#4fdcc0"      | "Follows crowds"
   rockery        | "Rockery"  | "#6fb1ff"      | "Hedges its bets"
   drain          | "Drain"    | "#c792ff"      | "A known liar"
-  sundial        | "Sundial"  | "#ff9ccb"      | "Trusts its forecast"
+  sundial        | "Sundial"  | "#ff9ccb"      | "Trusts itself"
 }
 
 // A colony's place in every list that has an item for each of them.

@@ -1,7 +1,7 @@
 // The rules, in the player's words.
 import icons { Icon }
 import widgets/shortcuts
-import ../colonies { hand_size, most_scouts, site_count }
+import ../colonies { Colony, hand_size, most_scouts, site_count }
 import ../keys
 import ../week { queens_per_gull }
 import ./sheet { Sheet }
@@ -30,6 +30,11 @@ pub view Help(on.close) {
         "If others fly and you launch fewer queens than you sent scouts, yours are trusted less."
       </Rule>
     </div>
+    <ul class="rivals" aria-label="Your rivals">
+      for rival in Colony.all[1..] {
+        <li><b style.color={rival.color}>{rival.title}</b>{rival.character}</li>
+      }
+    </ul>
     <details class="wide-only">
       <summary>"Keys"</summary>
       <shortcuts.Sheet commands={keys.commands}/>

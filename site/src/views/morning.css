@@ -70,6 +70,12 @@
 @media (max-width: 959px) {
   .step:not(.now) { display: none }
   .step { padding-top: 6px }
-  .hand { grid-template-columns: repeat(12, 1fr); gap: 0; padding-right: 18px }
-  .queen { width: calc(100% + 18px); max-width: 60px; box-shadow: -1px 1px 3px #0008 }
+  .hand { grid-template-columns: repeat(12, minmax(0, 1fr)); gap: 0; padding-right: 18px }
+  .queen :global(.ant) { height: 46px }
+  .queen { width: calc(100% + 18px); max-width: 60px; height: 62px; aspect-ratio: auto; box-shadow: -1px 1px 3px #0008 }
+}
+
+/* A short window has no room for the controls that aren't in use. */
+@media (max-height: 779px) {
+  .step:has(+ .now), .step:not(.now) .primary { display: none }
 }

@@ -8,10 +8,12 @@ import ./ant { Ant }
 pub view Morning() {
   live game = session.game
   live gulls = @game.gulls()
+  live chance = @game.your_forecast()[@game.today].hint.percent_fine
 
   <header>
     <h2>"{day_names[@game.today]} morning"</h2>
     <p class="conditions">
+      "Your forecast is " <b>"{@chance}% fine"</b> ". "
       "{@gulls} gulls will eat up to " <b>"{appetite(@gulls)} queens"</b> ". The lawn has "
       <b>{@game.free_sites().with_noun("free site", "free sites")}</b> "."
     </p>

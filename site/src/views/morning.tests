@@ -8,7 +8,7 @@ test "the first morning shows your forecast, the gulls and a full hand" {
   expect tab.texts(css(".chance"))[..3] == ["10% fine", "10% fine", "90% fine"]
   expect tab.texts(css(".detail"))[..3] == ["6 gulls", "7 gulls", "5 gulls"]
   expect tab.texts(css(".conditions"))
-    == ["6 gulls will eat up to 18 queens. The lawn has 40 free sites."]
+    == ["Your forecast is 10% fine. 6 gulls will eat up to 18 queens. The lawn has 40 free sites."]
   expect tab.count(css(".queen")) == 12 and tab.is_disabled("Stay home today")
 }
 
