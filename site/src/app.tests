@@ -80,3 +80,12 @@ test "on a small laptop, the launch button shows without scrolling" {
   button = tab.bounding_box("Stay home today")
   expect button.y + button.height <= 650.0
 }
+
+test "clicking at random never breaks the page" {
+  set_time_limit(120s)
+  tab = open_at(:wednesday_scouted)
+  for _ in 0..6 {
+    tab.run_random_steps(8)
+    wait(1s)
+  }
+}

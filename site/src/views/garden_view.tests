@@ -1,0 +1,100 @@
+// Reads the canvas back, a pixel at a time.
+import math { tau }
+import test_tabs { BrowserTab, TestColor, css, wait }
+import ../colonies { Colony }
+import ../driver { Progress, open_at, open_week }
+import ../geometry { Point }
+import ../stage { fence_top, home_spot, map_spot, perch_spot, site_spot }
+
+with test_tabs
+
+// `scale` is the screen's pixels to each of the picture's units.
+data Picture { tab: BrowserTab, width: F64, scale: F64 }
+
+// With less motion, the picture holds still.
+fn picture_of(tab: BrowserTab) -> Picture {
+  tab.set_reduced_motion(true)
+  wait(1s)
+  box = tab.bounding_box(css("canvas"))
+  Picture { tab, width: box.width * 600.0 / box.height, scale: box.height / 600.0 }
+}
+
+fn look(progress: Progress) -> Picture { picture_of(open_at(progress)) }
+
+fn Picture.color(self, spot: Point) -> TestColor {
+  @tab.color_at(css("canvas"), spot.x * @scale, spot.y * @scale)
+}
+
+fn Picture.colony_at(self, spot: Point) -> Colony? {
+  color = @color(spot)
+  Colony.all.first_where(it => it.color == "#{color.r.hex(2)}{color.g.hex(2)}{color.b.hex(2)}")
+}
+
+// How many of the spots are in each colony's color.
+fn Picture.census(self, spots: [Point]) -> List<Int> {
+  found = spots.filter_map(spot => @colony_at(spot))
+  Colony.all.map(colony => found.count(it => it == colony))
+}
+
+fn Picture.flags(self) -> List<Int> {
+  @census(List.filled_by(40, site => site_spot(site, @width) + Point { x: 6.0, y: -23.5 }))
+}
+
+test "the map has a marker for each nest, and crowns the winners" {
+  picture = look(:finished)
+  markers = List.filled_by(40, site => map_spot(site, picture.width) + Point { y: 12.5 })
+  expect picture.census(markers) == [8, 7, 8, 4, 8, 5]
+  crowned = Colony.all.filter(colony => {
+    picture.color(home_spot(colony, picture.width) + Point { x: 6.0, y: -19.0 }).b == 0x5e
+  })
+
+  expect crowned == [:you, :compost, :drain]
+}
+
+test "the lawn has a flag for each nest, but not until its queen has landed" {
+  expect look(:wednesday_evening).flags() == [8, 7, 8, 4, 8, 5]
+
+  picture = look(:wednesday_scouted)
+  picture.tab.set_reduced_motion(false)
+  picture.tab.click("Stay home today")
+  wait(4s)
+  expect picture.flags() == [0, 0, 0, 0, 0, 0]
+}
+
+test "the spots under the gulls show whose queens they ate" {
+  picture = look(:wednesday_evening)
+  spots = List.filled_by(15, i => Point {
+    x: perch_spot(i / 3, 5, picture.width).x + 14.0 * F64(i % 3 - 1),
+    y: fence_top + 17.0,
+  })
+
+  expect picture.census(spots) == [3, 2, 4, 1, 3, 2]
+}
+
+test "each colony's scouts are on its slab" {
+  set_time_limit(120s)
+  picture = look(:wednesday_scouted)
+  scouts = Colony.all.map(colony => {
+    // This walks round the scouts' path, and counts the times that it steps onto their color.
+    is_on_scout = List.filled_by(40, i => {
+      angle = tau * F64(i) / 40.0
+      offset = Point { x: 55.0 * angle.cos(), y: 24.0 * angle.sin() }
+      picture.colony_at(home_spot(colony, picture.width) + offset) == colony
+    })
+
+    List.filled_by(40, i => is_on_scout[i] and not is_on_scout[(i + 1) % 40]).count(it => it)
+  })
+
+  expect scouts == [2, 2, 1, 2, 1, 2]
+}
+
+// Monday is wet in week 306, and its Wednesday is fine.
+test "the sky shows the weather in the evening, and never gives it away in the morning" {
+  corner = Point { x: 30.0, y: 590.0 }
+  wet_morning = picture_of(open_week(306, `{"scout":0}`))
+  sky = Point { x: wet_morning.width * 0.5, y: 120.0 }
+  morning_colors = (wet_morning.color(sky), wet_morning.color(corner))
+  fine_morning = look(:wednesday_scouted)
+  expect (fine_morning.color(sky), fine_morning.color(corner)) == morning_colors
+  expect look(:monday_evening).color(corner).r < 150 < look(:wednesday_evening).color(corner).r
+}
