@@ -1,5 +1,5 @@
 // What becomes of the queens that are launched on one day.
-import ./shares { is_rounded_share, share_out }
+import ./shares { is_rounded_share, portion, share_out }
 
 pub type Weather = fine | rain
 
@@ -50,6 +50,8 @@ pub type Flight {
 
 pub fn fly(launched: [Size], sky: Sky, lots: Lots) -> Flight {
   claim result.launched == launched and result.sky == sky
+  claim is_drawn_by_lot(result.eaten, launched, lots.for_birds)
+  claim is_drawn_by_lot(result.settled, subtract(launched, result.eaten), lots.for_sites)
 
   is_fine = sky.weather == :fine
   eaten = take_up_to(if is_fine { sky.appetite } else { 0 }, launched, lots.for_birds)
@@ -58,12 +60,21 @@ pub fn fly(launched: [Size], sky: Sky, lots: Lots) -> Flight {
   Flight { sky, launched, eaten, stranded: subtract(survivors, settled), settled }
 }
 
+// Whether these are the shares that `no_place_is_favored` is about.
+spec fn is_drawn_by_lot(shares: [Size], queens: [Size], lot: Int) -> Bool {
+  total = queens.sum()
+  total == 0
+    or (shares.size == queens.size and every seat in 0..queens.size {
+      shares[seat] == portion(shares.sum(), queens[..seat].sum(), queens[seat], total, lot % total)
+    })
+}
+
 fn take_up_to(limit: Size, queens: [Size], lot: Size) -> List<Size> {
   total: Int = queens.sum()
   share_out(min(limit, total), queens, lot % max(total, 1))
 }
 
-pub fn subtract(whole: [Size], part: [Size]) -> List<Size> {
+fn subtract(whole: [Size], part: [Size]) -> List<Size> {
   require whole.size == part.size and every i in 0..whole.size { part[i] <= whole[i] }
   claim result.size == whole.size and result.sum() == whole.sum() - part.sum()
   claim every i in 0..whole.size { result[i] == whole[i] - part[i] }

@@ -72,6 +72,12 @@ fn Game.allows(self, move: Move) -> Bool {
 fn Game.send_scouts(edit self, yours: Scouts) {
   require @phase == :scouting
 
+  // The rivals send theirs without seeing yours.
+  claim every colony: Colony {
+    @scouts[colony.seat()]
+      == if colony == :you { yours } else { choose_scouts((old self).outlook(colony)) }
+  }
+
   @scouts = Colony.all.map(colony => {
     Scouts(if colony == :you { yours } else { choose_scouts(@outlook(colony)) })
   })
@@ -89,9 +95,16 @@ fn Game.launch(edit self, yours: Queens) {
       == if colony == :you { yours } else { choose_queens((old self).outlook(colony)) }
   }
 
-  claim @diary[@today].flight.sky == (old self).sky()
+  // The flight has today's weather, and today's gulls eat three queens each at most.
+  claim @diary[@today].flight.sky.weather == @week.days[@today].weather
+  claim @diary[@today].flight.eaten.sum() <= 3 * @week.days[@today].gulls
+
+  // Each queen's fate goes into her own colony's tally.
   claim every seat in 0..colony_count {
-    @tallies[seat] == tally_after((old @tallies)[seat], @diary[@today].flight, seat)
+    @tallies[seat].eaten == (old @tallies)[seat].eaten + @diary[@today].flight.eaten[seat]
+      and @tallies[seat].stranded
+        == (old @tallies)[seat].stranded + @diary[@today].flight.stranded[seat]
+      and @tallies[seat].nests == (old @tallies)[seat].nests + @diary[@today].flight.settled[seat]
   }
 
   launched = Colony.all.map(colony => {
