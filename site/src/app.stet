@@ -6,6 +6,7 @@ import widgets/toasts
 import ./keys
 import ./narration { narrate }
 import ./session
+import ./sound
 import ./views/ending { Ending }
 import ./views/evening { Evening }
 import ./views/flying { Flying }
@@ -51,6 +52,9 @@ view Masthead() {
     <small>"Week {session.week_number}"</small>
     <button class="ghost" aria-label="New week" on.click={weeks.ask_for_new_week()}>
       <Icon name={icons.shuffle}/><span>"New week"</span>
+    </button>
+    <button class="ghost" aria-label="Sound" aria-pressed={sound.is_on} on.click={sound.toggle()}>
+      <Icon name={if sound.is_on { icons.volume_2 } else { icons.volume_x }}/><span>"Sound"</span>
     </button>
     <button class="ghost" aria-label="How to play" on.click={@shows_help = true}>
       <Icon name={icons.circle_question_mark}/><span>"How to play"</span>
