@@ -14,7 +14,7 @@ pub Move is Json
 // Where a colony's queens are now.
 pub data Tally { at_home: Queens = hand_size, eaten: Size = 0, stranded: Size = 0, nests: Size = 0 }
 
-// What everyone saw on a day that has been @diary[@today].flight.
+// What everyone saw on a day that has been flown.
 pub data Entry { scouts: List<Scouts>, flight: Flight }
   where scouts.size == colony_count and flight.launched.size == colony_count
 

@@ -35,7 +35,9 @@ const points_to_fly = 100
 pub fn choose_scouts(outlook: Outlook) -> Scouts {
   if outlook.queens == 0 { return 0 }
   if outlook.colony == :drain and outlook.today.hint.percent_fine < 50 { return 3 }
-  scouts_for(keenness(outlook))
+
+  // An honest colony sends no more scouts than it has queens to follow them.
+  min(outlook.queens, scouts_for(keenness(outlook)))
 }
 
 table scouts_for(points: Int) -> Scouts {

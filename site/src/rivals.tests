@@ -20,7 +20,8 @@ test "Drain scouts in force on a day that it expects to be wet, and stays home" 
   expect choose_scouts(outlook) == 3 and choose_queens(outlook) == 0
 }
 
-test "a colony with no queens sends no scouts" {
+test "an honest colony sends no more scouts than it has queens" {
+  expect choose_scouts(Outlook { ..thursday(:kerb, :sunny, 0), queens: 1 }) == 1
   expect choose_scouts(Outlook { ..thursday(:kerb, :sunny, 0), queens: 0 }) == 0
 }
 

@@ -9,6 +9,11 @@ fn week_306(wednesday: Int) -> Game {
 expect verdict(week_306(12)) == "You, Compost and Drain share the garden"
 expect reason_for_ending(week_306(12)) == "Every site is taken."
 expect reason_for_ending(week_306(1)) == "The week is over."
+
+expect reason_for_ending(finished_game(1, [
+  (2, 0), (0, 0), (0, 0), (2, 12), (0, 0), (0, 0), (0, 0),
+])) == "Every queen has flown."
+
 expect verdict(Game(deal(306))) == "Nobody founded a nest"
 
 test "the verdict names whoever is alone at the top" (number: WeekNumber, plans: Plans) {

@@ -66,13 +66,8 @@ pub fn paint_lawn(brush: Brush, light: Light) {
   for i in 0..across(brush, 26.0) {
     x = (F64(i) + scatter(i, 14)) * 26.0
     radius = mix(8.0, 19.0, scatter(i, 15))
-    brush.oval(
-      light.on(if i % 2 == 0 { 0x4a8350 } else { 0x5d9655 }),
-      x,
-      lawn_top - 5.0,
-      21.0,
-      radius,
-    )
+    leaves = light.on(if i % 2 == 0 { 0x4a8350 } else { 0x5d9655 })
+    brush.oval(leaves, x, lawn_top - 5.0, 21.0, radius)
     bloom = light.on(if i % 3 == 0 { 0xfff6e0 } else { 0xf2b8c6 })
     brush.dot(bloom, x + 4.0, lawn_top - radius, 2.4)
   }
