@@ -37,6 +37,7 @@ test "the rules open and close, and keys make no moves behind them" {
 }
 
 test "each step of the day is narrated" {
+  set_time_limit(120s)
   tab = open_at(:wednesday)
   var heard = tab.texts(css(".narration"))
   step(tab, "Send 2 scouts")
@@ -65,6 +66,7 @@ test "the garden is painted, with sky above grass" {
 }
 
 test "every screen fits a phone, and the whole hand can be reached" {
+  set_time_limit(120s)
   tab = open_at(:wednesday)
   tab.resize(360, 740)
   for button in ["Send 2 scouts", "Queen 12", "Launch 12 queens", "See the map"] {

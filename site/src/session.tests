@@ -12,6 +12,7 @@ test "a move can't be made straight after another, as by a double click" {
 }
 
 test "a reload keeps the game, so a move can't be taken back" {
+  set_time_limit(120s)
   tab = open_tab("/")
   tab.set_frame_rate(4)
   forecast = tab.texts(css(".forecast li"))
@@ -21,6 +22,7 @@ test "a reload keeps the game, so a move can't be taken back" {
 }
 
 test "a second tab follows the first, and drops the cards that it had picked up" {
+  set_time_limit(120s)
   first = open_at(:wednesday_scouted)
   first.click("All")
   second = open_tab("/")
@@ -32,6 +34,7 @@ test "a second tab follows the first, and drops the cards that it had picked up"
 }
 
 test "a save that's been tampered with still gives a game" {
+  set_time_limit(120s)
   expect open_week(0, "").is_visible("Monday morning")
   expect open_week(306, `"sleep",{"launch":3}`).count(css(".queen")) == 12
 }

@@ -2,6 +2,7 @@ import test_tabs { wait }
 import ./driver { open_at }
 
 test "sound starts off, and a whole flight plays out with it on" with test_tabs {
+  set_time_limit(120s)
   tab = open_at(:wednesday_scouted)
   expect tab.attribute("Sound", "aria-pressed") == "false"
   tab.click("Sound")

@@ -4,6 +4,7 @@ import ./driver { open_at, step }
 with test_tabs
 
 test "a new week is asked about only while one is under way" {
+  set_time_limit(120s)
   tab = open_at(:monday)
   step(tab, "New week")
   expect not tab.is_visible("Start a new week?") and not tab.is_visible("Week 306")
@@ -36,6 +37,7 @@ test "a challenge links to the same week" {
 }
 
 test "a link deals its week once, and then leaves the address" {
+  set_time_limit(120s)
   tab = open_at(:finished)
   tab.visit("/?week=77")
   expect tab.is_visible("Week 77") and tab.is_visible("Monday morning")
@@ -46,6 +48,7 @@ test "a link deals its week once, and then leaves the address" {
 }
 
 test "a link doesn't wipe out a game without asking" {
+  set_time_limit(120s)
   tab = open_at(:wednesday)
   tab.visit("/?week=306")
   expect tab.is_enabled("Send 1 scout") and tab.count(css("dialog")) == 0

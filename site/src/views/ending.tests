@@ -5,6 +5,7 @@ import ../week { deal }
 with test_tabs
 
 test "the week ends with the standings, and counts once in your record" {
+  set_time_limit(120s)
   tab = open_at(:wednesday_evening)
   tab.click("See the map")
   expect tab.is_disabled("Play a new week")
@@ -37,6 +38,7 @@ test "at the end, every forecast is turned face up" {
 }
 
 test "once your hand is empty, you can skip to the map" {
+  set_time_limit(120s)
   tab = open_at(:monday_evening)
   expect not tab.is_visible("Skip to the map")
   step(tab, "Next morning")

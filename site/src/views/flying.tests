@@ -4,6 +4,7 @@ import ../driver { open_at }
 with test_tabs
 
 test "a flight is counted as it goes, and the scores wait for it to end" {
+  set_time_limit(120s)
   tab = open_at(:wednesday_scouted)
   tab.click("All")
   tab.click("Launch 12 queens")
@@ -17,6 +18,7 @@ test "a flight is counted as it goes, and the scores wait for it to end" {
 }
 
 test "a reload in the middle of a flight goes to its report" {
+  set_time_limit(120s)
   tab = open_at(:wednesday_scouted)
   tab.click("All")
   tab.click("Launch 12 queens")

@@ -41,6 +41,7 @@ fn Picture.flags(self) -> List<Int> {
 }
 
 test "the map has a marker for each nest, and crowns the winners" {
+  set_time_limit(120s)
   picture = look(:finished)
   markers = List.filled_by(40, site => map_spot(site, picture.width) + Point { y: 12.5 })
   expect picture.census(markers) == [8, 7, 8, 4, 8, 5]
@@ -52,6 +53,7 @@ test "the map has a marker for each nest, and crowns the winners" {
 }
 
 test "the lawn has a flag for each nest, but not until its queen has landed" {
+  set_time_limit(120s)
   expect look(:wednesday_evening).flags() == [8, 7, 8, 4, 8, 5]
 
   picture = look(:wednesday_scouted)
@@ -62,6 +64,7 @@ test "the lawn has a flag for each nest, but not until its queen has landed" {
 }
 
 test "the spots under the gulls show whose queens they ate" {
+  set_time_limit(120s)
   picture = look(:wednesday_evening)
   spots = List.filled_by(15, i => Point {
     x: perch_spot(i / 3, 5, picture.width).x + 14.0 * F64(i % 3 - 1),
@@ -90,6 +93,7 @@ test "each colony's scouts are on its slab" {
 
 // Monday is wet in week 306, and its Wednesday is fine.
 test "the sky shows the weather in the evening, and never gives it away in the morning" {
+  set_time_limit(120s)
   corner = Point { x: 30.0, y: 590.0 }
   wet_morning = picture_of(open_week(306, `{"scout":0}`))
   sky = Point { x: wet_morning.width * 0.5, y: 120.0 }

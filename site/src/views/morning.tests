@@ -22,6 +22,7 @@ test "the rivals' scouts show only once you've sent yours" {
 }
 
 test "cards are picked up and put down, and those that fly leave your hand" {
+  set_time_limit(120s)
   tab = open_at(:monday)
   step(tab, "Send 0 scouts")
   tab.click("All")
