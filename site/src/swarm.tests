@@ -1,18 +1,10 @@
-import ./helpers { Plans, finished_game }
+import ./helpers { Plans, evenings }
 import ./week { WeekNumber }
 
 const width = 900.0
 
 fn flights_and_films(number: WeekNumber, plans: Plans) -> List<(Flight, Swarm)> {
-  game = finished_game(number, plans)
-  nests = place_nests(game.diary)
-  List.filled_by(game.diary.size, day => {
-    flight = game.diary[day].flight
-    (
-      flight,
-      choreograph(flight, game.your_forecast()[day].gulls, nests.filter(nest => nest.day == day)),
-    )
-  })
+  evenings(number, plans).map(game => (game.diary[game.today].flight, Swarm(game)))
 }
 
 test "the film shows each launched queen once, meeting her fate" (

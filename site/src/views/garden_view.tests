@@ -63,15 +63,24 @@ test "the lawn has a flag for each nest, but not until its queen has landed" {
   expect picture.flags() == [0, 0, 0, 0, 0, 0]
 }
 
-test "the spots under the gulls show whose queens they ate" {
-  set_time_limit(120s)
-  picture = look(:wednesday_evening)
-  spots = List.filled_by(15, i => Point {
-    x: perch_spot(i / 3, 5, picture.width).x + 14.0 * F64(i % 3 - 1),
+fn Picture.meals(self) -> List<Int> {
+  @census(List.filled_by(15, i => Point {
+    x: perch_spot(i / 3, 5, @width).x + 14.0 * F64(i % 3 - 1),
     y: fence_top + 17.0,
-  })
+  }))
+}
 
-  expect picture.census(spots) == [3, 2, 4, 1, 3, 2]
+test "the spots under the gulls show whose queens they've eaten so far" {
+  set_time_limit(120s)
+  expect look(:wednesday_evening).meals() == [3, 2, 4, 1, 3, 2]
+
+  // After three and three-quarter seconds, each of the five gulls has made its first catch.
+  picture = look(:wednesday_scouted)
+  picture.tab.set_reduced_motion(false)
+  picture.tab.click("All")
+  picture.tab.click("Launch 12 queens")
+  wait(3800ms)
+  expect picture.meals() == [1, 1, 1, 1, 1, 0]
 }
 
 test "each colony's scouts are on its slab" {

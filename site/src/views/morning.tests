@@ -1,5 +1,5 @@
 import test_tabs { css }
-import ../driver { open_at, step }
+import ../driver { open_at, open_week, step }
 
 with test_tabs
 
@@ -45,4 +45,13 @@ test "the odds follow the cards that are picked up" {
   expect tab.texts(css(".odds dd")) == ["0.0 nests", "7.5 nests", "7.1 nests"]
   tab.click("Queen 6")
   expect tab.texts(css(".odds dd")) == ["0.0 nests", "3.4 nests", "3.9 nests"]
+}
+
+// In week 3, the rivals launch 36 queens on Wednesday and settle 24. Thursday's gulls eat 15.
+test "the odds allow for the sites that are already taken" {
+  quiet_day = `{"scout":0},{"launch":0},"sleep"`
+  monday = `{"scout":2},{"launch":0},"sleep"`
+  tab = open_week(3, [monday, quiet_day, quiet_day, `{"scout":2}`].join(","))
+  expect tab.has_text(css(".conditions"), "The lawn has 16 free sites.")
+  expect tab.texts(css(".odds dd")) == ["0.0 nests", "4.5 nests", "5.3 nests"]
 }
