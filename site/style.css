@@ -58,6 +58,7 @@ main { display: grid; grid-template: minmax(0, 1fr) / minmax(0, 1fr) 380px; gap:
 .panel header p { margin-top: 4px }
 .panel .primary { flex: none; min-height: 44px; margin-top: auto; font-size: 1rem; font-weight: 700 }
 
+.panel .primary:disabled { background: var(--seam); color: var(--faint) }
 .panel .quiet { flex: none; min-height: 38px; border: 1px solid var(--seam); background: none }
 .panel .quiet:hover { background: var(--seam) }
 .panel .eyebrow { margin: 0; font-size: 0.8rem; font-weight: 700; color: var(--gold) }
@@ -69,6 +70,7 @@ main { display: grid; grid-template: minmax(0, 1fr) / minmax(0, 1fr) 380px; gap:
 .reveal td { vertical-align: top }
 
 dialog { border: 1px solid var(--seam); background: var(--soil-light); color: var(--cream) }
+dialog.confirm h2 { margin-bottom: 16px }
 dialog.reading { width: min(900px, 100vw - 16px); max-width: none }
 dialog.reading > header { display: flex; align-items: center; justify-content: space-between }
 dialog.reading h2 { font-size: 1.6rem; color: var(--gold) }

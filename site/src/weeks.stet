@@ -11,7 +11,7 @@ fn may_leave(question: Str) -> Bool {
   await dialog.confirm(
     question,
     detail: "The week that you’re playing will be lost.",
-    accept: "Leave it",
+    accept: "Abandon it",
     decline: "Keep playing",
   )
 }

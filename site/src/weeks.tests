@@ -16,7 +16,7 @@ test "a new week is asked about only while one is under way" {
   tab.click("Keep playing")
   expect tab.is_visible("Launch 12 queens")
   tab.click("New week")
-  step(tab, "Leave it")
+  step(tab, "Abandon it")
   expect tab.is_enabled("Send 1 scout") and tab.count(css(".queen[aria-pressed=true]")) == 0
 }
 
@@ -25,7 +25,7 @@ test "a new week can be started in the middle of a flight" {
   tab.click("Stay home today")
   wait(1s)
   tab.click("New week")
-  step(tab, "Leave it")
+  step(tab, "Abandon it")
   expect tab.is_enabled("Send 1 scout") and tab.count(css(".flown")) == 0
 }
 

@@ -47,7 +47,7 @@ pub view HintIcon(hint: Hint) {
   </span>
 }
 
-pub view WeatherIcon(weather: Weather) {
+view WeatherIcon(weather: Weather) {
   <span class="weather {weather.name}">
     <Icon name={if weather == :fine { icons.sun } else { icons.cloud_rain }}/>
   </span>

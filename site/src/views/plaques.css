@@ -24,7 +24,7 @@ p { min-height: 1lh; margin: 0; font-size: 0.85rem; white-space: nowrap; color: 
 .scouts { font-weight: 700; color: inherit }
 .bluffs { font-style: italic; color: var(--faint) }
 
-@media (max-width: 1199px) {
+@media (max-width: 1269px) {
   li { grid-template-columns: 1fr; justify-items: center; padding: 4px 0 }
 }
 
