@@ -48,7 +48,12 @@ pub fn Game.new(take week: Week) -> Game {
 
 // Returns false if the move isn't allowed now.
 pub fn Game.play(edit self, move: Move) -> Bool {
-  claim result == (old self).allows(move)
+  claim if move is :scout(_) { result == (old @phase == :scouting) }
+  claim if move is :launch(count) {
+    result == (old @phase == :launching and count <= (old @tallies)[0].at_home)
+  }
+
+  claim if move is :sleep { result == (old @phase == :evening) }
   claim result or identical(self, old self)
 
   if not @allows(move) { return false }
