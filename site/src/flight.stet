@@ -50,8 +50,7 @@ pub type Flight {
 
 pub fn fly(launched: [Size], sky: Sky, lots: Lots) -> Flight {
   claim result.launched == launched and result.sky == sky
-  claim is_drawn_by_lot(result.eaten, launched, lots.for_birds)
-  claim is_drawn_by_lot(result.settled, subtract(launched, result.eaten), lots.for_sites)
+  claim is_drawn_by(result, lots)
 
   is_fine = sky.weather == :fine
   eaten = take_up_to(if is_fine { sky.appetite } else { 0 }, launched, lots.for_birds)
@@ -60,13 +59,24 @@ pub fn fly(launched: [Size], sky: Sky, lots: Lots) -> Flight {
   Flight { sky, launched, eaten, stranded: subtract(survivors, settled), settled }
 }
 
-// Whether these are the shares that `no_place_is_favored` is about.
-spec fn is_drawn_by_lot(shares: [Size], queens: [Size], lot: Int) -> Bool {
-  total = queens.sum()
-  total == 0
-    or (shares.size == queens.size and every seat in 0..queens.size {
-      shares[seat] == portion(shares.sum(), queens[..seat].sum(), queens[seat], total, lot % total)
-    })
+// Whether the birds' lot shared out this flight's losses, and the sites' lot its nests. These are
+// the shares that `no_place_is_favored` is about.
+pub spec fn is_drawn_by(flight: Flight, lots: Lots) -> Bool {
+  (launched, eaten, settled) = (flight.launched, flight.eaten, flight.settled)
+  (flew, survived) = (launched.sum(), launched.sum() - eaten.sum())
+  every seat in 0..launched.size {
+    ahead = launched[..seat].sum()
+    (flew == 0
+        or eaten[seat] == portion(eaten.sum(), ahead, launched[seat], flew, lots.for_birds % flew))
+      and (survived == 0
+        or settled[seat] == portion(
+          settled.sum(),
+          ahead - eaten[..seat].sum(),
+          launched[seat] - eaten[seat],
+          survived,
+          lots.for_sites % survived,
+        ))
+  }
 }
 
 fn take_up_to(limit: Size, queens: [Size], lot: Size) -> List<Size> {
@@ -78,6 +88,7 @@ fn subtract(whole: [Size], part: [Size]) -> List<Size> {
   require whole.size == part.size and every i in 0..whole.size { part[i] <= whole[i] }
   claim result.size == whole.size and result.sum() == whole.sum() - part.sum()
   claim every i in 0..whole.size { result[i] == whole[i] - part[i] }
+  claim every i in 0..whole.size { result[..i].sum() == whole[..i].sum() - part[..i].sum() }
 
   var rest = List<Size>()
   for i, count in whole { rest.push(count - part[i]) }

@@ -1,7 +1,7 @@
 // A week in play. Each day the scouts go out together, then the queens do, and then night falls.
 import json { Json }
 import ./colonies { Colony, Queens, Scouts, colony_count, hand_size, site_count }
-import ./flight { Flight, Sky, fly }
+import ./flight { Flight, Sky, fly, is_drawn_by }
 import ./rivals { Neighbor, Outlook, Prospect, choose_queens, choose_scouts }
 import ./week { Gulls, Week, appetite, day_count }
 
@@ -34,6 +34,15 @@ pub type Game {
     tally.at_home + tally.eaten + tally.stranded + tally.nests == hand_size
   }
   claim @tallies.sum(tally => tally.nests) <= site_count
+  claim @tallies.sum(tally => tally.nests) == nests_in(@diary)
+  // Each flight had its own day's weather and lots, three queens' appetite for each of that day's
+  // gulls, and all the sites that the days before it had left.
+  claim every day, entry in @diary { entry.flight.sky.weather == @week.days[day].weather }
+  claim every day, entry in @diary { is_drawn_by(entry.flight, @week.days[day].lots) }
+  claim every day, entry in @diary { entry.flight.sky.appetite == 3 * @week.days[day].gulls }
+  claim every day, entry in @diary { entry.flight.sky.free_sites == 40 - nests_in(@diary[..day]) }
+
+spec fn nests_in(diary: [Entry]) -> Int { diary.sum(entry => entry.flight.settled.sum()) }
 
 pub fn Game.new(take week: Week) -> Game {
   Game {
