@@ -33,6 +33,15 @@ pub type Game {
   claim every tally in @tallies {
     tally.at_home + tally.eaten + tally.stranded + tally.nests == hand_size
   }
+  // A colony's tally is just what the diary says became of its queens.
+  claim every seat, tally in @tallies {
+    tally.at_home == 12 - @diary.sum(it => it.flight.launched[seat])
+  }
+  claim every seat, tally in @tallies { tally.eaten == @diary.sum(it => it.flight.eaten[seat]) }
+  claim every seat, tally in @tallies {
+    tally.stranded == @diary.sum(it => it.flight.stranded[seat])
+  }
+  claim every seat, tally in @tallies { tally.nests == @diary.sum(it => it.flight.settled[seat]) }
   claim @tallies.sum(tally => tally.nests) <= site_count
   claim @tallies.sum(tally => tally.nests) == nests_in(@diary)
   // Each flight had its own day's weather and lots, three queens' appetite for each of that day's
@@ -41,10 +50,14 @@ pub type Game {
   claim every day, entry in @diary { is_drawn_by(entry.flight, @week.days[day].lots) }
   claim every day, entry in @diary { entry.flight.sky.appetite == 3 * @week.days[day].gulls }
   claim every day, entry in @diary { entry.flight.sky.free_sites == 40 - nests_in(@diary[..day]) }
+  // No move deals another week, or rewrites a day that has been flown.
+  claim every method { @week == old @week and @diary.starts_with(old @diary) }
 
 spec fn nests_in(diary: [Entry]) -> Int { diary.sum(entry => entry.flight.settled.sum()) }
 
 pub fn Game.new(take week: Week) -> Game {
+  claim result.week == week and result.today == 0 and result.phase == :scouting
+
   Game {
     week,
     phase: :scouting,
