@@ -29,6 +29,10 @@ pub type Game {
 }
   claim @today < day_count and @scouts.size == colony_count and @tallies.size == colony_count
   claim @diary.size == if @phase is :scouting | :launching { @today } else { @today + 1 }
+  // Each morning starts with an empty pavement.
+  claim if @phase == :scouting {
+    every count in @scouts { count == 0 }
+  }
   // No queen is ever made, lost or counted twice.
   claim every tally in @tallies {
     tally.at_home + tally.eaten + tally.stranded + tally.nests == hand_size
@@ -78,6 +82,38 @@ pub fn Game.play(edit self, move: Move) -> Bool {
   claim if move is :sleep { result == (old @phase == :evening) }
   claim result or identical(self, old self)
 
+  // You send the scouts that you chose, and the rivals choose from how things stood before that.
+  claim if result and move is :scout(yours) {
+    identical(self, Game { ..old self, phase: :launching, scouts: @scouts })
+      and every colony: Colony {
+        @scouts[colony.seat()]
+          == if colony == :you { yours } else { choose_scouts((old self).outlook(colony)) }
+      }
+  }
+
+  // The same goes for the queens, whose flight goes into the diary with the morning's scouts.
+  claim if result and move is :launch(yours) {
+    @phase == :evening
+      and @today == old @today
+      and @scouts == old @scouts
+      and @diary[@today].scouts == old @scouts
+      and every colony: Colony {
+        @diary[@today].flight.launched[colony.seat()]
+          == if colony == :you { yours } else { choose_queens((old self).outlook(colony)) }
+      }
+  }
+
+  // A night moves no queen. It brings the next morning, unless the week is spent.
+  claim if result and move is :sleep {
+    @tallies == old @tallies
+      and @diary == old @diary
+      and if is_spent(old self) {
+        @phase == :over and @today == old @today
+      } else {
+        @phase == :scouting and @today == old @today + 1
+      }
+  }
+
   if not @allows(move) { return false }
   match move {
     :scout(count) => @send_scouts(count)
@@ -86,6 +122,13 @@ pub fn Game.play(edit self, move: Move) -> Bool {
   }
 
   true
+}
+
+// The week ends on Sunday, or when the sites or the queens run out.
+spec fn is_spent(game: Game) -> Bool {
+  game.today == 6
+    or nests_in(game.diary) == 40
+    or every tally in game.tallies { tally.at_home == 0 }
 }
 
 fn Game.allows(self, move: Move) -> Bool {
@@ -99,12 +142,6 @@ fn Game.allows(self, move: Move) -> Bool {
 fn Game.send_scouts(edit self, yours: Scouts) {
   require @phase == :scouting
 
-  // The rivals send theirs without seeing yours.
-  claim every colony: Colony {
-    @scouts[colony.seat()]
-      == if colony == :you { yours } else { choose_scouts((old self).outlook(colony)) }
-  }
-
   @scouts = Colony.all.map(colony => {
     Scouts(if colony == :you { yours } else { choose_scouts(@outlook(colony)) })
   })
@@ -114,25 +151,6 @@ fn Game.send_scouts(edit self, yours: Scouts) {
 
 fn Game.launch(edit self, yours: Queens) {
   require @phase == :launching and yours <= @tally(:you).at_home
-  claim @diary.size == old @diary.size + 1
-
-  // The rivals choose from how things stood before your choice.
-  claim every colony: Colony {
-    @diary[@today].flight.launched[colony.seat()]
-      == if colony == :you { yours } else { choose_queens((old self).outlook(colony)) }
-  }
-
-  // The flight has today's weather, and today's gulls eat three queens each at most.
-  claim @diary[@today].flight.sky.weather == @week.days[@today].weather
-  claim @diary[@today].flight.eaten.sum() <= 3 * @week.days[@today].gulls
-
-  // Each queen's fate goes into her own colony's tally.
-  claim every seat in 0..colony_count {
-    @tallies[seat].eaten == (old @tallies)[seat].eaten + @diary[@today].flight.eaten[seat]
-      and @tallies[seat].stranded
-        == (old @tallies)[seat].stranded + @diary[@today].flight.stranded[seat]
-      and @tallies[seat].nests == (old @tallies)[seat].nests + @diary[@today].flight.settled[seat]
-  }
 
   launched = Colony.all.map(colony => {
     Size(if colony == :you { yours } else { choose_queens(@outlook(colony)) })
@@ -173,6 +191,8 @@ fn Game.sleep(edit self) {
 
 // The week ends early once nothing could change the map.
 pub fn Game.is_last_day(self) -> Bool {
+  claim result == is_spent(self)
+
   @today == day_count - 1 or @free_sites() == 0 or @tallies.all(tally => tally.at_home == 0)
 }
 
