@@ -18,4 +18,9 @@ pub table Colony | title: Str | color: Literal | character: Str {
 }
 
 // A colony's place in every list that has an item for each of them.
-pub fn Colony.seat(self) -> Int { Int(self) }
+pub fn Colony.seat(self) -> Int {
+  // Nearly every other claim takes it for granted that the six colonies fill the six seats.
+  claim Colony.all.size == colony_count and Colony.all[result] == self
+
+  Int(self)
+}

@@ -103,6 +103,12 @@ pub fn Game.play(edit self, move: Move) -> Bool {
       }
   }
 
+  // They fly into the gulls and the free sites that you were shown.
+  claim if result and move is :launch(_) {
+    @diary[@today].flight.sky.appetite == 3 * (old self).gulls()
+      and @diary[@today].flight.sky.free_sites == (old self).free_sites()
+  }
+
   // A night moves no queen. It brings the next morning, unless the week is spent.
   claim if result and move is :sleep {
     @tallies == old @tallies
@@ -196,27 +202,60 @@ pub fn Game.is_last_day(self) -> Bool {
   @today == day_count - 1 or @free_sites() == 0 or @tallies.all(tally => tally.at_home == 0)
 }
 
-pub fn Game.tally(self, colony: Colony) -> Tally { @tallies[colony.seat()] }
+pub fn Game.tally(self, colony: Colony) -> Tally {
+  claim result.nests == @diary.sum(entry => entry.flight.settled[colony.seat()])
+
+  @tallies[colony.seat()]
+}
 
 pub fn Game.gulls(self) -> Gulls { @week.days[@today].gulls }
 
-pub fn Game.free_sites(self) -> Size { site_count - @tallies.sum(tally => tally.nests) }
+pub fn Game.free_sites(self) -> Size {
+  claim result == 40 - nests_in(@diary)
+
+  site_count - @tallies.sum(tally => tally.nests)
+}
 
 // A colony's own view of each day of the week.
 fn Game.forecast(self, colony: Colony) -> List<Prospect> {
   @week.days.map(day => Prospect { hint: day.hints[colony.seat()], gulls: day.gulls })
 }
 
-pub fn Game.your_forecast(self) -> List<Prospect> { @forecast(:you) }
+// Whether these are the colony's own hints, with the gulls, for `first_day` and every day after it.
+spec fn is_own_forecast(seen: [Prospect], week: Week, colony: Colony, first_day: Int) -> Bool {
+  seen.size == day_count - first_day and every day in first_day..day_count {
+    seen[day - first_day].hint == week.days[day].hints[colony.seat()]
+      and seen[day - first_day].gulls == week.days[day].gulls
+  }
+}
+
+pub fn Game.your_forecast(self) -> List<Prospect> {
+  claim is_own_forecast(result, @week, :you, 0)
+
+  @forecast(:you)
+}
 
 // Everyone's forecasts are turned face up when the game is over.
 pub fn Game.revealed_week(self) -> Week? {
   claim (result is none) == (@phase != :over)
+  claim if result is some(week) { week == @week }
 
   if @phase == :over { @week } else { none }
 }
 
 fn Game.outlook(self, colony: Colony) -> Outlook {
+  // `rivals_cannot_peek` says that a rival knows no more than it should, and these say no less.
+  claim result.colony == colony and result.queens == @tallies[colony.seat()].at_home
+  claim is_own_forecast([result.today] + result.days_ahead, @week, colony, @today)
+  claim result.neighbors.size == colony_count - 1
+  claim every other: Colony {
+    if other.seat() < colony.seat() { result.neighbors[other.seat()] == @neighbor(other) }
+  }
+
+  claim every other: Colony {
+    if other.seat() > colony.seat() { result.neighbors[other.seat() - 1] == @neighbor(other) }
+  }
+
   forecast = @forecast(colony)
   Outlook {
     colony,
@@ -228,6 +267,10 @@ fn Game.outlook(self, colony: Colony) -> Outlook {
 }
 
 pub fn Game.neighbor(self, colony: Colony) -> Neighbor {
+  spec seat = colony.seat()
+  claim result.queens == @tallies[seat].at_home and result.scouts == @scouts[seat]
+  claim result.bluffs == @diary.count(entry => entry.is_bluff(colony))
+
   Neighbor {
     queens: @tally(colony).at_home,
     scouts: @scouts[colony.seat()],
@@ -237,6 +280,10 @@ pub fn Game.neighbor(self, colony: Colony) -> Neighbor {
 
 // A colony is caught bluffing if others fly, and it launches fewer queens than it sent scouts.
 pub fn Entry.is_bluff(self, colony: Colony) -> Bool {
+  claim result
+    == (@flight.launched[colony.seat()] < @scouts[colony.seat()]
+      and any other: Colony { other != colony and @flight.launched[other.seat()] > 0 })
+
   launched = @flight.launched[colony.seat()]
   launched < @scouts[colony.seat()] and @flight.launched.sum() > launched
 }

@@ -33,6 +33,8 @@ table temper(colony: Colony) -> Temper {
 const points_to_fly = 100
 
 pub fn choose_scouts(outlook: Outlook) -> Scouts {
+  claim outlook.colony == :drain or result <= outlook.queens
+
   if outlook.queens == 0 { return 0 }
   if outlook.colony == :drain and outlook.today.hint.percent_fine < 50 { return 3 }
 
@@ -49,6 +51,7 @@ table scouts_for(points: Int) -> Scouts {
 
 pub fn choose_queens(outlook: Outlook) -> Queens {
   claim result <= outlook.queens
+  claim if outlook.days_ahead.is_empty() { result == outlook.queens }
 
   // A queen that's still at home on Sunday night founds nothing.
   if outlook.days_ahead.is_empty() { return outlook.queens }

@@ -47,3 +47,25 @@ test "more scouts, or a better forecast, never make a rival launch fewer" (colon
 test "on Sunday every queen goes" (colony: Colony, hint: Hint) {
   expect choose_queens(Outlook { ..thursday(colony, hint, 0), days_ahead: [] }) == 12
 }
+
+test "a colony's scouts count for a half after one bluff, a third after two, and so on" {
+  believed = List.filled_by(4, bluffs => {
+    believed_scouts([Neighbor { queens: 12, scouts: 3, bluffs }], 20)
+  })
+
+  expect believed == [60, 30, 20, 15]
+}
+
+test "a colony's scouts count for less as its queens run out" {
+  believed =
+    [12, 6, 0].map(queens => believed_scouts([Neighbor { queens, scouts: 3, bluffs: 0 }], 20))
+  expect believed == [60, 45, 30]
+}
+
+test "more gulls, or better days to come, make a rival launch fewer" {
+  outlook = thursday(:kerb, :bright, 1)
+  expect choose_queens(outlook) == 9
+  expect choose_queens(Outlook { ..outlook, today: Prospect { hint: :bright, gulls: 7 } }) == 7
+  sunny = Prospect { hint: :sunny, gulls: 5 }
+  expect choose_queens(Outlook { ..outlook, days_ahead: [sunny, sunny, sunny] }) == 7
+}
