@@ -1,5 +1,5 @@
 // What becomes of the queens that are launched on one day.
-import ./shares { is_rounded_share, portion, share_out }
+import ./shares { is_rounded_share, most_members, portion, share_out }
 
 pub type Weather = fine | rain
 
@@ -49,6 +49,7 @@ pub type Flight {
   }
 
 pub fn fly(launched: [Size], sky: Sky, lots: Lots) -> Flight {
+  proved require launched.sum() <= most_members
   claim result.launched == launched and result.sky == sky
   claim is_drawn_by(result, lots)
 
@@ -80,6 +81,8 @@ pub spec fn is_drawn_by(flight: Flight, lots: Lots) -> Bool {
 }
 
 fn take_up_to(limit: Size, queens: [Size], lot: Size) -> List<Size> {
+  proved require queens.sum() <= most_members
+
   total: Int = queens.sum()
   share_out(min(limit, total), queens, lot % max(total, 1))
 }

@@ -81,6 +81,8 @@ pub fn Game.play(edit self, move: Move) -> Bool {
 
   claim if move is :sleep { result == (old @phase == :evening) }
   claim result or identical(self, old self)
+  claim never panics
+  claim terminates
 
   // You send the scouts that you chose, and the rivals choose from how things stood before that.
   claim if result and move is :scout(yours) {
@@ -174,6 +176,9 @@ fn Game.sky(self) -> Sky {
 }
 
 fn tally_after(tally: Tally, flight: Flight, seat: Int) -> Tally {
+  require 0 <= seat < flight.launched.size and flight.launched[seat] <= tally.at_home
+  require tally.at_home + tally.eaten + tally.stranded + tally.nests == hand_size
+
   Tally {
     at_home: tally.at_home - flight.launched[seat],
     eaten: tally.eaten + flight.eaten[seat],
@@ -212,6 +217,7 @@ pub fn Game.gulls(self) -> Gulls { @week.days[@today].gulls }
 
 pub fn Game.free_sites(self) -> Size {
   claim result == 40 - nests_in(@diary)
+  claim never panics
 
   site_count - @tallies.sum(tally => tally.nests)
 }

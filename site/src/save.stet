@@ -12,6 +12,9 @@ pub Save is Json
 
 // A move that's out of turn can only come from a save that was edited, and is passed over.
 pub fn Save.replay(self) -> Game {
+  claim never panics except [week.deal_hint]
+  claim terminates
+
   var game = Game(deal(@week))
   for move in @moves { _ = game.play(move) }
   game

@@ -4,10 +4,15 @@
 // along it. Each group gets one thing for each tooth that falls on it. A lot decides how far along
 // the comb is slid, so the rounding favors nobody, wherever they stand.
 
+// With no more members than this, a product of two counts can't overflow.
+pub const most_members = 1 << 31
+
 // Shares `amount` among the groups. The lot is drawn from 0 up to the number of members.
 pub fn share_out(amount: Int, sizes: [Size], lot: Int) -> List<Size> {
   spec total = sizes.sum()
+  proved require sizes.sum() <= most_members
   require 0 <= amount <= sizes.sum() and 0 <= lot < max(sizes.sum(), 1)
+  claim never panics
   claim result.size == sizes.size and result.sum() == amount
   claim every i in 0..sizes.size { result[i] <= sizes[i] }
   claim every i in 0..sizes.size {
@@ -28,6 +33,8 @@ pub fn share_out(amount: Int, sizes: [Size], lot: Int) -> List<Size> {
 
     invariant every i in 0..at { shares[i] <= sizes[i] }
 
+    prove 0 <= ahead + size <= most_members and 0 <= amount <= most_members
+    prove 0 <= (ahead + size) * amount <= most_members * most_members
     share = ((ahead + size) * amount + lot) / members - (ahead * amount + lot) / members
     prove is_rounded_share(share, amount, size, members)
     prove share <= size

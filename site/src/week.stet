@@ -30,19 +30,32 @@ pub fn appetite(gulls: Gulls) -> Size { gulls * queens_per_gull }
 
 // The same number always deals the same week.
 pub fn deal(number: WeekNumber) -> Week {
+  claim result.number == number
+  claim 3 <= result.days.count(day => day.weather == :fine) <= 4
+
   var rng = random.new(number)
 
   // Three or four days are fine, so with no hint any one day is an even bet.
   fine_days = rng.between(3, 4)
   var weathers = List.filled_by(day_count, i => if i < fine_days { Weather.fine } else { :rain })
+  prove weathers.count(it => it == :fine) == fine_days
   rng.shuffle(edit weathers)
 
   var days = [deal_day(edit rng, weathers[0]); day_count]
-  for i in 1..day_count { days[i] = deal_day(edit rng, weathers[i]) }
+  for i in 1..day_count {
+    invariant every done in 0..i { days[done].weather == weathers[done] }
+
+    days[i] = deal_day(edit rng, weathers[i])
+  }
+
+  prove weathers.count(it => it == :fine) == fine_days
+  prove days.map(day => day.weather) == weathers
   Week { number, days }
 }
 
 fn deal_day(edit rng: Rng, weather: Weather) -> Day {
+  claim result.weather == weather
+
   var hints = [Hint.cloudy; colony_count]
   for edit hint in hints { hint = deal_hint(edit rng, weather) }
   lots = Lots { for_birds: rng.below(1 << 48), for_sites: rng.below(1 << 48) }
