@@ -1,5 +1,5 @@
 // What becomes of the queens that are launched on one day.
-import ./shares { is_rounded_share, most_members, portion, share_out }
+import ./shares { is_rounded_share, most_members, portion, share_out, shares_average_out }
 
 pub type Weather = fine | rain
 
@@ -96,4 +96,56 @@ fn subtract(whole: [Size], part: [Size]) -> List<Size> {
   var rest = List<Size>()
   for i, count in whole { rest.push(count - part[i]) }
   rest
+}
+
+// Fly the same queens once for each way that the birds' lot can fall, and on average a colony loses
+// exactly its share of all that are eaten. Its seat makes no difference.
+pub proof fn losses_favor_no_seat(
+  flights: [Flight],
+  launched: [Size],
+  sky: Sky,
+  for_sites: Size,
+  seat: Int,
+) {
+  require 0 <= seat < launched.size and 0 < launched.sum() <= most_members
+  require flights.size == launched.sum()
+  require every for_birds, flight in flights {
+    flight == fly(launched, sky, Lots { for_birds, for_sites })
+  }
+
+  claim flights.sum(flight => flight.eaten[seat]) == flights[0].eaten.sum() * launched[seat]
+
+  shares_average_out(
+    flights.map(flight => flight.eaten[seat]),
+    flights[0].eaten.sum(),
+    launched[..seat].sum(),
+    launched[seat],
+  )
+}
+
+// Likewise for the sites' lot, a colony's survivors get exactly their share of the nests.
+pub proof fn nests_favor_no_seat(
+  flights: [Flight],
+  launched: [Size],
+  sky: Sky,
+  for_birds: Size,
+  seat: Int,
+) {
+  require 0 <= seat < launched.size and launched.sum() <= most_members
+  require flights.size > 0 and flights.size == launched.sum() - flights[0].eaten.sum()
+  require every for_sites, flight in flights {
+    flight == fly(launched, sky, Lots { for_birds, for_sites })
+  }
+
+  claim flights.sum(flight => flight.settled[seat])
+    == flights[0].settled.sum() * (launched[seat] - flights[0].eaten[seat])
+
+  prove every flight in flights { flight.eaten == flights[0].eaten }
+
+  shares_average_out(
+    flights.map(flight => flight.settled[seat]),
+    flights[0].settled.sum(),
+    launched[..seat].sum() - flights[0].eaten[..seat].sum(),
+    launched[seat] - flights[0].eaten[seat],
+  )
 }

@@ -74,6 +74,19 @@ pub proof fn no_place_is_favored(amount: Int, ahead: Int, size: Int, total: Int)
   add_up_portions(amount, ahead, size, total, total)
 }
 
+// The same, for a list of what a group gets under each lot in turn.
+pub proof fn shares_average_out(shares: [Size], amount: Int, ahead: Int, size: Int) {
+  require amount >= 0 and ahead >= 0 and size >= 0 and shares.size > 0
+  require every lot, share in shares { share == portion(amount, ahead, size, shares.size, lot) }
+  claim shares.sum() == amount * size
+
+  prove every lots in 0..=shares.size {
+    shares[..lots].sum() == portions(amount, ahead, size, shares.size, lots)
+  }
+
+  no_place_is_favored(amount, ahead, size, shares.size)
+}
+
 // The sum of `(start + lot) / total` over the first `lots` lots, which steps up by one at most
 // once.
 spec fn staircase(start: Int, total: Int, lots: Int) -> Int {
