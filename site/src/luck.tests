@@ -1,0 +1,134 @@
+// The proofs that no seat is favored take it that the lots are fair. This tests that they are, and
+// that nothing in a deal gives away anything else in it. The weeks are the same on every run.
+import ./colonies { colony_count }
+import ./flight { Sky, fly }
+import ./week { Day, Week, day_count, deal }
+
+fn many_weeks() -> List<Week> { List.filled_by(3000, i => deal(i + 1)) }
+
+fn many_days() -> List<Day> { many_weeks().flat_map(week => week.days) }
+
+// Pearson's chi-squared test. Fair draws fail it less than once in a million tries.
+fn is_down_to_chance(counts: [Int], expected: [F64], freedom: Int) -> Bool {
+  var score = 0.0
+  for i, count in counts {
+    gap = F64(count) - expected[i]
+    score += gap * gap / expected[i]
+  }
+
+  score < F64(freedom) + 6.0 * (2.0 * F64(freedom)).sqrt() + 15.0
+}
+
+// How many of the draws leave each remainder.
+fn census(draws: [Int], ways: Int) -> List<Int> {
+  var counts = List.filled(ways, 0)
+  for draw in draws { counts[draw % ways] += 1 }
+  counts
+}
+
+fn falls_evenly(draws: [Int], ways: Int) -> Bool {
+  is_down_to_chance(census(draws, ways), List.filled(ways, F64(draws.size) / F64(ways)), ways - 1)
+}
+
+// Whether the way that one draw falls says nothing of the way that its partner does.
+fn are_unrelated(firsts: [Int], first_ways: Int, seconds: [Int], second_ways: Int) -> Bool {
+  (rows, columns) = (census(firsts, first_ways), census(seconds, second_ways))
+  cells = List.filled_by(
+    firsts.size,
+    i => firsts[i] % first_ways * second_ways + seconds[i] % second_ways,
+  )
+  expected = rows.flat_map(row => columns.map(column => F64(row * column) / F64(firsts.size)))
+  is_down_to_chance(census(cells, expected.size), expected, (first_ways - 1) * (second_ways - 1))
+}
+
+fn birds_lots(days: [Day]) -> List<Int> { days.map(day => Int(day.lots.for_birds)) }
+
+fn sites_lots(days: [Day]) -> List<Int> { days.map(day => Int(day.lots.for_sites)) }
+
+fn weathers(days: [Day]) -> List<Int> { days.map(day => Int(day.weather)) }
+
+fn gulls(days: [Day]) -> List<Int> { days.map(day => Int(day.gulls)) }
+
+fn hints(days: [Day], seat: Int) -> List<Int> { days.map(day => Int(day.hints[seat])) }
+
+test "these checks notice a loaded lot, and two lots that are tied together" {
+  lots = birds_lots(many_days())
+  expect not falls_evenly(lots.map(lot => lot % 256), 72)
+  expect not are_unrelated(lots, 30, lots.map(lot => lot + 1), 18)
+}
+
+test "each lot falls evenly, for every number of queens that can fly" {
+  days = many_days()
+  for lots in [birds_lots(days), sites_lots(days)] {
+    for queens in 2..=72 { expect falls_evenly(lots, queens) }
+  }
+}
+
+// A lot is taken modulo the number of queens, which leaves a bias too small for any test to see.
+test "the lots are spread over 48 bits" {
+  days = many_days()
+  for lots in [birds_lots(days), sites_lots(days)] {
+    expect falls_evenly(lots.map(lot => lot >> 44), 16)
+  }
+}
+
+test "the birds' lot says nothing of the sites' lot, for any swarm that has survivors" {
+  days = many_days()
+  (for_birds, for_sites) = (birds_lots(days), sites_lots(days))
+  for eaten in [12, 15, 18, 21] {
+    for flew in eaten + 2..=72 {
+      expect are_unrelated(for_birds, flew, for_sites, flew - eaten)
+    }
+  }
+}
+
+test "each day of the week has fair lots of its own" {
+  weeks = many_weeks()
+  draws = List
+    .filled_by(day_count, i => weeks.map(week => week.days[i]))
+    .flat_map(days => [birds_lots(days), sites_lots(days)])
+  for i, lots in draws {
+    expect falls_evenly(lots, 60)
+    for earlier in draws[..i] { expect are_unrelated(lots, 12, earlier, 12) }
+  }
+}
+
+test "the weather, the gulls and the forecasts say nothing of the lots" {
+  days = many_days()
+  for lots in [birds_lots(days), sites_lots(days)] {
+    expect are_unrelated(weathers(days), 2, lots, 60) and are_unrelated(gulls(days), 4, lots, 60)
+    for seat in 0..colony_count { expect are_unrelated(hints(days, seat), 5, lots, 60) }
+  }
+}
+
+test "neither the gulls nor the day of the week gives away the weather" {
+  days = many_days()
+  expect falls_evenly(weathers(days), 2) and falls_evenly(gulls(days), 4)
+  expect are_unrelated(gulls(days), 4, weathers(days), 2)
+  expect are_unrelated(List.filled_by(days.size, i => i), day_count, weathers(days), 2)
+}
+
+test "every seat's forecast is as good, and is drawn apart from the others" {
+  days = many_days()
+  for alike in [
+    days.filter(day => day.weather == :fine),
+    days.filter(day => day.weather == :rain),
+  ] {
+    all_hints = alike.flat_map(day => day.hints.map(hint => Int(hint)))
+    expect are_unrelated(List.filled_by(all_hints.size, i => i), colony_count, all_hints, 5)
+    for seat in 0..colony_count {
+      for other in 0..seat {
+        expect are_unrelated(hints(alike, seat), 5, hints(alike, other), 5)
+      }
+    }
+  }
+}
+
+// Six colonies launch three queens each, so a thirteenth meal and a lone site each go by lot.
+test "by the lots that are really dealt, the odd loss and the last site go to every seat alike" {
+  sky = Sky { weather: :fine, appetite: 13, free_sites: 1 }
+  flights = many_days().map(day => fly([3, 3, 3, 3, 3, 3], sky, day.lots))
+  unlucky = flights.map(flight => Int(flight.eaten.find(3) else panic("one colony loses three")))
+  lucky = flights.map(flight => Int(flight.settled.find(1) else panic("one colony settles")))
+  expect falls_evenly(unlucky, colony_count) and falls_evenly(lucky, colony_count)
+}
