@@ -27,6 +27,24 @@ pub fn Save.replay_all_but_last(self) -> Game {
 
 // Returns false if the move isn't allowed now.
 pub fn Save.add(edit self, move: Move) -> Bool {
+  spec before = (old self).replay()
+  claim result == match move {
+    :scout(_) => before.phase == :scouting
+    :launch(count) => before.phase == :launching and count <= before.tally(:you).at_home
+    :sleep => before.phase == :evening
+  }
+
+  claim if result {
+    @week == old @week and @moves == old @moves + [move]
+  } else {
+    identical(self, old self)
+  }
+
+  // Only the night that ends a week counts it as played, and as won if you're among the winners.
+  spec ends_week = result and move == :sleep and before.is_last_day()
+  claim @record.played == old @record.played + if ends_week { 1 } else { 0 }
+  claim @record.won == old @record.won + if ends_week and winners(before).has(:you) { 1 } else { 0 }
+
   var game = @replay()
   if not game.play(move) { return false }
   @moves.push(move)

@@ -20,6 +20,11 @@ fn ahead_of(game: Game, colony: Colony) -> Int {
 }
 
 pub fn ranked(game: Game) -> List<Colony> {
+  claim is_permutation(result, Colony.all)
+  claim every i in 1..result.size {
+    game.tally(result[i - 1]).nests >= game.tally(result[i]).nests
+  }
+
   Colony.all.sorted_by(colony => -Int(game.tally(colony).nests))
 }
 
