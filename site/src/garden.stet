@@ -25,19 +25,71 @@ pub fn home_position(colony: Colony) -> Point {
 
 // The colonies take turns to claim the free site that's nearest home. Every site is worth the same.
 pub fn place_nests(diary: [Entry]) -> List<Nest> {
-  var free = List.filled_by(site_count, site => site), nests = List<Nest>()
+  claim have_own_sites(result)
+  claim every colony: Colony { nests_of(colony, result) == settled_by(colony, diary) }
+
+  var lawn = Lawn { free: List.filled_by(site_count, site => site), nests: [] }
   for day, entry in diary {
+    invariant every colony: Colony {
+      nests_of(colony, lawn.nests) == settled_by(colony, diary[..day])
+    }
+
     settled = entry.flight.settled
     for turn in 0..(settled.max() else 0) {
-      for colony in Colony.all.filter(it => settled[it.seat()] > turn) {
-        site = free.min_by(it => distance(it, colony)) else panic("more nests than sites")
-        free.retain(it => it != site)
-        nests.push(Nest { site, colony, day })
+      invariant every colony: Colony {
+        nests_of(colony, lawn.nests)
+          == settled_by(colony, diary[..day]) + min(turn, settled[colony.seat()])
       }
+
+      lawn.take_turns(settled, turn, day)
     }
   }
 
-  nests
+  lawn.nests
+}
+
+spec fn have_own_sites(nests: [Nest]) -> Bool {
+  every i, nest in nests {
+    0 <= nest.site < site_count and every earlier in 0..i { nests[earlier].site != nest.site }
+  }
+}
+
+spec fn nests_of(colony: Colony, nests: [Nest]) -> Int {
+  nests.count(nest => nest.colony == colony)
+}
+
+spec fn settled_by(colony: Colony, diary: [Entry]) -> Int {
+  diary.sum(entry => entry.flight.settled[colony.seat()])
+}
+
+type Lawn { free: List<Int>, nests: List<Nest> }
+  claim have_own_sites(@nests)
+  claim every site in @free {
+    0 <= site < site_count and every nest in @nests { nest.site != site }
+  }
+
+// Gives a site to each colony that has more than `turn` queens to settle.
+fn Lawn.take_turns(edit self, settled: [Size], turn: Int, day: Int) {
+  claim every colony: Colony {
+    nests_of(colony, @nests)
+      == nests_of(colony, old @nests) + if settled[colony.seat()] > turn { 1 } else { 0 }
+  }
+
+  for seat, colony in Colony.all {
+    invariant every other: Colony {
+      nests_of(other, @nests)
+        == nests_of(other, old @nests)
+          + if other.seat() < seat and settled[other.seat()] > turn { 1 } else { 0 }
+    }
+
+    if settled[seat] > turn { @settle(colony, day) }
+  }
+}
+
+fn Lawn.settle(edit self, colony: Colony, day: Int) {
+  site = @free.min_by(it => distance(it, colony)) else panic("more nests than sites")
+  @free.retain(it => it != site)
+  @nests.push(Nest { site, colony, day })
 }
 
 // The lawn is wider than it's deep, so a step across counts for more.
