@@ -1,6 +1,7 @@
 import json
-import ./colonies { Queens, Scouts }
-import ./game { Phase }
+import ./colonies { Colony, Queens, Scouts }
+import ./flight { Lots }
+import ./week { Day }
 
 // A day's three moves in order, or else any move at all, which is usually out of turn.
 type Step = whole_day(Scouts, Queens) | stray(Move)
@@ -52,4 +53,46 @@ test "sitting out the week sends nobody, keeps what's been played, and counts on
   finished = copy save
   save.finish()
   expect save == finished
+}
+
+// A save or a link holds only a week's number and your moves. So any change to the deal, the rivals
+// or the rules changes the games that people have saved or sent, and these two tests say when.
+test "a week's number deals what it always has" {
+  expect deal(306).days[2] == Day {
+    weather: :fine,
+    gulls: 5,
+    hints: [:sunny, :bright, :bright, :bright, :bright, :bright],
+    lots: Lots { for_birds: 118658530101072, for_sites: 212146155603530 },
+  }
+
+  expect deal(999_999).days[6] == Day {
+    weather: :fine,
+    gulls: 5,
+    hints: [:sunny, :cloudy, :cloudy, :bright, :sunny, :bright],
+    lots: Lots { for_birds: 21893278546876, for_sites: 123373627124622 },
+  }
+}
+
+test "two hundred saved weeks end as they always have" {
+  games = List.filled_by(200, i => {
+    steps = List.filled_by(7, day => Step.whole_day((i + day) % 4, i * day % 7))
+    Save { week: i + 1, moves: moves_of(steps) }.replay()
+  })
+
+  expect games.all(game => game.phase == :over)
+  totals = Colony.all.map(colony => {
+    tallies = games.map(game => game.tally(colony))
+    scouts = games.sum(game => game.diary.sum(entry => entry.scouts[colony.seat()]))
+    "{colony.title}: {scouts} scouts, {tallies.sum(it => it.eaten)} eaten, "
+      + "{tallies.sum(it => it.stranded)} stranded, {tallies.sum(it => it.nests)} nests"
+  })
+
+  expect totals == [
+    "You: 1866 scouts, 646 eaten, 944 stranded, 229 nests",
+    "Kerb: 788 scouts, 1089 eaten, 323 stranded, 976 nests",
+    "Compost: 734 scouts, 1031 eaten, 257 stranded, 1110 nests",
+    "Rockery: 1160 scouts, 1074 eaten, 412 stranded, 845 nests",
+    "Drain: 2058 scouts, 1130 eaten, 265 stranded, 998 nests",
+    "Sundial: 864 scouts, 1050 eaten, 342 stranded, 997 nests",
+  ]
 }
