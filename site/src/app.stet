@@ -5,6 +5,7 @@ import widgets/shortcuts
 import widgets/toasts
 import ./keys
 import ./narration { narrate }
+import ./save { Save }
 import ./session
 import ./sound
 import ./views/ending { Ending }
@@ -15,7 +16,12 @@ import ./views/garden_view { GardenView }
 import ./views/help { Help }
 import ./views/morning { Morning }
 import ./views/plaques { Plaques }
+import ./week
 import ./weeks
+
+// A Game keeps its week to itself, so dealing that week again is the only way that the page could
+// give away the weather or a rival's forecast.
+claim never uses week.deal except [Save.replay]
 
 view Page() {
   var listener = shortcuts.Listener()

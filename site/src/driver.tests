@@ -21,6 +21,15 @@ pub table Progress  | moves: Text {
 
 pub fn open_at(progress: Progress) -> BrowserTab { open_week(306, progress.moves) }
 
+// In week 22, nests are founded on two days, and the second fills the lawn.
+//
+//             launched        eaten         stranded      settled
+//   Monday    5 8 10 6 7 0    2 3 3 2 2 0                 3 5 7 4 5 0
+//   Tuesday   7 4 2 6 5 12    2 2 0 2 2 4   1 1 1 1 1 3   4 1 1 3 2 5
+pub fn open_second_swarm() -> BrowserTab {
+  open_week(22, `{"scout":3},{"launch":5},"sleep",{"scout":3}`)
+}
+
 pub fn open_week(number: Int, moves: Str) -> BrowserTab {
   tab = open_blank_tab()
   tab.set_frame_rate(4)

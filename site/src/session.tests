@@ -33,6 +33,25 @@ test "a second tab follows the first, and drops the cards that it had picked up"
   expect first.count(css(".queen")) == 3 and first.count(css(".queen[aria-pressed=true]")) == 0
 }
 
+test "when two tabs launch together one flight is saved, and when both end the week it counts once" {
+  set_time_limit(120s)
+  first = open_at(:wednesday_scouted)
+  second = open_tab("/")
+  second.set_frame_rate(4)
+  first.click("All")
+  second.click("Queen 9")
+  for tab in [first, second] { tab.press("l") }
+  first.click("Skip ahead")
+  for tab in [first, second] { expect tab.is_visible("Your 12 queens founded 8 nests.") }
+
+  for tab in [second, first] { tab.press("n") }
+  for tab in [first, second] {
+    expect tab.texts(css(".record")) == ["Weeks won or shared: 1 of 1"]
+  }
+
+  expect (first.stored(:local, "game") else "").contains(`{"scout":2},{"launch":12},"sleep"]`)
+}
+
 test "a save that's been tampered with still gives a game" {
   set_time_limit(120s)
   expect open_week(0, "").is_visible("Monday morning")

@@ -1,5 +1,5 @@
 import test_tabs { css }
-import ../driver { open_at, rows, step }
+import ../driver { open_at, open_second_swarm, rows, step }
 import ../week { deal }
 
 with test_tabs
@@ -47,5 +47,24 @@ test "once your hand is empty, you can skip to the map" {
   step(tab, "Launch 12 queens")
   step(tab, "Skip to the map")
   expect rows(tab, ".ledger").has("You 12 0 12 0")
+  expect tab.texts(css(".record")) == ["Weeks won or shared: 0 of 1"]
+}
+
+test "an evening's report is of that day alone, and the standings add up every day" {
+  set_time_limit(120s)
+  tab = open_second_swarm()
+  tab.click("All")
+  step(tab, "Launch 7 queens")
+  expect rows(tab, ".ledger") == [
+    "You 7 2 1 4", "Kerb 4 2 1 1", "Compost 2 0 1 1", "Rockery 6 2 1 3", "Drain 5 2 1 2",
+    "Sundial 12 4 3 5",
+  ]
+
+  step(tab, "See the map")
+  expect tab.is_visible("Compost takes the garden")
+  expect rows(tab, ".ledger") == [
+    "Compost 12 3 1 8", "You 12 4 1 7", "Rockery 12 4 1 7", "Drain 12 4 1 7", "Kerb 12 5 1 6",
+    "Sundial 12 4 3 5",
+  ]
   expect tab.texts(css(".record")) == ["Weeks won or shared: 0 of 1"]
 }

@@ -2,7 +2,7 @@
 import math { tau }
 import test_tabs { BrowserTab, TestColor, css, wait }
 import ../colonies { Colony }
-import ../driver { Progress, open_at, open_week }
+import ../driver { Progress, open_at, open_second_swarm, open_week, step }
 import ../geometry { Point }
 import ../stage { fence_top, home_spot, map_spot, perch_spot, site_spot }
 
@@ -40,11 +40,14 @@ fn Picture.flags(self) -> List<Int> {
   @census(List.filled_by(40, site => site_spot(site, @width) + Point { x: 6.0, y: -23.5 }))
 }
 
+fn Picture.markers(self) -> List<Int> {
+  @census(List.filled_by(40, site => map_spot(site, @width) + Point { y: 12.5 }))
+}
+
 test "the map has a marker for each nest, and crowns the winners" {
   set_time_limit(120s)
   picture = look(:finished)
-  markers = List.filled_by(40, site => map_spot(site, picture.width) + Point { y: 12.5 })
-  expect picture.census(markers) == [8, 7, 8, 4, 8, 5]
+  expect picture.markers() == [8, 7, 8, 4, 8, 5]
   crowned = Colony.all.filter(colony => {
     picture.color(home_spot(colony, picture.width) + Point { x: 6.0, y: -19.0 }).b == 0x5e
   })
@@ -61,6 +64,22 @@ test "the lawn has a flag for each nest, but not until its queen has landed" {
   picture.tab.click("Stay home today")
   wait(4s)
   expect picture.flags() == [0, 0, 0, 0, 0, 0]
+}
+
+test "Monday's flags stay up through Tuesday's flight, and the map has both days' nests" {
+  set_time_limit(120s)
+  picture = picture_of(open_second_swarm())
+  expect picture.flags() == [3, 5, 7, 4, 5, 0]
+
+  picture.tab.set_reduced_motion(false)
+  picture.tab.click("All")
+  picture.tab.click("Launch 7 queens")
+  wait(3s)
+  expect picture.flags() == [3, 5, 7, 4, 5, 0]
+
+  picture.tab.click("Skip ahead")
+  step(picture.tab, "See the map")
+  expect picture_of(picture.tab).markers() == [7, 6, 8, 7, 7, 5]
 }
 
 fn Picture.meals(self) -> List<Int> {

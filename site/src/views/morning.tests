@@ -55,3 +55,13 @@ test "the odds allow for the sites that are already taken" {
   expect tab.has_text(css(".conditions"), "The lawn has 16 free sites.")
   expect tab.texts(css(".odds dd")) == ["0.0 nests", "4.5 nests", "5.3 nests"]
 }
+
+test "with an empty hand you can still send scouts, or skip to the map" {
+  set_time_limit(120s)
+  tab = open_week(306, `{"scout":0},{"launch":12},"sleep"`)
+  expect tab.count(css(".queen")) == 0
+  step(tab, "Send 3 scouts")
+  expect tab.texts(css(".plaques .scouts"))[0] == "3 scouts" and tab.count(css(".odds")) == 0
+  step(tab, "Skip to the map")
+  expect tab.texts(css(".record")) == ["Weeks won or shared: 0 of 1"]
+}
