@@ -80,6 +80,7 @@ pub proof fn shares_average_out(shares: [Size], amount: Int, ahead: Int, size: I
   require every lot, share in shares { share == portion(amount, ahead, size, shares.size, lot) }
   claim shares.sum() == amount * size
 
+  // The list adds up, one lot at a time, to what `portions` does.
   prove every lots in 0..=shares.size {
     shares[..lots].sum() == portions(amount, ahead, size, shares.size, lots)
   }

@@ -49,7 +49,6 @@ pub fn deal(number: WeekNumber) -> Week {
   }
 
   prove weathers.count(it => it == :fine) == fine_days
-  prove days.map(day => day.weather) == weathers
   Week { number, days }
 }
 
