@@ -14,6 +14,22 @@ test "the plaques and the row of days keep the score" {
   expect tab.texts(css(".flown .detail")) == ["4 flew", "0 flew", "57 flew"]
 }
 
+test "a second bluff goes on your plaque" {
+  tab = open_at(:wednesday_scouted)
+  step(tab, "Stay home today")
+  expect tab.texts(css(".plaques .bluffs"))[0] == "2 bluffs"
+}
+
+test "a number key sends that many scouts" {
+  set_time_limit(120s)
+  for (key, sent) in [("0", "0 scouts"), ("1", "1 scout"), ("2", "2 scouts"), ("3", "3 scouts")] {
+    tab = open_at(:monday)
+    tab.press(key)
+    expect tab.texts(css(".plaques .scouts"))[0] == sent
+    tab.close()
+  }
+}
+
 test "a day can be played from the keyboard, and keys that are out of turn do nothing" {
   tab = open_at(:wednesday)
   for key in ["l", "n", "a", "2", "l"] { tab.press(key) }

@@ -1,3 +1,4 @@
+import ./flight { Lots, Sky, fly }
 import ./helpers { Plans, finished_game }
 import ./week { WeekNumber }
 
@@ -15,6 +16,17 @@ test "a nest stays where it is as the week goes on" (number: WeekNumber, plans: 
   for days in 0..diary.size {
     expect place_nests(diary[..days]) == place_nests(diary).filter(nest => nest.day < days)
   }
+}
+
+test "a colony's first nest is near the front of the lawn, above its own slab" (colony: Colony) {
+  launched = Colony.all.map(it => Size(if it == colony { 1 } else { 0 }))
+  flight = fly(
+    launched,
+    Sky { weather: :fine, appetite: 0, free_sites: 40 },
+    Lots { for_birds: 0, for_sites: 0 },
+  )
+  spot = site_position(place_nests([Entry { scouts: [0, 0, 0, 0, 0, 0], flight }])[0].site)
+  expect spot.y > 0.6 and (spot.x - home_position(colony).x).abs() < 1.0 / 12.0
 }
 
 test "the sites are on the lawn, and clear of each other" {

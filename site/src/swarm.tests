@@ -1,5 +1,5 @@
 import ./helpers { Plans, evenings }
-import ./week { WeekNumber }
+import ./week { WeekNumber, deal }
 
 const width = 900.0
 
@@ -57,5 +57,16 @@ test "a settled queen flies from her home to her site" (number: WeekNumber, plan
       gap = flyer.position(flyer.ends_at, width) - site_spot(site, width)
       expect gap.x.hypot(gap.y) < 0.01
     }
+  }
+}
+
+test "the fence has the day's own gulls, and nobody flies before the evening" (number: WeekNumber) {
+  week = deal(number)
+  var game = Game(week)
+  while game.phase != :over {
+    gulls = week.days[game.today].gulls
+    expect Swarm(game) == Swarm { gulls } and game.play(:scout(1))
+    expect Swarm(game) == Swarm { gulls } and game.play(:launch(1))
+    expect Swarm(game).gulls == gulls and game.play(:sleep)
   }
 }

@@ -12,6 +12,11 @@ test "the first morning shows your forecast, the gulls and a full hand" {
   expect tab.count(css(".queen")) == 12 and tab.is_disabled("Stay home today")
 }
 
+test "a later morning shows its own forecast and gulls" {
+  expect open_at(:wednesday).texts(css(".conditions"))
+    == ["Your forecast is 90% fine. 5 gulls will eat up to 15 queens. The lawn has 40 free sites."]
+}
+
 test "the rivals' scouts show only once you've sent yours" {
   tab = open_at(:monday)
   expect tab.texts(css(".plaques .scouts")).all(text => text == "")
