@@ -13,6 +13,7 @@ test "a flight is counted as it goes, and the scores wait for it to end" {
   wait(3600ms)
   expect tab.texts(css(".count dd")) == ["42", "15", "0", "0"]
   expect tab.texts(css(".plaques .nests"))[0] == "0 nests" and tab.count(css(".flown")) == 2
+  expect tab.has_text(css(".narration"), "Scouts on the pavement")
   wait(4s)
   expect tab.texts(css(".plaques .nests"))[0] == "8 nests" and tab.count(css(".flown")) == 3
 }

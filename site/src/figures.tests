@@ -1,0 +1,93 @@
+// Walks the page through whole weeks, and after each move compares its figures with the deal and
+// the diary. In any one position two figures can happen to be equal, and hide a mix-up.
+import json
+import test_tabs { BrowserTab, css }
+import ./driver { open_week, rows }
+import ./colonies { Colony }
+import ./game { Game, Move }
+import ./save { Save }
+import ./week { Day, day_names, deal }
+
+with test_tabs
+
+fn expect_plaques(tab: BrowserTab, game: Game) {
+  expect tab.texts(css(".plaques .queens"))
+    == game.tallies.map(tally => tally.at_home.with_noun("queen", "queens"))
+  expect tab.texts(css(".plaques .nests"))
+    == game.tallies.map(tally => tally.nests.with_noun("nest", "nests"))
+}
+
+fn free_sites(game: Game) -> Int { 40 - game.diary.sum(entry => entry.flight.settled.sum()) }
+
+fn expect_dawn(tab: BrowserTab, game: Game, day: Day) {
+  expect tab.texts(css(".panel h2")) == ["{day_names[game.today]} morning"]
+  expect tab.texts(css(".conditions")) == [
+    "Your forecast is {day.hints[0].percent_fine}% fine. "
+      + "{day.gulls} gulls will eat up to {3 * day.gulls} queens. "
+      + "The lawn has {free_sites(game).with_noun("free site", "free sites")}.",
+  ]
+}
+
+fn expect_scouts_and_odds(tab: BrowserTab, game: Game, day: Day) {
+  expect tab.texts(css(".plaques .scouts"))
+    == game.scouts.map(it => it.with_noun("scout", "scouts"))
+  expect tab.name_of(css(".sent")) == "Send {game.scouts[0].with_noun("scout", "scouts")}"
+
+  (yours, rivals) = (Int(game.tallies[0].at_home), game.tallies[1..].sum(tally => tally.at_home))
+  if yours == 0 { return }
+  expect tab.texts(css(".odds dd")) == [0, rivals / 2, rivals].map(others => {
+    nests = (yours + others - 3 * day.gulls).clamp(0, free_sites(game))
+    "{(F64(nests * yours) / F64(yours + others)).to_fixed(1)} nests"
+  })
+}
+
+fn expect_evening(tab: BrowserTab, game: Game) {
+  flight = game.diary[game.today].flight
+  expect tab.texts(css(".eyebrow")) == ["{day_names[game.today]} evening"]
+  if flight.launched.sum() == 0 { return }
+  expect rows(tab, ".ledger")
+    == [0, 1, 2, 3, 4, 5].filter(seat => flight.launched[seat] > 0).map(seat => {
+      "{Colony.all[seat].title} {flight.launched[seat]} {flight.eaten[seat]} "
+        + "{flight.stranded[seat]} {flight.settled[seat]}"
+    })
+}
+
+fn expect_challenge(tab: BrowserTab, game: Game) {
+  tab.click("Challenge a friend")
+  nests = game.tallies[0].nests.with_noun("nest", "nests")
+  expect (tab.copied() else "").starts_with("I founded {nests} in")
+}
+
+test "every figure on the page is the game's own, all through the week" {
+  set_time_limit(120s)
+  week = each(3, 22)
+  tab = open_week(week, "")
+  var save = Save { week }
+  loop {
+    game = save.replay()
+    day = deal(week).days[game.today]
+    expect_plaques(tab, game)
+    move: Move = match game.phase {
+      :scouting => {
+        expect_dawn(tab, game, day)
+        :scout(3 - game.today % 4)
+      }
+      :launching => {
+        expect_scouts_and_odds(tab, game, day)
+        :launch(min(game.today + 1, game.tallies[0].at_home))
+      }
+      :evening => {
+        expect_evening(tab, game)
+        :sleep
+      }
+      :over => {
+        expect_challenge(tab, game)
+        return
+      }
+    }
+
+    // The page takes this for another tab's move, and shows it without playing it out.
+    expect save.add(move)
+    tab.store(:local, "game", json.encode(save))
+  }
+}
