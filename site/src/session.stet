@@ -58,19 +58,24 @@ pub fn pick(count: Int) {
   if @game.phase == :launching { @picked = count.clamp(0, @hand) }
 }
 
+// A change goes to the newest save, which this tab may not have heard of. You chose it for the game
+// on show, so each of those below is dropped if that's out of date, and the tab just catches up.
 pub fn play(move: Move) {
-  if not @is_busy and @saved.change(it => it.add(move)) { begin_replay() }
+  shown = copy @saved.value
+  if not @is_busy and @saved.change(it => it == shown and it.add(move)) { begin_replay() }
 }
 
 pub fn finish_week() {
-  @saved.change(it => it.finish())
+  shown = copy @saved.value
+  @saved.change(it => if it == shown { it.finish() })
   begin_replay()
 }
 
 pub fn start_new_week() { start_week(random_week()) }
 
 pub fn start_week(week: WeekNumber) {
-  @saved.change(it => it = Save { week, record: it.record })
+  shown = copy @saved.value
+  @saved.change(it => if it == shown { it = Save { week, record: it.record } })
   begin_replay()
 }
 
