@@ -32,35 +32,60 @@ SPEC.md has the brief. The numbers, and the rules that it doesn't give, are this
   public: its colony's past bluffs, and how many queens it has left. On Sunday they launch them all.
 - The week ends on Sunday, or when the sites or the queens run out. A tie is shared, and nobody wins
   without a nest.
+- All your tabs share one game. If one has fallen behind, a move in it only brings it up to date.
 
 ## What's proved
 
 These hold for every deal and every move. The claims are in the files that are named.
 
-- **Every launched queen is counted exactly once,** as eaten, stranded or settled, and goes into her
-  own colony's tally. A colony's queens always add up to twelve (flight, game).
-- **The gulls never eat beyond the day's limit,** which is three queens for each gull. In the rain
-  nobody is eaten and nobody settles, and there are never more than 40 nests (flight, game).
+- **Every launched queen is counted exactly once,** as eaten, stranded or settled. At every moment,
+  a colony's tally is just what the week's flights did with its twelve queens. A night moves no
+  queen, and no move rewrites a day that has been flown (flight, game).
+- **The gulls never eat beyond the day's limit,** which is three queens for each of that day's gulls.
+  On a fine day they eat their fill, and the survivors take all that they can of the sites that
+  earlier days left. In the rain nobody is eaten and nobody settles, and there are never more than
+  40 nests (flight, game).
 - **No seat is favored.** A colony's losses, and its nests among the survivors, are its exact share
-  rounded up or down. Averaged over all the lots, each is exactly that share, wherever the colony
-  sits (shares, flight). Dealing the lots is left to Stet's random number generator.
-- **Rivals can't peek.** What a rival decides from is the same whatever the weather, the lots and
-  the other colonies' forecasts. It sends its scouts without seeing yours, and its queens without
-  knowing how many you launch (game).
-- A move that's out of turn, or that needs queens you don't have, is refused and changes nothing
-  (game). The winners are just those with the most nests, if they have any (standings).
+  rounded up or down. Each is settled by its own lot, of that day's two. Averaged over every way
+  that the lot can fall, each is exactly that share, wherever the colony sits (shares, flight,
+  game). That the dealt lots are fair is only tested.
+- **Rivals decide from their own forecasts and the visible scouts.** A rival is given its own hints
+  and queens, the gulls, and each other colony's scouts, queens and past bluffs. That's the same
+  whatever the weather to come, the lots and the other forecasts. It sends its scouts without seeing
+  yours, and its queens without knowing how many you launch (game). It launches all that it has on
+  Sunday (rivals). How it weighs what it knows is only tested.
+- **A move does what you chose.** Just that many scouts or queens go out. A move is refused, and
+  changes nothing, just when it's out of turn or needs queens that you don't have. A bluff and the
+  end of the week are as the rules above say (game).
+- **The page can't peek.** A game gives out only your own forecast until it's over (game), and the
+  compiler checks that the page deals a week only to replay a save (app). Three or four of its days
+  are fine (week).
+- **Each settled queen gets a site of her own** on the map, under her colony's name (garden).
+- **The winners** are just those with the most nests, if they have any, and the standings list every
+  colony in order of nests (standings). Adding a move to a save counts the week in your record just
+  when that move ends it, and as a win just when you're a winner (save).
+- **No move panics or hangs,** and nor does replaying any save (game, save). That leaves out one
+  check in dealing a hint, that the weights aren't all zero, which is made on every deal.
 
-The proofs are about calls that return, and don't show that nothing panics.
+The other proofs are about calls that return. Placing a nest checks on every call that a site is
+left. No proof covers what the page draws, or which move a button makes.
 
 ## What's only tested
 
-- A forecast of 70% comes true about 70% of the time, and likewise for the others.
+- Over 3,000 weeks, each lot falls evenly for every size of swarm, and says nothing of the other
+  lot, another day's lots, the weather or the forecasts. A lot is a 48-bit number taken modulo the
+  number of queens, so even a perfect one would be uneven by less than one part in a trillion.
+- A forecast of 70% comes true about 70% of the time, and likewise for the others. Every seat's is
+  as good, and neither the gulls nor the day of the week gives away the weather.
 - Over 300 weeks, flying with the crowd founds more than twice the nests of any fixed day, reading
   the scouts beats trusting your forecast, and your scouts do draw rivals out.
-- How each rival behaves, what counts as a bluff, when the week ends, and the odds under your hand.
-- Each settled queen gets a site of her own, and a flight's film has one flyer for each queen.
+- How each rival behaves, how far a bluffer is trusted, and the odds under your hand.
+- A save replays as the game that was played. Two deals and the totals of 200 weeks are pinned in
+  save.tests, since changing the deal or the rivals would change people's saved games and links.
+- A flight's film has one flyer for each queen.
 - All that the page shows and does, including saving, two tabs, links, keys and a phone's layout.
-  The tests read the scouts, flags, gulls' meals and map back from the canvas's pixels.
+  Its figures are compared with the game's after every move of two weeks. The tests read the scouts,
+  flags, gulls' meals and map back from the canvas's pixels.
 
 The sound is only tested to play without an error, and nobody has listened to it. A week is dealt
 in the browser from its number, so a determined player could look up the weather.
