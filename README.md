@@ -41,10 +41,10 @@ These hold for every deal and every move. The claims are in the files that are n
 - **Every launched queen is counted exactly once,** as eaten, stranded or settled. At every moment,
   a colony's tally is just what the week's flights did with its twelve queens. A night moves no
   queen, and no move rewrites a day that has been flown (flight, game).
-- **The gulls never eat beyond the day's limit,** which is three queens for each of that day's gulls.
-  On a fine day they eat their fill, and the survivors take all that they can of the sites that
-  earlier days left. In the rain nobody is eaten and nobody settles, and there are never more than
-  40 nests (flight, game).
+- **The gulls never eat beyond the day's limit,** which is three queens for each of that day's
+  gulls. On a fine day they eat their fill, and the survivors take all that they can of the sites
+  that earlier days left. In the rain nobody is eaten and nobody settles, and there are never more
+  than 40 nests (flight, game).
 - **No seat is favored.** A colony's losses, and its nests among the survivors, are its exact share
   rounded up or down. Each is settled by its own lot, of that day's two. Averaged over every way
   that the lot can fall, each is exactly that share, wherever the colony sits (shares, flight,
@@ -57,9 +57,10 @@ These hold for every deal and every move. The claims are in the files that are n
 - **A move does what you chose.** Just that many scouts or queens go out. A move is refused, and
   changes nothing, just when it's out of turn or needs queens that you don't have. A bluff and the
   end of the week are as the rules above say (game).
-- **The page can't peek.** A game gives out only your own forecast until it's over (game), and the
-  compiler checks that the page deals a week only to replay a save (app). Three or four of its days
-  are fine (week).
+- **Your forecast is your own,** and the whole week is revealed only when the game is over (game).
+  The compiler checks that the page deals a week only to replay a save (app). That the morning's
+  picture doesn't give away the weather is only tested.
+- Three or four days of every week are fine (week).
 - **Each settled queen gets a site of her own** on the map, under her colony's name (garden).
 - **The winners** are just those with the most nests, if they have any, and the standings list every
   colony in order of nests (standings). Adding a move to a save counts the week in your record just

@@ -19,8 +19,7 @@ import ./views/plaques { Plaques }
 import ./week
 import ./weeks
 
-// A Game keeps its week to itself, so dealing that week again is the only way that the page could
-// give away the weather or a rival's forecast.
+// A Game keeps its week to itself, and no view or handler may get round that by dealing it again.
 claim never uses week.deal except [Save.replay]
 
 view Page() {
