@@ -1,4 +1,4 @@
-import test_tabs { css, wait }
+import test_tabs { css, open_tab, wait }
 import ./driver { open_at, step }
 
 with test_tabs
@@ -34,6 +34,16 @@ test "a challenge links to the same week" {
   tab.click("Challenge a friend")
   message = tab.copied() else ""
   expect message.starts_with("I founded 8 nests") and message.ends_with("/?week=306")
+}
+
+test "a friend who follows a challenge gets that week, whatever address it was copied at" {
+  set_time_limit(120s)
+  tab = open_at(:finished)
+  tab.visit(each("/#_=_", "/?from=chat", "/?from=chat#top"))
+  tab.click("Challenge a friend")
+  (_, some(link)) = (tab.copied() else "").cut_text("://") else panic("the challenge has a link")
+  address = link[link.find('/') else panic("the link has a path")..]
+  expect open_tab(address, browser: "friend").texts(css(".masthead small")) == ["Week 306"]
 }
 
 test "a link deals its week once, and then leaves the address" {
