@@ -39,8 +39,7 @@ task follow_link {
 pub action copy_challenge() {
   skip if running
 
-  (page_address, _) = window.location.href.cut('?')
-  link = "{page_address}?week={session.week_number}"
+  link = "{window.location.origin}{window.location.pathname}?week={session.week_number}"
   nests = session.game.tally(:you).nests.with_noun("nest", "nests")
   if await Clipboard.write("I founded {nests} in Flying Ant Day. Try the same week: {link}") {
     toasts.show("Copied. Your friend will be dealt the same week.", kind: :success)
