@@ -21,6 +21,13 @@ test "a reload keeps the game, so a move can't be taken back" {
   expect tab.texts(css(".forecast li")) == forecast and tab.is_disabled("Send 1 scout")
 }
 
+test "a first visit's week is kept, even before a move is made" {
+  tab = open_tab("/")
+  week = tab.texts(css(".masthead small"))
+  tab.reload()
+  expect tab.texts(css(".masthead small")) == week
+}
+
 test "a second tab follows the first, and drops the cards that it had picked up" {
   set_time_limit(120s)
   first = open_at(:wednesday_scouted)
