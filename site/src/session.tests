@@ -1,4 +1,4 @@
-import test_tabs { css, open_tab, wait }
+import test_tabs { BrowserTab, css, open_tab, wait }
 import ./driver { open_at, open_week, step }
 
 with test_tabs
@@ -26,6 +26,23 @@ test "a first visit's week is kept, even before a move is made" {
   week = tab.texts(css(".masthead small"))
   tab.reload()
   expect tab.texts(css(".masthead small")) == week
+}
+
+fn expect_another_tab_to_match(tab: BrowserTab) {
+  (other, parts) = (open_tab("/"), css(".masthead, .forecast, main"))
+  expect other.texts(parts) == tab.texts(parts)
+  other.close()
+}
+
+test "however you arrive, and after every step, another tab opens on the game that you see" {
+  set_time_limit(120s)
+  tab = open_tab(each("/", "/?week=77", "/?week=soon"))
+  tab.set_frame_rate(4)
+  expect_another_tab_to_match(tab)
+  for button in ["New week", "Send 1 scout", "Stay home today", "Next morning"] {
+    step(tab, button)
+    expect_another_tab_to_match(tab)
+  }
 }
 
 test "a second tab follows the first, and drops the cards that it had picked up" {
