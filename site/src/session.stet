@@ -39,6 +39,12 @@ pub live is_flying = @is_busy and @game.phase == :evening
 // The scores wait for the queens to land.
 pub live shown_game = if @is_flying { @saved.value.replay_all_but_last() } else { @game }
 
+// A newcomer's week is saved at once, or a reload or another tab would deal them a different one. A
+// save that can't be read may be a later version's, so that's left alone until they move.
+task keep_first_week {
+  if @saved.found is none and not @saved.is_unreadable { @saved.set(@saved.value) }
+}
+
 task play_out {
   run while @is_busy
 

@@ -1,4 +1,4 @@
-import test_tabs { BrowserTab, css, open_tab, wait }
+import test_tabs { BrowserTab, css, open_blank_tab, open_tab, wait }
 import ./driver { open_at, open_week, step }
 
 with test_tabs
@@ -95,9 +95,19 @@ test "a save that's been tampered with still gives a game" {
   set_time_limit(120s)
   unreadable = open_week(0, "")
   expect unreadable.is_visible("Monday morning")
+  expect unreadable.stored(:local, "game") == `{"week":0,"moves":[]}`
   step(unreadable, "Send 1 scout")
   expect unreadable.is_enabled("Stay home today")
   expect open_week(306, `"sleep",{"launch":3}`).count(css(".queen")) == 12
+}
+
+test "a newcomer can play even if their first week can't be saved" {
+  tab = open_blank_tab()
+  tab.set_frame_rate(4)
+  tab.set_storage_full(true)
+  tab.visit("/")
+  step(tab, "Send 2 scouts")
+  expect tab.is_enabled("Stay home today")
 }
 
 test "the game can be played when nothing can be saved" {
