@@ -28,7 +28,9 @@ view Page() {
 
   <div
     class="game dark"
-    on.keydown={if @listener.press(event, keys.commands) is some(order) { keys.obey(order) }}
+    on.keydown={
+      if @listener.press(event, keys.commands) is some(order) { keys.obey(order, event.repeat) }
+    }
   >
     <Masthead/>
     <Forecast game={session.shown_game}/>

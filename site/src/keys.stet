@@ -17,8 +17,10 @@ pub const commands: List<Command<Order>> = [
   Command { id: :go_on, label: "Skip ahead, or go on", keys: "n" },
 ]
 
-// The session ignores an order that's out of turn.
-pub fn obey(order: Order) {
+// The session ignores an order that's out of turn. Only the arrows repeat, since any other key
+// that's held would go on to act on a screen that you haven't read.
+pub fn obey(order: Order, is_repeat: Bool) {
+  if is_repeat and order is not :more | :fewer { return }
   match order {
     :scout(count) => session.play(:scout(count))
     :more => session.pick(session.picked + 1)
