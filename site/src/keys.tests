@@ -39,3 +39,11 @@ test "holding an arrow goes on picking up cards, or putting them down" {
     expect tab.is_visible(button)
   }
 }
+
+test "in a small window, the card that Tab reaches isn't hidden behind the launch button" {
+  tab = open_at(:wednesday_scouted)
+  tab.resize(360, 640)
+  for _ in 0..6 { tab.press("tab") }
+  expect tab.is_focused("Queen 1")
+  expect not tab.bounding_box("Queen 1").overlaps(tab.bounding_box("Stay home today"))
+}
