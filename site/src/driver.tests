@@ -19,6 +19,10 @@ pub table Progress  | moves: Text {
   finished          | to_wednesday + `,{"scout":2},{"launch":12},"sleep"`
 }
 
+fn save_of(number: Int, moves: Str) -> Text { "\{\"week\":{number},\"moves\":[{moves}]\}" }
+
+pub fn Progress.save(self) -> Text { save_of(306, @moves) }
+
 pub fn open_at(progress: Progress) -> BrowserTab { open_week(306, progress.moves) }
 
 // In week 22, nests are founded on two days, and the second fills the lawn.
@@ -33,7 +37,7 @@ pub fn open_second_swarm() -> BrowserTab {
 pub fn open_week(number: Int, moves: Str) -> BrowserTab {
   tab = open_blank_tab()
   tab.set_frame_rate(4)
-  tab.store(:local, "game", "\{\"week\":{number},\"moves\":[{moves}]\}")
+  tab.store(:local, "game", save_of(number, moves))
   tab.visit("/")
   tab
 }

@@ -20,10 +20,9 @@ test "a key that's held makes no move, on any screen" {
   for command in commands {
     tab.key_down(command.keys)
     for progress in Progress.all {
-      save = "\{\"week\":306,\"moves\":[{progress.moves}]\}"
-      tab.store(:local, "game", save)
+      tab.store(:local, "game", progress.save())
       tab.key_repeat(command.keys)
-      expect tab.stored(:local, "game") == save
+      expect tab.stored(:local, "game") == progress.save()
     }
 
     tab.key_up(command.keys)
@@ -46,4 +45,26 @@ test "in a small window, the card that Tab reaches isn't hidden behind the launc
   for _ in 0..6 { tab.press("tab") }
   expect tab.is_focused("Queen 1")
   expect not tab.bounding_box("Queen 1").overlaps(tab.bounding_box("Stay home today"))
+}
+
+// The second size is a small laptop's, zoomed to 200%.
+test "on every screen, Tab shows each button that it reaches" {
+  set_time_limit(120s)
+  (width, height) = each((360, 640), (683, 325), (375, 553))
+  tab = open_at(:monday)
+  tab.resize(width, height)
+  focused = css(".panel button:focus")
+  for progress in Progress.all {
+    tab.store(:local, "game", progress.save())
+    tab.focus("How to play")
+    for _ in tab.texts(css(".panel button:enabled")) {
+      tab.press("tab")
+      if tab.is_visible(css(".ledger:focus-within")) { tab.press("tab") }
+      box = tab.bounding_box(focused)
+      expect 0.0 < box.y + box.height / 2.0 < F64(height)
+      if tab.is_visible(css(".primary:not(:focus)")) {
+        expect not box.overlaps(tab.bounding_box(css(".primary")))
+      }
+    }
+  }
 }
