@@ -90,6 +90,8 @@ dialog.reading h2 { font-size: 1.6rem; color: var(--gold) }
   .picture { aspect-ratio: 3 / 2; width: 100%; max-height: 70dvh }
   .panel { gap: 8px; overflow: visible; padding: 10px 12px 12px }
   .panel .primary { position: sticky; bottom: 8px; z-index: 2 }
+  /* Whatever takes the focus is scrolled clear of that button. */
+  .panel button:not(.primary) { scroll-margin-bottom: 64px }
   .ledger :is(th, td) { padding-block: 3px }
   .panel h2 { font-size: 1.15rem }
   .panel header p { margin: 0; font-size: 0.875rem }
