@@ -132,3 +132,11 @@ test "by the lots that are really dealt, the odd loss and the last site go to ev
   lucky = flights.map(flight => Int(flight.settled.find(1) else panic("one colony settles")))
   expect falls_evenly(unlucky, colony_count) and falls_evenly(lucky, colony_count)
 }
+
+// Seats 3, 4 and 5 make the same move, so only the luck of the lots should come between them.
+test "colonies that launch alike are as likely to found the most nests" {
+  sky = Sky { weather: :fine, appetite: 21, free_sites: 40 }
+  flights = many_days().map(day => fly([0, 4, 11, 9, 9, 9], sky, day.lots))
+  wins = [3, 4, 5].map(seat => flights.count(it => it.settled[seat] == it.settled.max()))
+  expect is_down_to_chance(wins, List.filled(3, F64(wins.sum()) / 3.0), 2)
+}
