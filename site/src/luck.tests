@@ -1,5 +1,6 @@
 // The proofs that no seat is favored take it that the lots are fair. This tests that they are, and
 // that nothing in a deal gives away anything else in it. The weeks are the same on every run.
+import random
 import ./colonies { colony_count }
 import ./flight { Sky, fly }
 import ./week { Day, Week, day_count, deal }
@@ -139,4 +140,37 @@ test "colonies that launch alike are as likely to found the most nests" {
   flights = many_days().map(day => fly([0, 4, 11, 9, 9, 9], sky, day.lots))
   wins = [3, 4, 5].map(seat => flights.count(it => it.settled[seat] == it.settled.max()))
   expect is_down_to_chance(wins, List.filled(3, F64(wins.sum()) / 3.0), 2)
+}
+
+// How often each result comes up. A result has every colony's losses and nests, so it shows who is
+// unlucky together. `seats` has each colony's seat.
+fn results(launched: [Size], seats: [Int], sky: Sky, days: [Day]) -> Map<List<(Size, Size)>, Int> {
+  var by_seat = List.filled(colony_count, Size(0)), counts = Map<List<(Size, Size)>, Int>()
+  for colony, seat in seats { by_seat[seat] = launched[colony] }
+  for day in days {
+    flight = fly(by_seat, sky, day.lots)
+    counts.get_or_insert(seats.map(seat => (flight.eaten[seat], flight.settled[seat])), 0) += 1
+  }
+
+  counts
+}
+
+test "however the colonies are seated, every result of a flight is as likely" {
+  set_time_limit(120s)
+  days = many_days()[..6000].list()
+  var rng = random.new(1)
+  for _ in 0..20 {
+    launched = List.filled_by(colony_count, _ => Size(rng.between(0, 12)))
+    sky = Sky { weather: :fine, appetite: 3 * rng.between(4, 7), free_sites: rng.between(1, 40) }
+    var seats = List.filled_by(colony_count, seat => seat)
+    before = results(launched, seats, sky, days[..3000])
+    rng.shuffle(edit seats)
+    after = results(launched, seats, sky, days[3000..])
+
+    // No two counts are more than six standard deviations apart.
+    for outcome in before.keys() + after.keys() {
+      (first, second) = (before.get(outcome) else 0, after.get(outcome) else 0)
+      expect (first - second).pow(2) <= 36 * (first + second)
+    }
+  }
 }
