@@ -1,5 +1,6 @@
 // Steps that the page tests share. Most of them play week 306, which goes like this if you send two
-// scouts on Monday, none on Tuesday, and two scouts and all twelve queens on Wednesday.
+// scouts on Monday, none on Tuesday, and two scouts and all twelve queens on Wednesday. These saves
+// have no `draws_line`, so the colonies line up by seat, and the shares can be checked by hand.
 //
 //               weather  gulls  scouts        launched          eaten         settled
 //   Monday      rain     6      2 0 0 1 3 0   0 0 0 4 0 0

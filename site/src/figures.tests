@@ -62,7 +62,7 @@ test "every figure on the page is the game's own, all through the week" {
   set_time_limit(120s)
   week = each(3, 22)
   tab = open_week(week, "")
-  var save = Save { week }
+  var save = Save(week)
   loop {
     game = save.replay()
     day = deal(week).days[game.today]

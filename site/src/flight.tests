@@ -1,4 +1,4 @@
-const lots = Lots { for_birds: 0, for_sites: 0 }
+const lots = Lots { for_line: 0, for_birds: 0, for_sites: 0 }
 
 fn fine(appetite: Size, free_sites: Size) -> Sky { Sky { weather: :fine, appetite, free_sites } }
 
@@ -32,7 +32,7 @@ test "over all the lots, a colony does exactly as well in any seat" {
   var eaten = 0, settled = 0
   for for_birds in 0..10 {
     for for_sites in 0..6 {
-      flight = fly(launched, fine(4, 5), Lots { for_birds, for_sites })
+      flight = fly(launched, fine(4, 5), Lots { for_line: 0, for_birds, for_sites })
       eaten += flight.eaten[seat]
       settled += flight.settled[seat]
     }

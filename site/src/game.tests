@@ -4,7 +4,7 @@ import ./week { Day, Hint, WeekNumber, deal }
 
 // A week in which every day is the same, and everyone has the same hint.
 fn steady_week(weather: Weather, hint: Hint) -> Week {
-  lots = Lots { for_birds: 0, for_sites: 0 }
+  lots = Lots { for_line: 0, for_birds: 0, for_sites: 0 }
   Week { number: 1, days: [Day { weather, gulls: 4, hints: [hint; 6], lots }; 7] }
 }
 

@@ -23,7 +23,7 @@ test "a colony's first nest is near the front of the lawn, above its own slab" (
   flight = fly(
     launched,
     Sky { weather: :fine, appetite: 0, free_sites: 40 },
-    Lots { for_birds: 0, for_sites: 0 },
+    Lots { for_line: 0, for_birds: 0, for_sites: 0 },
   )
   spot = site_position(place_nests([Entry { scouts: [0, 0, 0, 0, 0, 0], flight }])[0].site)
   expect spot.y > 0.6 and (spot.x - home_position(colony).x).abs() < 1.0 / 12.0

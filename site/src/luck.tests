@@ -42,6 +42,8 @@ fn are_unrelated(firsts: [Int], first_ways: Int, seconds: [Int], second_ways: In
   is_down_to_chance(census(cells, expected.size), expected, (first_ways - 1) * (second_ways - 1))
 }
 
+fn line_lots(days: [Day]) -> List<Int> { days.map(day => Int(day.lots.for_line)) }
+
 fn birds_lots(days: [Day]) -> List<Int> { days.map(day => Int(day.lots.for_birds)) }
 
 fn sites_lots(days: [Day]) -> List<Int> { days.map(day => Int(day.lots.for_sites)) }
@@ -68,7 +70,7 @@ test "each lot falls evenly, for every number of queens that can fly" {
 // A lot is taken modulo the number of queens, which leaves a bias too small for any test to see.
 test "the lots are spread over 48 bits" {
   days = many_days()
-  for lots in [birds_lots(days), sites_lots(days)] {
+  for lots in [line_lots(days), birds_lots(days), sites_lots(days)] {
     expect falls_evenly(lots.map(lot => lot >> 44), 16)
   }
 }
@@ -83,11 +85,19 @@ test "the birds' lot says nothing of the sites' lot, for any swarm that has surv
   }
 }
 
+test "the colonies line up in each of their 720 orders alike, whatever the other two lots are" {
+  days = many_days()
+  expect falls_evenly(line_lots(days), 720)
+  for lots in [birds_lots(days), sites_lots(days)] {
+    for queens in 2..=72 { expect are_unrelated(line_lots(days), 30, lots, queens) }
+  }
+}
+
 test "each day of the week has fair lots of its own" {
   weeks = many_weeks()
   draws = List
     .filled_by(day_count, i => weeks.map(week => week.days[i]))
-    .flat_map(days => [birds_lots(days), sites_lots(days)])
+    .flat_map(days => [line_lots(days), birds_lots(days), sites_lots(days)])
   for i, lots in draws {
     expect falls_evenly(lots, 60)
     for earlier in draws[..i] { expect are_unrelated(lots, 12, earlier, 12) }
@@ -96,7 +106,7 @@ test "each day of the week has fair lots of its own" {
 
 test "the weather, the gulls and the forecasts say nothing of the lots" {
   days = many_days()
-  for lots in [birds_lots(days), sites_lots(days)] {
+  for lots in [line_lots(days), birds_lots(days), sites_lots(days)] {
     expect are_unrelated(weathers(days), 2, lots, 60) and are_unrelated(gulls(days), 4, lots, 60)
     for seat in 0..colony_count { expect are_unrelated(hints(days, seat), 5, lots, 60) }
   }

@@ -10,7 +10,7 @@ test "the odds are the average of real flights, over every pair of lots" (yours:
   var nests = 0, flights = 0
   for for_birds in 0..max(1, yours + others) {
     for for_sites in 0..max(1, yours + others - 12) {
-      nests += fly([yours, others], sky, Lots { for_birds, for_sites }).settled[0]
+      nests += fly([yours, others], sky, Lots { for_line: 0, for_birds, for_sites }).settled[0]
       flights += 1
     }
   }

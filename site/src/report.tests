@@ -2,7 +2,11 @@ import ./colonies { Scouts }
 import ./flight { Lots, Sky, Weather, fly }
 
 fn flown(weather: Weather, launched: [Size]) -> Flight {
-  fly(launched, Sky { weather, appetite: 12, free_sites: 40 }, Lots { for_birds: 0, for_sites: 0 })
+  fly(
+    launched,
+    Sky { weather, appetite: 12, free_sites: 40 },
+    Lots { for_line: 0, for_birds: 0, for_sites: 0 },
+  )
 }
 
 expect headline(flown(:fine, [0, 0])) == "A fine day, and nobody flew"

@@ -7,22 +7,39 @@ import ./week { WeekNumber, deal }
 // How you've done in all the weeks that you've finished.
 pub data Record { played: Size = 0, won: Size = 0 }
 
-pub data Save { week: WeekNumber, moves: List<Move> = [], record: Record = Record {} }
+// A week that an earlier version began has no `draws_line`. Its colonies go on lining up by seat,
+// or the days that it has already flown would come out differently.
+pub data Save {
+  week: WeekNumber,
+  moves: List<Move> = [],
+  record: Record = Record {},
+  draws_line: Bool = false,
+}
+
 pub Save is Json
+
+pub fn Save.new(week: WeekNumber, record: Record = Record {}) -> Save {
+  Save { week, record, draws_line: true }
+}
 
 // A move that's out of turn can only come from a save that was edited, and is passed over.
 pub fn Save.replay(self) -> Game {
   claim never panics except [week.deal_hint]
   claim terminates
 
-  var game = Game(deal(@week))
+  var week = deal(@week)
+  if not @draws_line {
+    for edit day in week.days { day.lots.for_line = 0 }
+  }
+
+  var game = Game(week)
   for move in @moves { _ = game.play(move) }
   game
 }
 
 // The game as it stood before the last move.
 pub fn Save.replay_all_but_last(self) -> Game {
-  Save { week: @week, moves: @moves[..max(0, @moves.size - 1)] }.replay()
+  Save { ..self, moves: @moves[..max(0, @moves.size - 1)] }.replay()
 }
 
 // Returns false if the move isn't allowed now.
@@ -35,7 +52,7 @@ pub fn Save.add(edit self, move: Move) -> Bool {
   }
 
   claim if result {
-    @week == old @week and @moves == old @moves + [move]
+    identical(self, Save { ..old self, moves: old @moves + [move], record: @record })
   } else {
     identical(self, old self)
   }

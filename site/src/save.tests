@@ -18,7 +18,7 @@ test "a save that's written and read after each move gives the game that was pla
   week: WeekNumber,
   steps: List<Step>,
 ) {
-  var save = Save { week, record: Record { played: 5, won: 2 } }, game = Game(deal(week))
+  var save = Save(week, record: Record { played: 5, won: 2 }), game = Game(deal(week))
   for move in moves_of(steps) {
     before = copy game
     is_allowed = game.play(move)
@@ -35,14 +35,14 @@ test "a save that's written and read after each move gives the game that was pla
     == Record { played: if is_over { 6 } else { 5 }, won: if has_won { 3 } else { 2 } }
 
   // A save that has had the refused moves edited into it is the same game.
-  expect Save { week, moves: moves_of(steps) }.replay() == game
+  expect Save { ..Save(week), moves: moves_of(steps) }.replay() == game
 }
 
 test "sitting out the week sends nobody, keeps what's been played, and counts once" (
   week: WeekNumber,
   steps: List<Step>,
 ) {
-  var save = Save { week }
+  var save = Save(week)
   for move in moves_of(steps) { _ = save.add(move) }
   played = copy save.moves
   save.finish()
@@ -56,38 +56,51 @@ test "sitting out the week sends nobody, keeps what's been played, and counts on
 }
 
 // A save or a link holds only a week's number and your moves. So any change to the deal, the rivals
-// or the rules changes the games that people have saved or sent, and these two tests say when.
+// or the rules changes the games that people have saved or sent, and these tests say when.
 test "a week's number deals what it always has" {
   expect deal(306).days[2] == Day {
     weather: :fine,
     gulls: 5,
     hints: [:sunny, :bright, :bright, :bright, :bright, :bright],
-    lots: Lots { for_birds: 118658530101072, for_sites: 212146155603530 },
+    lots: Lots { for_line: 27245429460410, for_birds: 118658530101072, for_sites: 212146155603530 },
   }
 
   expect deal(999_999).days[6] == Day {
     weather: :fine,
     gulls: 5,
     hints: [:sunny, :cloudy, :cloudy, :bright, :sunny, :bright],
-    lots: Lots { for_birds: 21893278546876, for_sites: 123373627124622 },
+    lots: Lots { for_line: 74092408760587, for_birds: 21893278546876, for_sites: 123373627124622 },
   }
 }
 
-test "two hundred saved weeks end as they always have" {
+fn totals_of_200_weeks(start: fn(WeekNumber) -> Save) -> List<Text> {
   games = List.filled_by(200, i => {
     steps = List.filled_by(7, day => Step.whole_day((i + day) % 4, i * day % 7))
-    Save { week: i + 1, moves: moves_of(steps) }.replay()
+    Save { ..start(i + 1), moves: moves_of(steps) }.replay()
   })
 
   expect games.all(game => game.phase == :over)
-  totals = Colony.all.map(colony => {
+  Colony.all.map(colony => {
     tallies = games.map(game => game.tally(colony))
     scouts = games.sum(game => game.diary.sum(entry => entry.scouts[colony.seat()]))
     "{colony.title}: {scouts} scouts, {tallies.sum(it => it.eaten)} eaten, "
       + "{tallies.sum(it => it.stranded)} stranded, {tallies.sum(it => it.nests)} nests"
   })
+}
 
-  expect totals == [
+test "two hundred saved weeks end as they always have" {
+  expect totals_of_200_weeks(week => Save(week)) == [
+    "You: 1866 scouts, 635 eaten, 946 stranded, 238 nests",
+    "Kerb: 788 scouts, 1099 eaten, 323 stranded, 966 nests",
+    "Compost: 734 scouts, 1039 eaten, 256 stranded, 1103 nests",
+    "Rockery: 1160 scouts, 1073 eaten, 415 stranded, 843 nests",
+    "Drain: 2058 scouts, 1125 eaten, 270 stranded, 998 nests",
+    "Sundial: 864 scouts, 1049 eaten, 333 stranded, 1007 nests",
+  ]
+}
+
+test "so do two hundred that were saved before the line was drawn by lot" {
+  expect totals_of_200_weeks(week => json.decode<Save>("\{\"week\":{week}\}")) == [
     "You: 1866 scouts, 646 eaten, 944 stranded, 229 nests",
     "Kerb: 788 scouts, 1089 eaten, 323 stranded, 976 nests",
     "Compost: 734 scouts, 1031 eaten, 257 stranded, 1110 nests",

@@ -11,7 +11,7 @@ import ./week { WeekNumber, last_week_number }
 pub const long_ago = 60.0
 
 var first_week = random_week()
-live saved = storage.slot("game", Save { week: @first_week }, on.outside_change: catch_up())
+live saved = storage.slot("game", Save(@first_week), on.outside_change: catch_up())
 
 pub live week_number = @saved.value.week
 pub live record = @saved.value.record
@@ -81,7 +81,7 @@ pub fn start_new_week() { start_week(random_week()) }
 
 pub fn start_week(week: WeekNumber) {
   shown = copy @saved.value
-  @saved.change(it => if it == shown { it = Save { week, record: it.record } })
+  @saved.change(it => if it == shown { it = Save(week, record: it.record) })
   begin_replay()
 }
 

@@ -48,6 +48,13 @@ pub fn deal(number: WeekNumber) -> Week {
     days[i] = deal_day(edit rng, weathers[i])
   }
 
+  // These are drawn last, so that a link from before they were added deals the rest as it did.
+  for i in 0..day_count {
+    invariant every day in 0..day_count { days[day].weather == weathers[day] }
+
+    days[i].lots.for_line = rng.below(1 << 48)
+  }
+
   prove weathers.count(it => it == :fine) == fine_days
   Week { number, days }
 }
@@ -57,7 +64,7 @@ fn deal_day(edit rng: Rng, weather: Weather) -> Day {
 
   var hints = [Hint.cloudy; colony_count]
   for edit hint in hints { hint = deal_hint(edit rng, weather) }
-  lots = Lots { for_birds: rng.below(1 << 48), for_sites: rng.below(1 << 48) }
+  lots = Lots { for_line: 0, for_birds: rng.below(1 << 48), for_sites: rng.below(1 << 48) }
   Day { weather, gulls: rng.between(4, 7), hints, lots }
 }
 

@@ -68,3 +68,17 @@ test "a link doesn't wipe out a game without asking" {
   tab.visit("/?week=soon")
   expect tab.is_visible("That link doesn’t name a week.") and tab.is_visible("Week 306")
 }
+
+test "each way of beginning a week draws its lines by lot, even after a save that didn't" {
+  set_time_limit(120s)
+  newcomer = open_tab("/", browser: "newcomer")
+  expect (newcomer.stored(:local, "game") else "").contains(`"draws_line":true`)
+
+  replayer = open_at(:finished)
+  step(replayer, "Play a new week")
+  expect (replayer.stored(:local, "game") else "").contains(`"draws_line":true`)
+
+  friend = open_at(:finished)
+  friend.visit("/?week=77")
+  expect (friend.stored(:local, "game") else "").contains(`"draws_line":true`)
+}
