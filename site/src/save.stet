@@ -2,7 +2,7 @@
 import json { Json }
 import ./game { Game, Move }
 import ./standings { winners }
-import ./week { WeekNumber, deal }
+import ./week { WeekNumber, day_count, deal }
 
 // How you've done in all the weeks that you've finished.
 pub data Record { played: Size = 0, won: Size = 0 }
@@ -73,14 +73,11 @@ pub fn Save.add(edit self, move: Move) -> Bool {
   true
 }
 
-// Sits out the rest of the week, sending nobody.
+// Sits out the rest of the week, sending nobody. The moves that aren't needed are out of turn.
 pub fn Save.finish(edit self) {
-  loop {
-    match @replay().phase {
-      :scouting => _ = @add(:scout(0))
-      :launching => _ = @add(:launch(0))
-      :evening => _ = @add(:sleep)
-      :over => return
-    }
+  claim terminates
+
+  for _ in 0..day_count {
+    for move in [Move.scout(0), :launch(0), :sleep] { _ = @add(move) }
   }
 }
