@@ -10,7 +10,7 @@ pub data Sky { weather: Weather, appetite: Size, free_sites: Size }
 // Three large random numbers, which settle who gets the odd ones when a share isn't whole.
 pub data Lots { for_line: Size, for_birds: Size, for_sites: Size }
 
-// Each list has a number for each colony, in the order of their seats.
+// Each list has a number for each colony, in the order that their launches were given.
 pub type Flight {
   pub readonly sky: Sky,
   pub readonly launched: List<Size>,
@@ -66,12 +66,7 @@ pub fn fly(launched: [Size], sky: Sky, lots: Lots) -> Flight {
   }
 }
 
-// Whether this is the flight that these lots give.
-pub spec fn is_drawn_by(flight: Flight, lots: Lots) -> Bool {
-  flight.launched.sum() <= most_members and flight == fly(flight.launched, flight.sky, lots)
-}
-
-// Here the lists are in the line's order.
+// The same, for colonies that are already in line.
 fn fly_in_line(launched: [Size], sky: Sky, lots: Lots) -> Flight {
   proved require launched.sum() <= most_members
   claim result.launched == launched and result.sky == sky
@@ -82,6 +77,11 @@ fn fly_in_line(launched: [Size], sky: Sky, lots: Lots) -> Flight {
   survivors = subtract(launched, eaten)
   settled = take_up_to(if is_fine { sky.free_sites } else { 0 }, survivors, lots.for_sites)
   Flight { sky, launched, eaten, stranded: subtract(survivors, settled), settled }
+}
+
+// Whether this is the flight that these lots give.
+pub spec fn is_drawn_by(flight: Flight, lots: Lots) -> Bool {
+  flight.launched.sum() <= most_members and flight == fly(flight.launched, flight.sky, lots)
 }
 
 // Whether the birds' lot shared out this flight's losses, and the sites' lot its nests. These are
@@ -139,6 +139,7 @@ pub proof fn losses_favor_no_seat(
 
   claim flights.sum(flight => flight.eaten[seat]) == flights[0].eaten.sum() * launched[seat]
 
+  // The line is the same in every flight, so the colony always has the same queens ahead of it.
   line = Line(launched.size, lots.for_line)
   (lined_up, place) = (line.in_order(launched), line.place_of(seat))
   (eaten, ahead) = (flights[0].eaten.sum(), lined_up[..place].sum())

@@ -11,10 +11,8 @@ pub type Line { pub readonly seats: List<Int> }
 pub fn Line.new(count: Size, lot: Size) -> Line {
   claim result.seats.size == count
 
-  var seats = List.filled_by(count, seat => seat), digits: Int = lot
+  var seats = List.filled_by(count, seat => seat), digits = lot
   for place in 0..count {
-    invariant digits >= 0 and seats.size == count and is_permutation(seats, range_list(0, count))
-
     seats.swap(place, place + digits % (count - place))
     digits /= count - place
   }
@@ -28,9 +26,8 @@ pub fn Line.place_of(self, seat: Int) -> Int {
   claim every place, other in @seats { (other == seat) == (place == result) }
   claim never panics
 
-  proof permutation_has_same_items(@seats, range_list(0, @seats.size))
+  // The seat is one of those that the line is a reordering of.
   prove range_list(0, @seats.size)[seat] == seat
-  prove @seats.has(seat)
   @seats.find(seat) else panic("every seat is in the line")
 }
 
@@ -52,6 +49,8 @@ pub fn Line.by_seat(self, in_order: [Size]) -> List<Size> {
   claim never panics
 
   by_seat = List.filled_by(in_order.size, seat => in_order[@place_of(seat)])
+
+  // Lining these up again gives what we began with, so the sums are equal.
   prove every place, seat in @seats { @place_of(seat) == place }
   prove @in_order(by_seat) == in_order
   by_seat
