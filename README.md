@@ -7,7 +7,7 @@ alone, so you do best by guessing the day that everyone else will fly. The most 
 Each morning, send up to three scouts as a signal or a bluff. Read everyone else's, pick up some
 cards, and launch them or stay home. The week ends with a map of the new nests, and you can then see
 what everyone knew, or send a friend a link to the same deal. "How to play" lists the keys. The game
-is saved in your browser after every move.
+is saved in your browser when it's dealt, and after every move.
 
     stet run --watch    # serves it at http://127.0.0.1:8080
     stet prove          # proves the claims
@@ -15,6 +15,21 @@ is saved in your browser after every move.
     stet release        # writes the site to site/dist
 
 It's written in Stet, whose pages are experimental. It has only been tried in Chromium.
+
+## Open questions
+
+SPEC.md doesn't settle these.
+
+- **Should your record be harder to flatter?** It counts every week that you finish. A week that you
+  abandon isn't a loss, even on its last evening, and one that you replay by its link counts again,
+  though you've seen its weather. It could count only first tries, and every week that you begin.
+- **Should a forecast allow for the days gone by?** It's dealt in advance, and neither the page nor
+  the rivals revise it. In week 194, Friday says 50% after four fine days, when rain is certain. As
+  it is, a player who counts has an edge.
+- **Should the weather be secret from a determined player?** A week is dealt in the browser from the
+  number on show, so its link in a private window gives it away. Preventing that needs a server.
+- **Should there be sound with reduced motion?** Its notes follow the flight's film, which that
+  setting skips, so a flight is silent. The alternative is to play them over the evening's report.
 
 ## The rules
 
@@ -26,6 +41,9 @@ SPEC.md has the brief. The numbers, and the rules that it doesn't give, are this
 - All the scouts go out at once, and then all the queens do. A queen flies only once.
 - Rain strands every queen that's launched. On a fine day the gulls eat first, the survivors take
   the free sites, and any that are left over are stranded.
+- Losses and sites are shared in proportion. For the odd ones, the colonies stand in a line whose
+  order is drawn by lot each day. A week that was saved before that lot existed lines them up by
+  seat until it ends, which can favor a seat.
 - A colony is caught bluffing if others fly and it launches fewer queens than it sent scouts. After
   one bluff its scouts count for a half, after two for a third, and so on.
 - Rivals weigh their own forecast, the gulls and the scouts. In judging a scout they use only what's
@@ -46,9 +64,10 @@ These hold for every deal and every move. The claims are in the files that are n
   that earlier days left. In the rain nobody is eaten and nobody settles, and there are never more
   than 40 nests (flight, game).
 - **No seat is favored.** A colony's losses, and its nests among the survivors, are its exact share
-  rounded up or down. Each is settled by its own lot, of that day's two. Averaged over every way
-  that the lot can fall, each is exactly that share, wherever the colony sits (shares, flight,
-  game). That the dealt lots are fair is only tested.
+  rounded up or down. Each is settled by its own lot of that day's. Averaged over every way that the
+  lot can fall, each is exactly that share, wherever the colony sits. If the colonies change seats
+  and line up in the same order, nobody's result changes (shares, line, flight, game). That the
+  dealt lots are fair, and make every order as likely, is only tested.
 - **Rivals decide from their own forecasts and the visible scouts.** A rival is given its own hints
   and queens, the gulls, and each other colony's scouts, queens and past bluffs. That's the same
   whatever the weather to come, the lots and the other forecasts. It sends its scouts without seeing
@@ -58,15 +77,18 @@ These hold for every deal and every move. The claims are in the files that are n
   changes nothing, just when it's out of turn or needs queens that you don't have. A bluff and the
   end of the week are as the rules above say (game).
 - **Your forecast is your own,** and the whole week is revealed only when the game is over (game).
-  The compiler checks that the page deals a week only to replay a save (app). That the morning's
-  picture doesn't give away the weather is only tested.
+  The compiler checks that the page deals a week only to replay a save (app), and that no view plays
+  ahead, since only the session may replay one (package.stet). That the session and the morning's
+  picture don't give away the weather is only tested.
 - Three or four days of every week are fine (week).
 - **Each settled queen gets a site of her own** on the map, under her colony's name (garden).
 - **The winners** are just those with the most nests, if they have any, and the standings list every
   colony in order of nests (standings). Adding a move to a save counts the week in your record just
-  when that move ends it, and as a win just when you're a winner (save).
-- **No move panics or hangs,** and nor does replaying any save (game, save). That leaves out one
-  check in dealing a hint, that the weights aren't all zero, which is made on every deal.
+  when that move ends it, and as a win just when you're a winner (save). That goes by the game
+  that the save replays as, and it's only tested that this is the one that you played.
+- **No move in a game panics or hangs,** and nor does replaying any save. "Skip to the map" never
+  hangs (game, save). That leaves out one check in dealing a hint, that the weights aren't all zero,
+  which is made on every deal. It also leaves out adding to your record, which overflows at 2^56.
 
 The other proofs are about calls that return. Placing a nest checks on every call that a site is
 left. No proof covers what the page draws, or which move a button makes.
@@ -74,8 +96,9 @@ left. No proof covers what the page draws, or which move a button makes.
 ## What's only tested
 
 - Over 3,000 weeks, each lot falls evenly for every size of swarm, and says nothing of the other
-  lot, another day's lots, the weather or the forecasts. A lot is a 48-bit number taken modulo the
-  number of queens, so even a perfect one would be uneven by less than one part in a trillion.
+  two, another day's lots, the weather or the forecasts. Every result of a flight is as likely
+  however the colonies are seated. A lot is a 48-bit number taken modulo the number of queens, or of
+  orders, so even a perfect one would be uneven by a few parts in a trillion.
 - A forecast of 70% comes true about 70% of the time, and likewise for the others. Every seat's is
   as good, and neither the gulls nor the day of the week gives away the weather.
 - Over 300 weeks, flying with the crowd founds more than twice the nests of any fixed day, reading
@@ -88,14 +111,13 @@ left. No proof covers what the page draws, or which move a button makes.
   Its figures are compared with the game's after every move of two weeks. The tests read the scouts,
   flags, gulls' meals and map back from the canvas's pixels.
 
-The sound is only tested to play without an error, and nobody has listened to it. A week is dealt
-in the browser from its number, so a determined player could look up the weather.
+The sound is only tested to play without an error, and nobody has listened to it.
 
 ## The code, in site/src
 
 | Part | Files |
 |-|-|
-| The rules | shares, flight, colonies, week, rivals, game, standings, odds, save |
+| The rules | shares, line, flight, colonies, week, rivals, game, standings, odds, save |
 | Words | report, narration |
 | Where things are, and how they move | geometry, garden, stage, swarm |
 | State and input | session, weeks, keys, sound |
