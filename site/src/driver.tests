@@ -6,7 +6,11 @@
 //   Monday      rain     6      2 0 0 1 3 0   0 0 0 4 0 0
 //   Tuesday     rain     7      0 2 0 0 3 0
 //   Wednesday   fine     5      2 2 1 2 1 2   12 9 12 6 11 7    3 2 4 1 3 2   8 7 8 4 8 5
+import json
 import test_tabs { BrowserTab, css, open_blank_tab, wait }
+import ./game { Move }
+import ./save { Save }
+import ./week { WeekNumber }
 
 const to_wednesday = `{"scout":2},{"launch":0},"sleep",{"scout":0},{"launch":0},"sleep"`
 
@@ -35,10 +39,20 @@ pub fn open_second_swarm() -> BrowserTab {
   open_week(22, `{"scout":3},{"launch":5},"sleep",{"scout":3}`)
 }
 
-pub fn open_week(number: Int, moves: Str) -> BrowserTab {
+pub fn open_week(number: Int, moves: Str) -> BrowserTab { open_save(save_of(number, moves)) }
+
+// A week as its link deals it, after you've sent nobody for some days and then made these moves.
+pub fn quiet_week(number: WeekNumber, days: Int, moves: [Move] = []) -> Text {
+  var save = Save(number)
+  for _ in 0..days { save.moves.extend([:scout(0), :launch(0), :sleep]) }
+  save.moves.extend(moves)
+  json.encode(save)
+}
+
+pub fn open_save(save: Str) -> BrowserTab {
   tab = open_blank_tab()
   tab.set_frame_rate(4)
-  tab.store(:local, "game", save_of(number, moves))
+  tab.store(:local, "game", save)
   tab.visit("/")
   tab
 }

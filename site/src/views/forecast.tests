@@ -1,0 +1,82 @@
+import test_tabs { BrowserTab, css, role, wait }
+import ../driver { open_save, quiet_week, step }
+
+with test_tabs
+
+// What the row of days gives for those that haven't been flown.
+fn chances(tab: BrowserTab) -> List<Text> { tab.texts(css(".forecast li:not(.flown) .chance")) }
+
+// Week 194 is fine from Monday to Thursday.
+test "the days left show 0% from the report of the fourth fine day, and not before" {
+  set_time_limit(120s)
+  tab = open_save(quiet_week(194, 3))
+  dealt: List<Text> = ["70% fine", "50% fine", "10% fine", "30% fine"]
+  expect chances(tab) == dealt
+  step(tab, "Send 0 scouts")
+  tab.click("Stay home today")
+  wait(3s)
+  expect tab.is_visible("Up they go!") and chances(tab) == dealt
+  tab.click("Skip ahead")
+  expect tab.is_visible("Thursday evening") and chances(tab) == ["0% fine"; 3]
+  expect tab.count(role(:img, "Certain rain")) == 3
+  expect tab.texts(css(".forecast .detail"))[3..].map(it => it.ends_with("gulls"))
+    == [false, true, true, true]
+}
+
+test "a morning of certain rain says why, and warns of stranding in place of the odds" {
+  set_time_limit(120s)
+  tab = open_save(quiet_week(194, 4))
+  expect tab.has_text(
+    css(".conditions"),
+    "Rain is certain, as four days have been fine and no week has more.",
+  )
+  expect not tab.has_text(css(".panel"), "%")
+  step(tab, "Send 0 scouts")
+  expect tab.is_visible("The rain will strand every queen you launch.")
+  expect not tab.has_text(css(".panel"), "nests")
+
+  tab.click("Queen 2")
+  step(tab, "Launch 2 queens")
+  expect tab.is_visible("The rain stranded your 2 queens.")
+}
+
+test "what everyone knew is what they were dealt, even on a day that was certain" {
+  tab = open_save(quiet_week(194, 7))
+  tab.click("See what everyone knew")
+  expect tab.texts(css(".reveal .hint"))[..7] == ["10%", "70%", "30%", "70%", "50%", "10%", "30%"]
+}
+
+// Week 145 goes wet, fine, wet, wet, wet.
+test "the days left show 100% after the fourth wet day, and the week ends as it always did" {
+  set_time_limit(120s)
+  tab = open_save(quiet_week(145, 4))
+  expect chances(tab) == ["30% fine", "30% fine", "70% fine"]
+  for button in ["Send 0 scouts", "Stay home today", "Next morning"] { step(tab, button) }
+  expect chances(tab) == ["100% fine"; 2] and tab.count(role(:img, "Certainly fine")) == 2
+  expect tab.has_text(
+    css(".conditions"),
+    "It’s certain to be fine, as four days have been wet and no week has more.",
+  )
+
+  step(tab, "Send 0 scouts")
+  expect tab.count(css(".odds dd")) == 3 and not tab.has_text(css(".panel"), "strand")
+  for button in ["All", "Launch 12 queens", "See the map"] { step(tab, button) }
+  expect tab.texts(css(".plaques .nests"))
+    == ["9 nests", "4 nests", "9 nests", "4 nests", "9 nests", "4 nests"]
+}
+
+test "four wet days in a row make the rest certain, even after a reload" {
+  tab = open_save(quiet_week(160, 4))
+  expect chances(tab) == ["100% fine"; 3]
+  tab.reload()
+  expect chances(tab) == ["100% fine"; 3]
+}
+
+test "three fine days and three wet leave Sunday open" {
+  set_time_limit(120s)
+  (week, chance, weather) = each((1, "90% fine", "Fine"), (2, "70% fine", "Rain"))
+  tab = open_save(quiet_week(week, 6))
+  expect chances(tab) == [chance] and not tab.has_text(css(".panel"), "certain")
+  for button in ["Send 0 scouts", "Stay home today"] { step(tab, button) }
+  expect tab.texts(css(".flown .chance"))[6] == weather
+}
