@@ -1,5 +1,9 @@
+import json
 import test_tabs { BrowserTab, css, role, wait }
 import ../driver { open_save, quiet_week, step }
+import ../game { Move }
+import ../save { Save }
+import ../week { deal }
 
 with test_tabs
 
@@ -79,4 +83,54 @@ test "three fine days and three wet leave Sunday open" {
   expect chances(tab) == [chance] and not tab.has_text(css(".panel"), "certain")
   for button in ["Send 0 scouts", "Stay home today"] { step(tab, button) }
   expect tab.texts(css(".flown .chance"))[6] == weather
+}
+
+// Goes through every week that could be dealt, with a bit set for each fine day, and keeps those
+// that begin with the flown days. A day is certain if they all agree about it.
+fn true_chance(game: Game, day: Int, dealt: Int) -> Int {
+  weeks = List.filled_by(128, bits => List.filled_by(7, i => (bits >> i) & 1 == 1))
+  flown = game.diary.map(entry => entry.flight.sky.weather == :fine)
+  possible = weeks.filter(week => 3 <= week.count(it => it) <= 4 and week.starts_with(flown))
+  if possible.all(week => week[day]) { return 100 }
+  if possible.any(week => week[day]) { dealt } else { 0 }
+}
+
+fn expect_true_chances(tab: BrowserTab, game: Game, week: Int) {
+  percents = List.filled_by(7, day => {
+    true_chance(game, day, deal(week).days[day].hints[0].percent_fine)
+  })
+
+  expect chances(tab) == percents[game.diary.size..].map(percent => "{percent}% fine")
+  if game.phase is :evening | :over { return }
+
+  (today, panel) = (percents[game.today], tab.texts(css(".panel"))[0])
+  expect panel.contains("Rain is certain") == (today == 0)
+  expect panel.contains("certain to be fine") == (today == 100)
+  expect panel.contains("%") == (0 < today < 100)
+  expect panel.contains("nests") == (game.phase == :launching and today > 0)
+  expect panel.contains("strand") == (game.phase == :launching and today == 0)
+}
+
+test "on every screen, a day is called certain just when the flown days leave it no choice" {
+  set_time_limit(120s)
+  tab = open_save(quiet_week(1, 0))
+  var seen = Set<(Int, Int, Text)>()
+  for week in 1..=200 {
+    var save = Save(week)
+    for _ in 0..7 {
+      for move in [Move.scout(0), :launch(0), :sleep] {
+        if not save.add(move) { continue }
+        game = save.replay()
+        fine = game.diary.count(entry => entry.flight.sky.weather == :fine)
+        position = (fine, game.diary.size - fine, Text(game.phase.name))
+        if seen.has(position) { continue }
+        seen.add(position)
+        tab.store(:local, "game", json.encode(save))
+        expect_true_chances(tab, game, week)
+      }
+    }
+  }
+
+  // Those weeks reach the launch with every tally of fine and wet days that there can be.
+  expect seen.count(position => position.2 == "launching") == 22
 }
