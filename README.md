@@ -23,9 +23,6 @@ SPEC.md doesn't settle these.
 - **Should your record be harder to flatter?** It counts every week that you finish. A week that you
   abandon isn't a loss, even on its last evening, and one that you replay by its link counts again,
   though you've seen its weather. It could count only first tries, and every week that you begin.
-- **Should a forecast allow for the days gone by?** It's dealt in advance, and neither the page nor
-  the rivals revise it. In week 194, Friday says 50% after four fine days, when rain is certain. As
-  it is, a player who counts has an edge.
 - **Should the weather be secret from a determined player?** A week is dealt in the browser from the
   number on show, so its link in a private window gives it away. Preventing that needs a server.
 - **Should there be sound with reduced motion?** Its notes follow the flight's film, which that
@@ -37,6 +34,11 @@ SPEC.md has the brief. The numbers, and the rules that it doesn't give, are this
 
 - Six colonies have 12 queens each, and the lawn has 40 sites for the whole week.
 - Three or four days are fine. Nobody sees the weather until the queens are out.
+- Once four flown days have been fine, every day left is certain rain, and once four have been wet,
+  every day left is certainly fine. From that evening's report on, those days show 0% or 100% with a
+  solid icon, and their mornings say why. In certain rain a warning takes the place of the odds, but
+  you may still scout and launch. All other days keep the forecast that was dealt. Rivals always use
+  their dealt ones, and "See what everyone knew" shows those, yours too.
 - Each day has four to seven gulls, which everyone knows in advance, and each gull eats three queens.
 - All the scouts go out at once, and then all the queens do. A queen flies only once.
 - Rain strands every queen that's launched. On a fine day the gulls eat first, the survivors take
@@ -81,6 +83,9 @@ These hold for every deal and every move. The claims are in the files that are n
   ahead, since only the session may replay one (package.stet). That the session and the morning's
   picture don't give away the weather is only tested.
 - Three or four days of every week are fine (week).
+- **Weather that's called certain always comes.** It's called so just when four flown days have been
+  fine, or four wet, so it gives nothing else away (game, save). That the page shows it, and waits
+  for the queens to land first, is only tested.
 - **Each settled queen gets a site of her own** on the map, under her colony's name (garden).
 - **The winners** are just those with the most nests, if they have any, and the standings list every
   colony in order of nests (standings). Adding a move to a save counts the week in your record just
@@ -101,6 +106,8 @@ left. No proof covers what the page draws, or which move a button makes.
   orders, so even a perfect one would be uneven by a few parts in a trillion.
 - A forecast of 70% comes true about 70% of the time, and likewise for the others. Every seat's is
   as good, and neither the gulls nor the day of the week gives away the weather.
+- For every tally of fine and wet days, the page calls a day certain just when all the weeks that
+  could still be dealt agree on it.
 - Over 300 weeks, flying with the crowd founds more than twice the nests of any fixed day, reading
   the scouts beats trusting your forecast, and your scouts do draw rivals out.
 - How each rival behaves, how far a bluffer is trusted, and the odds under your hand.

@@ -21,8 +21,16 @@ fn free_sites(game: Game) -> Int { 40 - game.diary.sum(entry => entry.flight.set
 
 fn expect_dawn(tab: BrowserTab, game: Game, day: Day) {
   expect tab.texts(css(".panel h2")) == ["{day_names[game.today]} morning"]
-  expect tab.texts(css(".conditions")) == [
+
+  // The only certain morning in these weeks is week 3's Sunday.
+  weather = if game.diary.count(entry => entry.flight.sky.weather == :fine) == 4 {
+    "Rain is certain, as four days have been fine and no week has more. "
+  } else {
     "Your forecast is {day.hints[0].percent_fine}% fine. "
+  }
+
+  expect tab.texts(css(".conditions")) == [
+    weather
       + "{day.gulls} gulls will eat up to {3 * day.gulls} queens. "
       + "The lawn has {free_sites(game).with_noun("free site", "free sites")}.",
   ]

@@ -1,7 +1,7 @@
 // A week in play. Each day the scouts go out together, then the queens do, and then night falls.
 import json { Json }
 import ./colonies { Colony, Queens, Scouts, colony_count, hand_size, site_count }
-import ./flight { Flight, Sky, fly, is_drawn_by }
+import ./flight { Flight, Sky, Weather, fly, is_drawn_by }
 import ./rivals { Neighbor, Outlook, Prospect, choose_queens, choose_scouts }
 import ./week { Gulls, Week, appetite, day_count }
 
@@ -239,6 +239,31 @@ pub fn Game.your_forecast(self) -> List<Prospect> {
   claim is_own_forecast(result, @week, :you, 0)
 
   @forecast(:you)
+}
+
+// The weather of every day that's left, if those that have been flown settle it. A week has at most
+// four days of either kind.
+pub fn Game.certain_weather(self) -> Weather? {
+  // The answer depends on the diary alone, so it gives away nothing that you haven't seen.
+  claim (result == :rain) == (@diary.count(it => it.flight.sky.weather == :fine) >= 4)
+  claim (result == :fine) == (@diary.count(it => it.flight.sky.weather == :rain) >= 4)
+
+  // It's never wrong.
+  claim if @has_usual_weather() and result is some(weather) {
+    every day in @diary.size..day_count { @week.days[day].weather == weather }
+  }
+
+  if @days_of(:fine) >= 4 { return Weather.rain }
+  if @days_of(:rain) >= 4 { Weather.fine } else { none }
+}
+
+// This holds of every game that the page shows, as Save.replay claims.
+pub spec fn Game.has_usual_weather(self) -> Bool {
+  3 <= @week.days.count(day => day.weather == :fine) <= 4
+}
+
+fn Game.days_of(self, weather: Weather) -> Size {
+  @diary.count(entry => entry.flight.sky.weather == weather)
 }
 
 // Everyone's forecasts are turned face up when the game is over.

@@ -24,6 +24,7 @@ pub fn Save.new(week: WeekNumber, record: Record = Record {}) -> Save {
 
 // A move that's out of turn can only come from a save that was edited, and is passed over.
 pub fn Save.replay(self) -> Game {
+  claim result.has_usual_weather()
   claim never panics except [week.deal_hint]
   claim terminates
 

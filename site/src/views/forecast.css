@@ -38,6 +38,9 @@ p { margin: 0; white-space: nowrap }
 .showery, .rain { color: #8fb8e6 }
 .stormy { color: #8f97f0 }
 
+/* A certain day's icon is solid, unlike a hint's or a flown day's. */
+.certain :global(svg) { fill: currentColor }
+
 @media (max-width: 1099px) {
   .forecast { gap: 4px }
   li { grid-template-columns: 1fr; justify-items: center; padding: 4px 0; border-radius: 9px }

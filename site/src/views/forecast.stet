@@ -14,16 +14,27 @@ pub view Forecast(game: Game) {
         if game.diary.get(day) is some(entry) {
           <Outcome flight={entry.flight}/>
         } else {
-          <Outlook prospect={prospect}/>
+          <Outlook prospect={prospect} certain={game.certain_weather()}/>
         }
       </li>
     }
   </ol>
 }
 
-view Outlook(prospect: Prospect) {
-  <HintIcon hint={prospect.hint}/>
-  <p class="chance">"{prospect.hint.percent_fine}%"<span class="roomy">" fine"</span></p>
+view Outlook(prospect: Prospect, certain: Weather?) {
+  percent = match certain {
+    some(:fine) => 100
+    some(:rain) => 0
+    none => prospect.hint.percent_fine
+  }
+
+  if certain is some(weather) {
+    label = if weather == :fine { "Certainly fine" } else { "Certain rain" }
+    <WeatherIcon weather={weather} class="certain" role="img" aria-label={label}/>
+  } else {
+    <HintIcon hint={prospect.hint}/>
+  }
+  <p class="chance">"{percent}%"<span class="roomy">" fine"</span></p>
   <p class="detail">"{prospect.gulls} gulls"</p>
 }
 
@@ -47,8 +58,8 @@ pub view HintIcon(hint: Hint) {
   </span>
 }
 
-view WeatherIcon(weather: Weather) {
-  <span class="weather {weather.name}">
+view WeatherIcon(weather: Weather, ...span) {
+  <span class="weather {weather.name}" ...>
     <Icon name={if weather == :fine { icons.sun } else { icons.cloud_rain }}/>
   </span>
 }

@@ -64,7 +64,7 @@ test "the days left show 100% after the fourth wet day, and the week ends as it 
 
   step(tab, "Send 0 scouts")
   expect tab.count(css(".odds dd")) == 3 and not tab.has_text(css(".panel"), "strand")
-  for button in ["All", "Launch 12 queens", "See the map"] { step(tab, button) }
+  for button in ["All", "Launch 12 queens", "Skip to the map"] { step(tab, button) }
   expect tab.texts(css(".plaques .nests"))
     == ["9 nests", "4 nests", "9 nests", "4 nests", "9 nests", "4 nests"]
 }
@@ -83,6 +83,12 @@ test "three fine days and three wet leave Sunday open" {
   expect chances(tab) == [chance] and not tab.has_text(css(".panel"), "certain")
   for button in ["Send 0 scouts", "Stay home today"] { step(tab, button) }
   expect tab.texts(css(".flown .chance"))[6] == weather
+}
+
+test "the rules say when the weather is certain" {
+  tab = open_save(quiet_week(1, 0))
+  tab.click("How to play")
+  expect tab.has_text(css(".rules"), "once four have been fine the rest are certain rain")
 }
 
 // Goes through every week that could be dealt, with a bit set for each fine day, and keeps those

@@ -15,7 +15,8 @@ pub view Help(on.close) {
     <div class="rules">
       <Rule icon={icons.cloud_sun} title="Your forecast is yours alone">
         "Each colony has its own, and any of them can be wrong. Three or four days will be fine. "
-        "Rain strands every queen that’s launched."
+        "So once four have been fine the rest are certain rain, and once four have been wet the rest "
+        "are certainly fine. Rain strands every queen that’s launched."
       </Rule>
       <Rule icon={icons.bird} title="There’s safety in numbers">
         "On a fine day each gull eats {queens_per_gull} queens, and then it’s full. That’s enough to "

@@ -66,6 +66,8 @@
 .odds dt { font-size: inherit; font-weight: 400 }
 .odds dd { margin: 0; font-size: 0.95rem; font-weight: 700; color: var(--cream) }
 
+.alert { border: 1px solid var(--gold); background: var(--soil); font-weight: 700; color: var(--gold) }
+
 /* A phone has room for one step at a time, and for the hand in one overlapping row. */
 @media (max-width: 959px) {
   .step:not(.now) { display: none }

@@ -13,7 +13,15 @@ pub view Morning() {
   <header>
     <h2>"{day_names[@game.today]} morning"</h2>
     <p class="conditions">
-      "Your forecast is " <b>"{@chance}% fine"</b> ". "
+      match @game.certain_weather() {
+        some(:rain) => {
+          <b>"Rain is certain"</b> ", as four days have been fine and no week has more. "
+        }
+        some(:fine) => {
+          <b>"It’s certain to be fine"</b> ", as four days have been wet and no week has more. "
+        }
+        none => { "Your forecast is " <b>"{@chance}% fine"</b> ". " }
+      }
       "{@gulls} gulls will eat up to " <b>"{appetite(@gulls)} queens"</b> ". The lawn has "
       <b>{@game.free_sites().with_noun("free site", "free sites")}</b> "."
     </p>
@@ -62,7 +70,13 @@ view LaunchStep() {
       <p>"Your hand is empty, but your scouts can still mislead."</p>
       <button class="quiet" on.click={session.finish_week()}>"Skip to the map"</button>
     }
-    if @is_now and session.hand > 0 { <Odds/> }
+    if @is_now and session.hand > 0 {
+      if session.game.certain_weather() == :rain {
+        <p class="alert">"The rain will strand every queen you launch."</p>
+      } else {
+        <Odds/>
+      }
+    }
     <button
       class="primary"
       disabled={not @is_now or session.is_busy}
