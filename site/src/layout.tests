@@ -1,0 +1,77 @@
+// Measures the page in small windows.
+import test_tabs { BoundingBox, BrowserTab, css, open_blank_tab, wait }
+import ./driver { open_save, quiet_week, step }
+
+with test_tabs
+
+fn is_inside(box: BoundingBox, outer: BoundingBox, margin: F64 = 0.0) -> Bool {
+  outer.x + margin <= box.x
+    and box.x + box.width <= outer.x + outer.width - margin
+    and outer.y <= box.y
+    and box.y + box.height <= outer.y + outer.height
+}
+
+fn expect_no_button_covered(tab: BrowserTab) {
+  buttons = tab.bounding_boxes(css("button"))
+  for i, button in buttons { expect buttons[..i].filter(it => it.overlaps(button)) == [] }
+}
+
+// The board cuts off whatever spills out of it.
+fn expect_morning_in_view(tab: BrowserTab, width: Int, height: Int) {
+  window = BoundingBox { x: 0.0, y: 0.0, width: F64(width), height: F64(height) }
+  for box in tab.bounding_boxes(css(".forecast li, .board, .panel, button")) {
+    expect is_inside(box, window)
+  }
+
+  (board, parts) = (tab.bounding_box(css(".board")), tab.bounding_boxes(css("canvas, .plaques li")))
+  expect parts.size == 7 and parts.all(part => is_inside(part, board))
+  expect parts[0].height >= 120.0 and not parts[0].overlaps(parts[1])
+  expect_no_button_covered(tab)
+}
+
+fn expect_words_inside_plaques(tab: BrowserTab) {
+  for i, plaque in tab.bounding_boxes(css(".plaques li")) {
+    for words in tab.bounding_boxes(css(".plaques li:nth-child({i + 1}) > *")) {
+      expect is_inside(words, plaque, margin: 1.5)
+    }
+  }
+}
+
+test "a first visit on a small phone shows each choice without scrolling" {
+  tab = open_blank_tab()
+  tab.set_frame_rate(4)
+  tab.resize(360, 640)
+  tab.visit("/?week=4242")
+  wait(1s)
+  expect tab.texts(css(".scout-choices button")).size == 4
+  expect_morning_in_view(tab, 360, 640)
+
+  step(tab, "Send 3 scouts")
+  expect tab.texts(css(".queen")).size == 12
+  expect ["None", "All", "Stay home today"].all(button => tab.is_visible(button))
+  expect_morning_in_view(tab, 360, 640)
+}
+
+test "a small phone has room for the warning of certain rain too" {
+  tab = open_save(quiet_week(194, 4, [:scout(3)]))
+  tab.resize(360, 640)
+  expect tab.has_text(css(".panel"), "will strand")
+  expect_morning_in_view(tab, 360, 640)
+}
+
+test "on a smaller phone, the launch button covers no card wherever you scroll" {
+  tab = open_save(quiet_week(4242, 0, [:scout(3)]))
+  tab.resize(320, 568)
+  for _ in 0..8 {
+    button = tab.bounding_box("Stay home today")
+    expect not tab.bounding_boxes(css(".queen")).any(card => card.overlaps(button))
+    tab.scroll_by(css("canvas"), 0.0, 30.0)
+  }
+}
+
+test "at 320 wide, each plaque's words are inside it" {
+  tab = open_save(quiet_week(4242, 0, [:scout(3)]))
+  tab.resize(320, 568)
+  expect tab.texts(css(".plaques .queens")) == ["12 queens"; 6]
+  expect_words_inside_plaques(tab)
+}
