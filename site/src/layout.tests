@@ -1,6 +1,6 @@
 // Measures the page in small windows.
 import test_tabs { BoundingBox, BrowserTab, css, open_blank_tab, wait }
-import ./driver { open_save, quiet_week, step }
+import ./driver { Progress, open_save, quiet_week, step }
 
 with test_tabs
 
@@ -65,7 +65,7 @@ test "on a smaller phone, the launch button covers no card wherever you scroll" 
   for _ in 0..8 {
     button = tab.bounding_box("Stay home today")
     expect not tab.bounding_boxes(css(".queen")).any(card => card.overlaps(button))
-    tab.scroll_by(css("canvas"), 0.0, 30.0)
+    tab.scroll_by(css("html"), 0.0, 30.0)
   }
 }
 
@@ -74,4 +74,74 @@ test "at 320 wide, each plaque's words are inside it" {
   tab.resize(320, 568)
   expect tab.texts(css(".plaques .queens")) == ["12 queens"; 6]
   expect_words_inside_plaques(tab)
+}
+
+// Both steps of each kind of morning: the first, a later one, certain rain, certainly fine, and one
+// with an empty hand.
+fn mornings() -> List<Text> {
+  var saves = List<Text>()
+  for (week, days) in [(4242, 0), (306, 2), (194, 4), (160, 4)] {
+    saves.extend([quiet_week(week, days), quiet_week(week, days, [:scout(3)])])
+  }
+
+  saves.push(quiet_week(160, 3, [:scout(3), :launch(12), :sleep]))
+  saves.push(quiet_week(160, 3, [:scout(3), :launch(12), :sleep, :scout(3)]))
+  saves
+}
+
+// The last is an evening with an empty hand, which has two buttons.
+fn screens() -> List<Text> {
+  mornings() + Progress.all.map(it => it.save()) + [quiet_week(306, 0, [:scout(3), :launch(12)])]
+}
+
+// A touch screen gets taller buttons.
+fn open_phone() -> BrowserTab {
+  tab = open_blank_tab()
+  tab.add_touch_screen()
+  tab.set_frame_rate(4)
+  tab.visit("/")
+  tab
+}
+
+test "every kind of morning fits an upright phone, from 360 by 640 up" {
+  set_time_limit(120s)
+  tab = open_phone()
+  for (width, height) in [(360, 640), (375, 667), (360, 780), (430, 932), (480, 640), (768, 1024)] {
+    tab.resize(width, height)
+    for save in mornings() {
+      tab.store(:local, "game", save)
+      expect_morning_in_view(tab, width, height)
+    }
+  }
+}
+
+test "on every screen, no button covers another wherever the page is scrolled to" {
+  set_time_limit(120s)
+  (width, height) = each((320, 568), (360, 640), (683, 325))
+  tab = open_phone()
+  tab.resize(width, height)
+  for save in screens() {
+    tab.store(:local, "game", save)
+    tab.scroll_by(css("html"), 0.0, -2000.0)
+    loop {
+      expect_no_button_covered(tab)
+      panel = tab.bounding_box(css(".panel"))
+      if panel.y + panel.height <= F64(height) + 1.0 { break }
+      tab.scroll_by(css("html"), 0.0, 60.0)
+      expect tab.bounding_box(css(".panel")).y < panel.y
+    }
+  }
+}
+
+// These are the narrowest windows for each of the plaques' layouts.
+test "from 320 wide up, each plaque's words are inside it" {
+  set_time_limit(120s)
+  tab = open_phone()
+  for width in [320, 360, 760, 960, 1000, 1270] {
+    tab.resize(width, 800)
+    for save in [quiet_week(160, 4, [:scout(3)]), Progress.wednesday_evening.save()] {
+      tab.store(:local, "game", save)
+      expect_words_inside_plaques(tab)
+    }
+  }
 }
