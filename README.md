@@ -52,6 +52,9 @@ SPEC.md has the brief. The numbers, and the rules that it doesn't give, are this
   public: its colony's past bluffs, and how many queens it has left. On Sunday they launch them all.
 - The week ends on Sunday, or when the sites or the queens run out. A tie is shared, and nobody wins
   without a nest.
+- On an upright phone of 360x640 or more, each morning shows the row of days, the garden, the plaques
+  and the choice that's due without scrolling, and the garden shrinks to make room. A smaller window
+  may scroll, but no button ever covers another. Down to 320 wide, a plaque's words stay inside it.
 - All your tabs share one game. If one has fallen behind, a move in it only brings it up to date.
 
 ## What's proved

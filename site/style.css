@@ -89,10 +89,28 @@ dialog.reading h2 { font-size: 1.6rem; color: var(--gold) }
   main { grid-template: auto / minmax(0, 1fr); gap: 8px }
   .picture { aspect-ratio: 3 / 2; width: 100%; max-height: 70dvh }
   .panel { gap: 8px; overflow: visible; padding: 10px 12px 12px }
-  .panel .primary { position: sticky; bottom: 8px; z-index: 2 }
-  /* Whatever takes the focus is scrolled clear of that button. */
-  .panel button:not(.primary) { scroll-margin-bottom: 64px }
+  /* A report's main button sticks to the foot of the screen, where it covers whatever comes before
+     it. So the report's other buttons go after it, and the launch button doesn't stick at all. */
+  .panel > .primary { position: sticky; bottom: 8px; z-index: 2 }
+  .panel > .quiet { order: 1 }
   .ledger :is(th, td) { padding-block: 3px }
   .panel h2 { font-size: 1.15rem }
   .panel header p { margin: 0; font-size: 0.875rem }
+}
+
+/* In the morning, the garden gives up its height until the choice fits the window. It keeps enough
+   to be read, and after that the page scrolls. A phone on its side has to scroll anyway. */
+@media (max-width: 959px) and (min-height: 500px) {
+  .game.morning { height: 100dvh; padding-bottom: 6px }
+  .morning :is(main, .board) { display: flex; flex-direction: column }
+  .morning .board { min-height: calc(130px + 15vw) }
+  .morning .picture { min-height: 0 }
+  .morning .panel { flex: none }
+}
+
+@media (max-width: 959px) and (max-height: 779px) {
+  .game { gap: 4px; padding-top: 2px }
+  main { gap: 4px }
+  .morning .panel { gap: 4px; padding-block: 6px 8px }
+  .morning .panel :is(h2, p) { line-height: 1.25 }
 }

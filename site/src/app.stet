@@ -28,6 +28,7 @@ view Page() {
 
   <div
     class="game dark"
+    class.morning={session.game.phase is :scouting | :launching}
     on.keydown={
       if @listener.press(event, keys.commands) is some(order) { keys.obey(order, event.repeat) }
     }

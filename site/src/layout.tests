@@ -59,6 +59,15 @@ test "a small phone has room for the warning of certain rain too" {
   expect_morning_in_view(tab, 360, 640)
 }
 
+test "the morning is all in view after you've scrolled down the evening's report" {
+  tab = open_save(quiet_week(194, 3, [:scout(0), :launch(0)]))
+  tab.resize(360, 640)
+  tab.scroll_by(css("html"), 0.0, 2000.0)
+  expect tab.bounding_box(css(".forecast")).y < 0.0
+  step(tab, "Next morning")
+  expect_morning_in_view(tab, 360, 640)
+}
+
 test "on a smaller phone, the launch button covers no card wherever you scroll" {
   tab = open_save(quiet_week(4242, 0, [:scout(3)]))
   tab.resize(320, 568)

@@ -46,6 +46,11 @@ p { margin: 0; white-space: nowrap }
   li { grid-template-columns: 1fr; justify-items: center; padding: 4px 0; border-radius: 9px }
   li .weather { grid-area: auto; font-size: 22px }
   .roomy { display: none }
-  .chance { font-size: 0.9rem }
+  .chance { font-size: min(0.9rem, 4vw) }
   h2, .detail { font-size: 0.72rem }
+}
+
+@media (max-width: 959px) and (max-height: 779px) {
+  li { padding: 1px 0; line-height: 1.15 }
+  li .weather { font-size: 18px }
 }

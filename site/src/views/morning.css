@@ -68,13 +68,20 @@
 
 .alert { border: 1px solid var(--gold); background: var(--soil); font-weight: 700; color: var(--gold) }
 
-/* A phone has room for one step at a time, and for the hand in one overlapping row. */
+/* A phone has room for one step at a time, and for the hand in one row. */
 @media (max-width: 959px) {
   .step:not(.now) { display: none }
   .step { padding-top: 6px }
-  .hand { grid-template-columns: repeat(12, minmax(0, 1fr)); gap: 0; padding-right: 18px }
-  .queen :global(.ant) { height: 46px }
-  .queen { width: calc(100% + 18px); max-width: 60px; height: 62px; aspect-ratio: auto; box-shadow: -1px 1px 3px #0008 }
+  .hand { grid-template-columns: repeat(12, minmax(0, 1fr)); gap: 2px }
+  .queen :global(.ant) { height: 40px }
+  .queen { max-width: 60px; height: 56px; padding: 12px 0 0; aspect-ratio: auto; border-radius: 5px }
+}
+
+@media (max-width: 959px) and (max-height: 779px) {
+  .step { gap: 4px; padding-top: 0; border-top: 0 }
+  .odds dl { margin-top: 2px }
+  .odds dl div { padding: 2px 0; line-height: 1.15 }
+  .alert { padding: 8px }
 }
 
 /* A short window has no room for the controls that aren't in use. */

@@ -28,8 +28,17 @@ p { min-height: 1lh; margin: 0; font-size: 0.85rem; white-space: nowrap; color: 
   li { grid-template-columns: 1fr; justify-items: center; padding: 4px 0 }
 }
 
+@media (min-width: 960px) and (max-width: 999px) {
+  .character { letter-spacing: -0.03em }
+}
+
 @media (max-width: 759px) {
-  h2 { font-size: 0.76rem }
-  p { font-size: 0.7rem; line-height: 1.3 }
+  h2 { font-size: min(0.76rem, 3.3vw) }
+  p { font-size: clamp(0.65rem, 3vw, 0.7rem); line-height: 1.2 }
   .character { display: none }
+}
+
+/* "12 queens" is too wide for a plaque, so its number goes above the word. */
+@media (max-width: 359px) {
+  .queens { width: min-content; white-space: normal; text-align: center }
 }
