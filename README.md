@@ -130,7 +130,7 @@ The sound is only tested to play without an error, and nobody has listened to it
 | The rules | shares, line, flight, colonies, week, rivals, game, standings, odds, save |
 | Words | report, narration |
 | Where things are, and how they move | geometry, garden, stage, swarm |
-| State and input | session, weeks, keys, sound |
+| State and input | session, weeks, keys, sound, speaker |
 | The canvas | paint/ |
 | The page | app, views/ |
 

@@ -8,6 +8,7 @@ import ./narration { narrate }
 import ./save { Save }
 import ./session
 import ./sound
+import ./speaker { Speaker, WebAudio }
 import ./views/ending { Ending }
 import ./views/evening { Evening }
 import ./views/flying { Flying }
@@ -18,6 +19,8 @@ import ./views/morning { Morning }
 import ./views/plaques { Plaques }
 import ./week
 import ./weeks
+
+with Speaker = WebAudio {}
 
 // A Game keeps its week to itself, and no view or handler may get round that by dealing it again.
 claim never uses week.deal except [Save.replay]
