@@ -35,3 +35,32 @@ test "the film plays a note for each queen" with test_tabs, Speaker = Ear {} {
   wait(11s)
   expect Speaker.pitches.size == 1 + 41 and Speaker.pitches.count(it => it == 1500.0) == 15
 }
+
+fn open_still_thursday() -> BrowserTab {
+  tab = open_thursday()
+  tab.set_reduced_motion(true)
+  tab
+}
+
+test "with less motion, the notes play over the report" with test_tabs, Speaker = Ear {} {
+  set_time_limit(120s)
+  tab = open_still_thursday()
+  tab.click("Sound")
+  tab.click("Stay home today")
+  wait(11s)
+  expect tab.is_visible("Thursday evening") and Speaker.pitches.size == 1 + 41
+}
+
+test "with less motion, the report shows at once" with test_tabs {
+  tab = open_still_thursday()
+  tab.click("Stay home today")
+  expect tab.is_visible("Thursday evening")
+}
+
+test "with less motion and Sound off, there are no notes" with test_tabs, Speaker = Ear {} {
+  set_time_limit(120s)
+  tab = open_still_thursday()
+  tab.click("Stay home today")
+  wait(11s)
+  expect tab.is_visible("Thursday evening") and Speaker.pitches.is_empty()
+}
