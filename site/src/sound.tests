@@ -1,18 +1,8 @@
 import browser
-import test_tabs { BrowserTab, wait }
-import ./driver { open_at, open_save, quiet_week }
+import test_tabs { BrowserTab, css, wait }
+import ./driver { open_save, quiet_week }
 
-test "sound starts off, and a whole flight plays out with it on" with test_tabs {
-  set_time_limit(120s)
-  tab = open_at(:wednesday_scouted)
-  expect tab.attribute("Sound", "aria-pressed") == "false"
-  tab.click("Sound")
-  expect tab.attribute("Sound", "aria-pressed") == "true"
-  tab.click("All")
-  tab.click("Launch 12 queens")
-  wait(11s)
-  expect tab.is_visible("It’s Flying Ant Day!")
-}
+with test_tabs, Speaker = Ear {}
 
 // Keeps the pitch that each note starts on.
 type Ear { pitches: List<F64> = [] }
@@ -26,7 +16,7 @@ Ear is Speaker {
 // On week 194's Thursday, 41 queens fly. The gulls eat 15, and the rest settle.
 fn open_thursday() -> BrowserTab { open_save(quiet_week(194, 3, [:scout(0)])) }
 
-test "the film plays a note for each queen" with test_tabs, Speaker = Ear {} {
+test "the film plays a note for each queen" {
   set_time_limit(120s)
   tab = open_thursday()
   tab.click("Sound")
@@ -42,7 +32,7 @@ fn open_still_thursday() -> BrowserTab {
   tab
 }
 
-test "with less motion, the notes play over the report" with test_tabs, Speaker = Ear {} {
+test "with less motion, the notes play over the report" {
   set_time_limit(120s)
   tab = open_still_thursday()
   tab.click("Sound")
@@ -51,16 +41,64 @@ test "with less motion, the notes play over the report" with test_tabs, Speaker 
   expect tab.is_visible("Thursday evening") and Speaker.pitches.size == 1 + 41
 }
 
-test "with less motion, the report shows at once" with test_tabs {
+test "with less motion, the report shows at once" {
   tab = open_still_thursday()
   tab.click("Stay home today")
   expect tab.is_visible("Thursday evening")
 }
 
-test "with less motion and Sound off, there are no notes" with test_tabs, Speaker = Ear {} {
+test "with less motion and Sound off, there are no notes" {
   set_time_limit(120s)
   tab = open_still_thursday()
   tab.click("Stay home today")
   wait(11s)
   expect tab.is_visible("Thursday evening") and Speaker.pitches.is_empty()
+}
+
+// Launches your whole hand, and gives the notes that come in each second after that.
+fn listen_to_flight(week: Int, day: Int, is_still: Bool) -> List<List<F64>> {
+  tab = open_save(quiet_week(week, day, [:scout(0)]))
+  tab.set_reduced_motion(is_still)
+  for button in ["Sound", "All", "Launch 12 queens"] { tab.click(button) }
+  seconds = List.filled_by(11, _ => {
+    heard = Speaker.pitches.size
+    wait(1s)
+    Speaker.pitches[heard..].map(it => it)
+  })
+
+  expect tab.texts(css(".today .detail")) == ["{seconds.sum(it => it.size)} flew"]
+  tab.close()
+  seconds
+}
+
+// These are a lone flight, a wet one, one that has sites to spare, and one that overfills the lawn.
+test "any flight has a note for each queen, and sounds the same with less motion" {
+  set_time_limit(120s)
+  (week, day) = each((194, 0), (160, 0), (194, 3), (22, 1))
+  expect listen_to_flight(week, day, true) == listen_to_flight(week, day, false)
+}
+
+type Exit = next_morning | skip_to_map | new_week | other_tab | reload | sound_off
+
+test "however you leave a report part way through its notes, the rest aren't played" {
+  set_time_limit(120s)
+  tab = open_still_thursday()
+  for button in ["Sound", "All", "Launch 12 queens"] { tab.click(button) }
+  wait(5s)
+  expect 1 < Speaker.pitches.size < 1 + 53
+  match each(Exit.all) {
+    :next_morning => tab.click("Next morning")
+    :skip_to_map => tab.click("Skip to the map")
+    :new_week => for button in ["New week", "Abandon it"] { tab.click(button) }
+    :other_tab => tab.store(:local, "game", quiet_week(194, 4, [:scout(0), :launch(12)]))
+    :reload => {
+      tab.reload()
+      tab.click("Sound")
+    }
+    :sound_off => tab.click("Sound")
+  }
+
+  heard = Speaker.pitches.size
+  wait(10s)
+  expect Speaker.pitches.size == heard
 }
