@@ -25,8 +25,6 @@ SPEC.md doesn't settle these.
   though you've seen its weather. It could count only first tries, and every week that you begin.
 - **Should the weather be secret from a determined player?** A week is dealt in the browser from the
   number on show, so its link in a private window gives it away. Preventing that needs a server.
-- **Should there be sound with reduced motion?** Its notes follow the flight's film, which that
-  setting skips, so a flight is silent. The alternative is to play them over the evening's report.
 
 ## The rules
 
@@ -52,6 +50,9 @@ SPEC.md has the brief. The numbers, and the rules that it doesn't give, are this
   public: its colony's past bluffs, and how many queens it has left. On Sunday they launch them all.
 - The week ends on Sunday, or when the sites or the queens run out. A tie is shared, and nobody wins
   without a nest.
+- With Sound on, a flight plays a note for each queen. With reduced motion there's no film: the
+  report shows at once, and the same notes play over it at the same pace. They don't hold up the next
+  move, they stop when it's made, and a reload doesn't play them again.
 - On an upright phone of 360x640 or more, each morning shows the row of days, the garden, the plaques
   and the choice that's due without scrolling, and the garden shrinks to make room. A smaller window
   may scroll, but no button ever covers another. Down to 320 wide, a plaque's words stay inside it.
@@ -121,7 +122,8 @@ left. No proof covers what the page draws, or which move a button makes.
   Its figures are compared with the game's after every move of two weeks. The tests read the scouts,
   flags, gulls' meals and map back from the canvas's pixels.
 
-The sound is only tested to play without an error, and nobody has listened to it.
+Tests count and time a flight's notes through a fake speaker. The real one is only tested to play
+without an error, and nobody has listened to it.
 
 ## The code, in site/src
 

@@ -22,9 +22,12 @@ pub live hand = @game.tally(:you).at_home
 // How many queens you're about to launch.
 pub var picked: Queens = 0
 
-// The seconds since the last move. No move is taken while one is playing out, so the second half of
-// a double click can't make the next choice for you.
+// The seconds since the last move.
 pub var elapsed = long_ago
+
+// Whether that move was made with reduced motion. It takes as long to play out, but is only heard.
+var is_still = false
+
 pub live swarm = Swarm(@game)
 
 live running_time = match @game.phase {
@@ -33,8 +36,13 @@ live running_time = match @game.phase {
   :over => 1.5
 }
 
-pub live is_busy = @elapsed < @running_time
-pub live is_flying = @is_busy and @game.phase == :evening
+live is_playing_out = @elapsed < @running_time
+pub live is_flight_audible = @is_playing_out and @game.phase == :evening
+pub live is_flying = @is_flight_audible and not @is_still
+
+// No move is taken while you're watching one, or for half a second if there's nothing to watch. So
+// the second half of a double click can't make the next choice for you.
+pub live is_busy = if @is_still { @elapsed < 0.5 } else { @is_playing_out }
 
 // The scores wait for the queens to land.
 pub live shown_game = if @is_flying { @saved.value.replay_all_but_last() } else { @game }
@@ -46,7 +54,7 @@ task keep_first_week {
 }
 
 task play_out {
-  run while @is_busy
+  run while @is_playing_out
 
   var last_frame = await Window.next_frame()
   loop {
@@ -87,7 +95,8 @@ pub fn start_week(week: WeekNumber) {
 
 fn begin_replay() {
   @picked = 0
-  @elapsed = if wants_stillness() { @running_time - 0.5 } else { 0.0 }
+  @elapsed = 0.0
+  @is_still = wants_stillness()
 }
 
 pub fn skip_replay() { @elapsed = long_ago }

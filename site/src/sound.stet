@@ -13,9 +13,10 @@ pub fn toggle() {
   if @is_on { Speaker.chirp(:sine, notes[0], notes[0], 0.5) }
 }
 
-// This stops as soon as a flight is skipped, so the rest of its notes don't all come at once.
+// This stops as soon as a flight is skipped or another move is made, so the rest of its notes don't
+// all come at once.
 task follow_flight {
-  run while @is_on and session.is_flying
+  run while @is_on and session.is_flight_audible
 
   var heard_until = session.elapsed
   loop {

@@ -41,10 +41,14 @@ test "with less motion, the notes play over the report" {
   expect tab.is_visible("Thursday evening") and Speaker.pitches.size == 1 + 41
 }
 
-test "with less motion, the report shows at once" {
+test "with less motion, the report shows at once, and only a double click is held up" {
   tab = open_still_thursday()
-  tab.click("Stay home today")
+  for button in ["Sound", "All", "Launch 12 queens"] { tab.click(button) }
   expect tab.is_visible("Thursday evening")
+  expect tab.is_disabled("Next morning") and tab.is_disabled("Skip to the map")
+  wait(1s)
+  tab.click("Next morning")
+  expect tab.is_visible("Friday morning")
 }
 
 test "with less motion and Sound off, there are no notes" {

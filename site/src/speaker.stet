@@ -5,7 +5,8 @@ pub port Speaker {
   chirp(wave: OscillatorType, from_pitch: F64, to_pitch: F64, seconds: F64)
 }
 
-// A browser allows sound only after a click, so this is made for the note that Sound's button plays.
+// A browser allows sound only after a click, so this is made for the note that Sound's button
+// plays.
 var audio: AudioContext? = none
 
 fn audio_context() -> AudioContext? {
