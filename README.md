@@ -16,16 +16,6 @@ is saved in your browser when it's dealt, and after every move.
 
 It's written in Stet, whose pages are experimental. It has only been tried in Chromium.
 
-## Open questions
-
-SPEC.md doesn't settle these.
-
-- **Should your record be harder to flatter?** It counts every week that you finish. A week that you
-  abandon isn't a loss, even on its last evening, and one that you replay by its link counts again,
-  though you've seen its weather. It could count only first tries, and every week that you begin.
-- **Should the weather be secret from a determined player?** A week is dealt in the browser from the
-  number on show, so its link in a private window gives it away. Preventing that needs a server.
-
 ## The rules
 
 SPEC.md has the brief. The numbers, and the rules that it doesn't give, are this game's own.
@@ -57,6 +47,10 @@ SPEC.md has the brief. The numbers, and the rules that it doesn't give, are this
   and the choice that's due without scrolling, and the garden shrinks to make room. A smaller window
   may scroll, but no button ever covers another. Down to 320 wide, a plaque's words stay inside it.
 - All your tabs share one game. If one has fallen behind, a move in it only brings it up to date.
+- Your record is a private tally of the weeks that you finish. So one that you replay counts again,
+  and one that you abandon doesn't count. A record that's edited by hand may overflow.
+- There's no server. A week is dealt in the browser from its number, so a determined player can look
+  up its weather, as by opening its link in a private window.
 
 ## What's proved
 
@@ -87,9 +81,9 @@ These hold for every deal and every move. The claims are in the files that are n
   ahead, since only the session may replay one (package.stet). That the session and the morning's
   picture don't give away the weather is only tested.
 - Three or four days of every week are fine (week).
-- **Weather that's called certain always comes.** It's called so just when four flown days have been
-  fine, or four wet, so it gives nothing else away (game, save). That the page shows it, and waits
-  for the queens to land first, is only tested.
+- **Weather that's called certain is never wrong.** It's called so just when four flown days have
+  been fine, or four wet, so it gives nothing else away (game, save). That the page shows it, and
+  waits for the queens to land first, is only tested.
 - **Each settled queen gets a site of her own** on the map, under her colony's name (garden).
 - **The winners** are just those with the most nests, if they have any, and the standings list every
   colony in order of nests (standings). Adding a move to a save counts the week in your record just
@@ -120,7 +114,8 @@ left. No proof covers what the page draws, or which move a button makes.
 - A flight's film has one flyer for each queen.
 - All that the page shows and does, including saving, two tabs, links, keys and a phone's layout.
   Its figures are compared with the game's after every move of two weeks. The tests read the scouts,
-  flags, gulls' meals and map back from the canvas's pixels.
+  flags, gulls' meals and map back from the canvas's pixels. The layout is measured in Chromium's
+  windows, with the test machine's fonts, and hasn't been tried on a real phone.
 
 Tests count and time a flight's notes through a fake speaker. The real one is only tested to play
 without an error, and nobody has listened to it.

@@ -28,7 +28,9 @@ pub view Evening(entry: Entry) {
   }
   if report.bluffs_called(entry) is some(news) { <p class="aside">{news}</p> }
   if session.hand == 0 and not session.game.is_last_day() {
-    <button class="quiet" disabled={session.is_busy} on.click={session.finish_week()}>"Skip to the map"</button>
+    <button class="quiet" disabled={session.is_busy} on.click={session.finish_week()}>
+      "Skip to the map"
+    </button>
   }
   <button class="primary" disabled={session.is_busy} on.click={session.play(:sleep)}>
     if session.game.is_last_day() { "See the map" } else { "Next morning" }
