@@ -2,12 +2,13 @@
 
 A card game for one player against five rival ant colonies, drawn on a canvas. You have twelve
 winged queens and a private, noisy forecast for the week. The gulls will eat any colony that flies
-alone, so you do best by guessing the day that everyone else will fly. The most nests wins.
+alone, so you do best by guessing the day that everyone else will fly, and then landing where they
+don't. The most points wins.
 
-Each morning, send up to three scouts as a signal or a bluff. Read everyone else's, pick up some
-cards, and launch them or stay home. The week ends with a map of the new nests, and you can then see
-what everyone knew, or send a friend a link to the same deal. "How to play" lists the keys. The game
-is saved in your browser when it's dealt, and after every move.
+Each morning, choose a ground and send up to three scouts to it, as a signal or a bluff. Read
+everyone else's, pick up some cards, and launch them or stay home. The week ends with a map of the
+new nests, and you can then see what everyone knew, or send a friend a link to the same deal. "How
+to play" lists the keys. The game is saved in your browser when it's dealt, and after every move.
 
     stet run --watch    # serves it at http://127.0.0.1:8080
     stet prove          # proves the claims
@@ -20,7 +21,8 @@ It's written in Stet, whose pages are experimental. It has only been tried in Ch
 
 SPEC.md has the brief. The numbers, and the rules that it doesn't give, are this game's own.
 
-- Six colonies have 12 queens each, and the lawn has 40 sites for the whole week.
+- Six colonies have 12 queens each. The week's 40 sites are on three grounds: the Lawn (20 sites, 2
+  points a nest), the Flowerbed (12 sites, 3 points) and the Patio (8 sites, 4 points).
 - Three or four days are fine. Nobody sees the weather until the queens are out.
 - Once four flown days have been fine, every day left is certain rain, and once four have been wet,
   every day left is certainly fine. From that evening's report on, those days show 0% or 100% with a
@@ -29,17 +31,40 @@ SPEC.md has the brief. The numbers, and the rules that it doesn't give, are this
   their dealt ones, and "See what everyone knew" shows those, yours too.
 - Each day has four to seven gulls, which everyone knows in advance, and each gull eats three queens.
 - All the scouts go out at once, and then all the queens do. A queen flies only once.
-- Rain strands every queen that's launched. On a fine day the gulls eat first, the survivors take
-  the free sites, and any that are left over are stranded.
+- A colony's scouts all mark one ground, which everyone sees. Its queens for the day all fly to one
+  ground, chosen in secret. A full ground can't be chosen, and sending no scouts marks nothing.
+- The roomiest ground has the most free sites, and a tie goes to the richer. Your choice starts
+  there each morning, and carries over from scouts to queens, even if you sent none. G moves it to
+  the next ground with room. Like the cards that you've picked up, a change isn't saved until you
+  move.
+- Rain strands every queen that's launched. On a fine day the gulls eat first, from the whole sky.
+  Then each ground's free sites go to the survivors that chose it, and any that are left over are
+  stranded, even if another ground has room.
 - Losses and sites are shared in proportion. For the odd ones, the colonies stand in a line whose
   order is drawn by lot each day. A week that was saved before that lot existed lines them up by
   seat until it ends, which can favor a seat.
-- A colony is caught bluffing if others fly and it launches fewer queens than it sent scouts. After
+- A colony is caught bluffing if others fly and it launches fewer queens than it sent scouts, or
+  launches at a ground other than the one that they marked. Nobody is caught twice in a day. After
   one bluff its scouts count for a half, after two for a third, and so on.
 - Rivals weigh their own forecast, the gulls and the scouts. In judging a scout they use only what's
   public: its colony's past bluffs, and how many queens it has left. On Sunday they launch them all.
-- The week ends on Sunday, or when the sites or the queens run out. A tie is shared, and nobody wins
-  without a nest.
+- A rival's scouts mark the Patio if its dealt forecast for today is 90%, the Flowerbed at 70%, and
+  otherwise the Lawn. If that's full, they mark the roomiest. Kerb, Compost and Sundial fly where
+  their scouts marked.
+- Rockery, Drain and any rival without scouts take the ground that promises most, and a tie goes to
+  the richer. A ground promises its points a nest, times the smaller of 1 and its free sites ÷ the
+  crowd. The crowd is that rival's launch plus, for each other colony that marked the ground, 4 × its
+  scouts ÷ (1 + its past bluffs), which is rounded down colony by colony.
+- The odds under your hand are points on your chosen ground, if a third of the others choose it too,
+  and if gulls and sites are shared in exact fractions. That third isn't rounded either.
+- The week ends on Sunday, or when all the sites or the queens run out. The most points wins. A tie
+  is shared, and nobody wins without a nest.
+- Every new week has grounds, and its link is `?week=N&grounds=1`. A save from before the grounds, or
+  a link without `grounds=1`, is dealt the same week on one lawn of 40 sites, where the most nests
+  wins. Its page, its "How to play" and its challenge have no grounds or points.
+- A link to the week that you're playing leaves it as it is, and once you've reached its map, starts
+  it again. Any other link asks before abandoning a week that's under way, even if only the grounds
+  differ.
 - With Sound on, a flight plays a note for each queen. With reduced motion there's no film: the
   report shows at once, and the same notes play over it at the same pace. They don't hold up the next
   move, they stop when it's made, and a reload doesn't play them again.
