@@ -1,198 +1,194 @@
 // What becomes of the queens that are launched on one day.
+import ./grounds { Ground, Sites }
 import ./line { Line }
 import ./shares { is_rounded_share, most_members, portion, share_out, shares_average_out }
 
 pub type Weather = fine | rain
 
 // What the queens fly into. `appetite` is the most that the birds will eat.
-pub data Sky { weather: Weather, appetite: Size, free_sites: Size }
+pub data Sky { weather: Weather, appetite: Size, free_sites: Sites }
 
 // Three large random numbers, which settle who gets the odd ones when a share isn't whole.
 pub data Lots { for_line: Size, for_birds: Size, for_sites: Size }
 
-// Each list has a number for each colony, in the order that their launches were given.
+// Each list has an item for each colony, in the order that their launches were given.
 pub type Flight {
   pub readonly sky: Sky,
   pub readonly launched: List<Size>,
+  pub readonly grounds: List<Ground>,
   pub readonly eaten: List<Size>,
   pub readonly stranded: List<Size>,
   pub readonly settled: List<Size>,
 }
   claim @eaten.size == @launched.size and @stranded.size == @launched.size
-  claim @settled.size == @launched.size
+  claim @settled.size == @launched.size and @grounds.size == @launched.size
   // Every launched queen is counted exactly once.
   claim every seat in 0..@launched.size {
     @launched[seat] == @eaten[seat] + @stranded[seat] + @settled[seat]
   }
   // The birds never eat beyond their limit, and no site is settled twice.
-  claim @eaten.sum() <= @sky.appetite and @settled.sum() <= @sky.free_sites
+  claim @eaten.sum() <= @sky.appetite
+  claim every ground: Ground {
+    total_on(ground, @grounds, @settled) <= @sky.free_sites.on(ground)
+  }
+  // Every nest is on one of the grounds.
+  claim @settled.sum()
+    == total_on(:lawn, @grounds, @settled)
+      + total_on(:flowerbed, @grounds, @settled)
+      + total_on(:patio, @grounds, @settled)
   // Rain grounds everyone.
   claim if @sky.weather == :rain { @eaten.sum() == 0 and @settled.sum() == 0 }
-  // On a fine day the birds eat their fill, and then the survivors take all the sites that they
-  // can.
-  claim if @sky.weather == :fine {
-    @eaten.sum() == min(@sky.appetite, @launched.sum())
-      and @settled.sum() == min(@sky.free_sites, @launched.sum() - @eaten.sum())
+  // On a fine day the birds eat their fill, and then the survivors take all the sites that they can
+  // on the ground that they chose.
+  claim if @sky.weather == :fine { @eaten.sum() == min(@sky.appetite, @launched.sum()) }
+  claim every ground: Ground {
+    survivors = total_on(ground, @grounds, @launched) - total_on(ground, @grounds, @eaten)
+    @sky.weather == :rain
+      or total_on(ground, @grounds, @settled) == min(@sky.free_sites.on(ground), survivors)
   }
-  // Each colony's losses and nests are its exact share of the whole, rounded up or down.
+  // Each colony's losses are its exact share of the whole sky's, rounded up or down, and its nests
+  // are likewise its share of its own ground's.
   claim every seat in 0..@launched.size {
     @launched.sum() == 0
       or is_rounded_share(@eaten[seat], @eaten.sum(), @launched[seat], @launched.sum())
   }
-  claim every seat in 0..@launched.size {
-    @launched.sum() == @eaten.sum()
+  claim every seat, ground in @grounds {
+    survivors = total_on(ground, @grounds, @launched) - total_on(ground, @grounds, @eaten)
+    survivors == 0
       or is_rounded_share(
         @settled[seat],
-        @settled.sum(),
+        total_on(ground, @grounds, @settled),
         @launched[seat] - @eaten[seat],
-        @launched.sum() - @eaten.sum(),
+        survivors,
       )
   }
 
+// Adds up the counts of the colonies that chose this ground.
+pub spec fn total_on(ground: Ground, grounds: [Ground], counts: [Size]) -> Int {
+  range_list(0, min(grounds.size, counts.size))
+    .sum(seat => if grounds[seat] == ground { Int(counts[seat]) } else { 0 })
+}
+
 // The colonies leave their seats for a line that's drawn by lot, so no seat has any part in it.
-pub fn fly(launched: [Size], sky: Sky, lots: Lots) -> Flight {
-  proved require launched.sum() <= most_members
-  claim result.launched == launched and result.sky == sky
+pub fn fly(launched: [Size], grounds: [Ground], sky: Sky, lots: Lots) -> Flight {
+  proved require launched.sum() <= most_members and grounds.size == launched.size
+  claim result.launched == launched and result.grounds == grounds and result.sky == sky
   claim never panics
 
   line = Line(launched.size, lots.for_line)
-  flight = fly_in_line(line.in_order(launched), sky, lots)
-  Flight {
-    sky,
-    launched,
-    eaten: line.by_seat(flight.eaten),
-    stranded: line.by_seat(flight.stranded),
-    settled: line.by_seat(flight.settled),
-  }
-}
-
-// The same, for colonies that are already in line.
-fn fly_in_line(launched: [Size], sky: Sky, lots: Lots) -> Flight {
-  proved require launched.sum() <= most_members
-  claim result.launched == launched and result.sky == sky
-  claim has_portions(result, lots)
-
   is_fine = sky.weather == :fine
-  eaten = take_up_to(if is_fine { sky.appetite } else { 0 }, launched, lots.for_birds)
+  eaten = take_up_to(if is_fine { sky.appetite } else { 0 }, launched, line, lots.for_birds)
   survivors = subtract(launched, eaten)
-  settled = take_up_to(if is_fine { sky.free_sites } else { 0 }, survivors, lots.for_sites)
-  Flight { sky, launched, eaten, stranded: subtract(survivors, settled), settled }
+  sites = if is_fine { sky.free_sites } else { Sites {} }
+  settled = land(survivors, grounds, sites, line, lots.for_sites)
+  Flight { sky, launched, grounds, eaten, stranded: subtract(survivors, settled), settled }
 }
 
 // Whether this is the flight that these lots give.
 pub spec fn is_drawn_by(flight: Flight, lots: Lots) -> Bool {
-  flight.launched.sum() <= most_members and flight == fly(flight.launched, flight.sky, lots)
+  flight.launched.sum() <= most_members
+    and flight == fly(flight.launched, flight.grounds, flight.sky, lots)
 }
 
-// Whether the birds' lot shared out this flight's losses, and the sites' lot its nests. These are
-// the shares that `no_place_is_favored` is about.
-spec fn has_portions(flight: Flight, lots: Lots) -> Bool {
-  (launched, eaten, settled) = (flight.launched, flight.eaten, flight.settled)
-  (flew, survived) = (launched.sum(), launched.sum() - eaten.sum())
-  every seat in 0..launched.size {
-    ahead = launched[..seat].sum()
-    (flew == 0
-        or eaten[seat] == portion(eaten.sum(), ahead, launched[seat], flew, lots.for_birds % flew))
-      and (survived == 0
-        or settled[seat] == portion(
-          settled.sum(),
-          ahead - eaten[..seat].sum(),
-          launched[seat] - eaten[seat],
-          survived,
-          lots.for_sites % survived,
-        ))
-  }
+// Shares each ground's sites among the survivors that chose it, and gives each colony's nests.
+fn land(survivors: [Size], grounds: [Ground], sites: Sites, line: Line, lot: Size) -> List<Size> {
+  proved require survivors.sum() <= most_members
+  require grounds.size == survivors.size and line.seats.size == survivors.size
+
+  List.filled_by(survivors.size, seat => {
+    ground = grounds[seat]
+    take_up_to(sites.on(ground), only_on(ground, grounds, survivors), line, lot)[seat]
+  })
 }
 
-fn take_up_to(limit: Size, queens: [Size], lot: Size) -> List<Size> {
+// The counts of the colonies that chose this ground, with nothing for the others.
+fn only_on(ground: Ground, grounds: [Ground], counts: [Size]) -> List<Size> {
+  require grounds.size == counts.size
+
+  List.filled_by(counts.size, seat => if grounds[seat] == ground { counts[seat] } else { 0 })
+}
+
+// Takes as many of the queens as the limit allows, from each colony in proportion.
+fn take_up_to(limit: Size, queens: [Size], line: Line, lot: Size) -> List<Size> {
   proved require queens.sum() <= most_members
+  require line.seats.size == queens.size
 
   total: Int = queens.sum()
-  share_out(min(limit, total), queens, lot % max(total, 1))
+  line.by_seat(share_out(min(limit, total), line.in_order(queens), lot % max(total, 1)))
 }
 
 fn subtract(whole: [Size], part: [Size]) -> List<Size> {
   require whole.size == part.size and every i in 0..whole.size { part[i] <= whole[i] }
   claim result.size == whole.size and result.sum() == whole.sum() - part.sum()
   claim every i in 0..whole.size { result[i] == whole[i] - part[i] }
-  claim every i in 0..whole.size { result[..i].sum() == whole[..i].sum() - part[..i].sum() }
 
   var rest = List<Size>()
   for i, count in whole { rest.push(count - part[i]) }
   rest
 }
 
+// Averaged over every lot, `take_up_to` takes exactly a colony's share, wherever it sits.
+proof fn takings_average_out(takings: [Size], limit: Size, queens: [Size], line: Line, seat: Int) {
+  require 0 <= seat < queens.size and line.seats.size == queens.size
+  require 0 < queens.sum() <= most_members and takings.size == queens.sum()
+  require every lot, taken in takings { taken == take_up_to(limit, queens, line, lot)[seat] }
+  claim takings.sum() == min(limit, queens.sum()) * queens[seat]
+
+  // The line is the same for every lot, so the colony always has the same queens ahead of it.
+  ahead = line.in_order(queens)[..line.place_of(seat)].sum()
+  shares_average_out(takings, min(limit, queens.sum()), ahead, queens[seat])
+}
+
 // Fly the same queens once for each way that the birds' lot can fall, and on average a colony loses
-// exactly its share of all that are eaten. Its seat makes no difference.
+// exactly its share of all that are eaten. Neither its seat nor its ground makes any difference.
 pub proof fn losses_favor_no_seat(
   flights: [Flight],
   launched: [Size],
+  grounds: [Ground],
   sky: Sky,
   lots: Lots,
   seat: Int,
 ) {
   require 0 <= seat < launched.size and 0 < launched.sum() <= most_members
-  require flights.size == launched.sum()
+  require flights.size == launched.sum() and grounds.size == launched.size
   require every for_birds, flight in flights {
-    flight == fly(launched, sky, Lots { ..lots, for_birds })
+    flight == fly(launched, grounds, sky, Lots { ..lots, for_birds })
   }
 
   claim flights.sum(flight => flight.eaten[seat]) == flights[0].eaten.sum() * launched[seat]
 
-  // The line is the same in every flight, so the colony always has the same queens ahead of it.
   line = Line(launched.size, lots.for_line)
-  (lined_up, place) = (line.in_order(launched), line.place_of(seat))
-  (eaten, ahead) = (flights[0].eaten.sum(), lined_up[..place].sum())
-  prove every for_birds, flight in flights {
-    flight.eaten[seat] == fly_in_line(lined_up, sky, Lots { ..lots, for_birds }).eaten[place]
-  }
-
-  prove every for_birds, flight in flights {
-    flight.eaten[seat] == portion(eaten, ahead, launched[seat], flights.size, for_birds)
-  }
-
-  shares_average_out(flights.map(flight => flight.eaten[seat]), eaten, ahead, launched[seat])
+  limit = if sky.weather == :fine { sky.appetite } else { 0 }
+  takings_average_out(flights.map(flight => flight.eaten[seat]), limit, launched, line, seat)
 }
 
-// Likewise for the sites' lot, a colony's survivors get exactly their share of the nests.
+// Likewise for the sites' lot, a colony's survivors get exactly their share of the nests on their
+// ground.
 pub proof fn nests_favor_no_seat(
   flights: [Flight],
   launched: [Size],
+  grounds: [Ground],
   sky: Sky,
   lots: Lots,
   seat: Int,
 ) {
   require 0 <= seat < launched.size and launched.sum() <= most_members
-  require flights.size > 0 and flights.size == launched.sum() - flights[0].eaten.sum()
+  require flights.size > 0 and grounds.size == launched.size
+  require flights.size
+    == total_on(grounds[seat], grounds, launched)
+      - total_on(grounds[seat], grounds, flights[0].eaten)
   require every for_sites, flight in flights {
-    flight == fly(launched, sky, Lots { ..lots, for_sites })
+    flight == fly(launched, grounds, sky, Lots { ..lots, for_sites })
   }
 
   claim flights.sum(flight => flight.settled[seat])
-    == flights[0].settled.sum() * (launched[seat] - flights[0].eaten[seat])
-
-  prove every flight in flights { flight.eaten == flights[0].eaten }
+    == total_on(grounds[seat], grounds, flights[0].settled)
+      * (launched[seat] - flights[0].eaten[seat])
 
   line = Line(launched.size, lots.for_line)
-  (lined_up, place) = (line.in_order(launched), line.place_of(seat))
-  eaten = fly_in_line(lined_up, sky, lots).eaten
-  prove every i in 0..place { eaten[i] <= lined_up[i] }
-  prove eaten[..place].sum() <= lined_up[..place].sum()
-  (settled, survivors) = (flights[0].settled.sum(), launched[seat] - flights[0].eaten[seat])
-  ahead = lined_up[..place].sum() - eaten[..place].sum()
-  prove eaten[place] == flights[0].eaten[seat] and eaten.sum() == flights[0].eaten.sum()
-  prove every for_sites, flight in flights {
-    in_line = fly_in_line(lined_up, sky, Lots { ..lots, for_sites })
-    in_line.eaten == eaten
-      and in_line.settled.sum() == settled
-      and flight.settled[seat] == in_line.settled[place]
-  }
-
-  prove every for_sites, flight in flights {
-    flight.settled[seat] == portion(settled, ahead, survivors, flights.size, for_sites)
-  }
-
-  shares_average_out(flights.map(flight => flight.settled[seat]), settled, ahead, survivors)
+  limit = if sky.weather == :fine { sky.free_sites.on(grounds[seat]) } else { 0 }
+  crowd = only_on(grounds[seat], grounds, subtract(launched, flights[0].eaten))
+  takings_average_out(flights.map(flight => flight.settled[seat]), limit, crowd, line, seat)
 }
 
 // Seat the colonies in any other way. If the lot for the line stands them in the same order as
@@ -200,7 +196,9 @@ pub proof fn nests_favor_no_seat(
 // so is every result, and no seat has a better chance of winning.
 pub proof fn seats_make_no_difference(
   launched: [Size],
+  grounds: [Ground],
   reseated: [Size],
+  new_grounds: [Ground],
   sky: Sky,
   lots: Lots,
   for_line: Size,
@@ -209,17 +207,14 @@ pub proof fn seats_make_no_difference(
   spec new_line = Line(reseated.size, for_line)
 
   require launched.sum() <= most_members and reseated.sum() <= most_members
+  require grounds.size == launched.size and new_grounds.size == reseated.size
   require line.in_order(launched) == new_line.in_order(reseated)
+  require every place, seat in line.seats { grounds[seat] == new_grounds[new_line.seats[place]] }
 
-  spec before = fly(launched, sky, lots)
-  spec after = fly(reseated, sky, Lots { ..lots, for_line })
+  spec before = fly(launched, grounds, sky, lots)
+  spec after = fly(reseated, new_grounds, sky, Lots { ..lots, for_line })
   claim every place in 0..launched.size {
     (seat, new_seat) = (line.seats[place], new_line.seats[place])
     before.eaten[seat] == after.eaten[new_seat] and before.settled[seat] == after.settled[new_seat]
   }
-
-  first = fly_in_line(line.in_order(launched), sky, lots)
-  second = fly_in_line(new_line.in_order(reseated), sky, Lots { ..lots, for_line })
-  prove first.eaten == second.eaten
-  prove first.settled == second.settled
 }

@@ -2,6 +2,7 @@
 import json { Json }
 import ./colonies { Colony, Queens, Scouts, colony_count, hand_size, site_count }
 import ./flight { Flight, Sky, Weather, fly, is_drawn_by }
+import ./grounds { Ground, Sites }
 import ./rivals { Neighbor, Outlook, Prospect, choose_queens, choose_scouts }
 import ./week { Gulls, Week, appetite, day_count }
 
@@ -53,7 +54,9 @@ pub type Game {
   claim every day, entry in @diary { entry.flight.sky.weather == @week.days[day].weather }
   claim every day, entry in @diary { is_drawn_by(entry.flight, @week.days[day].lots) }
   claim every day, entry in @diary { entry.flight.sky.appetite == 3 * @week.days[day].gulls }
-  claim every day, entry in @diary { entry.flight.sky.free_sites == 40 - nests_in(@diary[..day]) }
+  claim every day, entry in @diary {
+    entry.flight.sky.free_sites.lawn == 40 - nests_in(@diary[..day])
+  }
   // No move deals another week, or rewrites a day that has been flown.
   claim every method { @week == old @week and @diary.starts_with(old @diary) }
 
@@ -108,7 +111,7 @@ pub fn Game.play(edit self, move: Move) -> Bool {
   // They fly into the gulls and the free sites that you were shown.
   claim if result and move is :launch(_) {
     @diary[@today].flight.sky.appetite == 3 * (old self).gulls()
-      and @diary[@today].flight.sky.free_sites == (old self).free_sites()
+      and @diary[@today].flight.sky.free_sites.lawn == (old self).free_sites()
   }
 
   // A night moves no queen. It brings the next morning, unless the week is spent.
@@ -164,7 +167,7 @@ fn Game.launch(edit self, yours: Queens) {
     Size(if colony == :you { yours } else { choose_queens(@outlook(colony)) })
   })
 
-  flight = fly(launched, @sky(), @week.days[@today].lots)
+  flight = fly(launched, [Ground.lawn; colony_count], @sky(), @week.days[@today].lots)
   @tallies = List.filled_by(colony_count, seat => tally_after(@tallies[seat], flight, seat))
   @diary.push(Entry { scouts: @scouts, flight })
   @phase = :evening
@@ -172,7 +175,11 @@ fn Game.launch(edit self, yours: Queens) {
 
 fn Game.sky(self) -> Sky {
   day = @week.days[@today]
-  Sky { weather: day.weather, appetite: appetite(day.gulls), free_sites: @free_sites() }
+  Sky {
+    weather: day.weather,
+    appetite: appetite(day.gulls),
+    free_sites: Sites { lawn: @free_sites() },
+  }
 }
 
 fn tally_after(tally: Tally, flight: Flight, seat: Int) -> Tally {

@@ -1,5 +1,6 @@
-import ./flight { Lots, Sky, fly }
-import ./helpers { Plans, finished_game }
+import ./flight { Lots, Sky }
+import ./grounds { Sites }
+import ./helpers { Plans, finished_game, fly_to_lawn }
 import ./week { WeekNumber }
 
 test "each settled queen gets a site of her own" (number: WeekNumber, plans: Plans) {
@@ -20,9 +21,9 @@ test "a nest stays where it is as the week goes on" (number: WeekNumber, plans: 
 
 test "a colony's first nest is near the front of the lawn, above its own slab" (colony: Colony) {
   launched = Colony.all.map(it => Size(if it == colony { 1 } else { 0 }))
-  flight = fly(
+  flight = fly_to_lawn(
     launched,
-    Sky { weather: :fine, appetite: 0, free_sites: 40 },
+    Sky { weather: :fine, appetite: 0, free_sites: Sites { lawn: 40 } },
     Lots { for_line: 0, for_birds: 0, for_sites: 0 },
   )
   spot = site_position(place_nests([Entry { scouts: [0, 0, 0, 0, 0, 0], flight }])[0].site)

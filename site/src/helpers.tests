@@ -1,5 +1,7 @@
 import ./colonies { Queens, Scouts }
+import ./flight { Flight, Lots, Sky, fly }
 import ./game { Game }
+import ./grounds { Ground }
 import ./week { WeekNumber, deal }
 
 // How many scouts and queens you try to send on each day.
@@ -23,4 +25,8 @@ pub fn finished_game(number: WeekNumber, plans: Plans) -> Game {
   var game = evenings(number, plans).last() else panic("every week has a Monday")
   expect game.play(:sleep)
   game
+}
+
+pub fn fly_to_lawn(launched: [Size], sky: Sky, lots: Lots) -> Flight {
+  fly(launched, launched.map(_ => Ground.lawn), sky, lots)
 }

@@ -3,6 +3,8 @@
 import random
 import ./colonies { colony_count }
 import ./flight { Sky, fly }
+import ./grounds { Ground, Sites }
+import ./helpers { fly_to_lawn }
 import ./week { Day, Week, day_count, deal }
 
 fn many_weeks() -> List<Week> { List.filled_by(3000, i => deal(i + 1)) }
@@ -137,8 +139,8 @@ test "every seat's forecast is as good, and is drawn apart from the others" {
 
 // Six colonies launch three queens each, so a thirteenth meal and a lone site each go by lot.
 test "by the lots that are really dealt, the odd loss and the last site go to every seat alike" {
-  sky = Sky { weather: :fine, appetite: 13, free_sites: 1 }
-  flights = many_days().map(day => fly([3, 3, 3, 3, 3, 3], sky, day.lots))
+  sky = Sky { weather: :fine, appetite: 13, free_sites: Sites { lawn: 1 } }
+  flights = many_days().map(day => fly_to_lawn([3, 3, 3, 3, 3, 3], sky, day.lots))
   unlucky = flights.map(flight => Int(flight.eaten.find(3) else panic("one colony loses three")))
   lucky = flights.map(flight => Int(flight.settled.find(1) else panic("one colony settles")))
   expect falls_evenly(unlucky, colony_count) and falls_evenly(lucky, colony_count)
@@ -146,19 +148,25 @@ test "by the lots that are really dealt, the odd loss and the last site go to ev
 
 // Seats 3, 4 and 5 make the same move, so only the luck of the lots should come between them.
 test "colonies that launch alike are as likely to found the most nests" {
-  sky = Sky { weather: :fine, appetite: 21, free_sites: 40 }
-  flights = many_days().map(day => fly([0, 4, 11, 9, 9, 9], sky, day.lots))
+  sky = Sky { weather: :fine, appetite: 21, free_sites: Sites { lawn: 40 } }
+  flights = many_days().map(day => fly_to_lawn([0, 4, 11, 9, 9, 9], sky, day.lots))
   wins = [3, 4, 5].map(seat => flights.count(it => it.settled[seat] == it.settled.max()))
   expect is_down_to_chance(wins, List.filled(3, F64(wins.sum()) / 3.0), 2)
 }
 
 // How often each result comes up. A result has every colony's losses and nests, so it shows who is
 // unlucky together. `seats` has each colony's seat.
-fn results(launched: [Size], seats: [Int], sky: Sky, days: [Day]) -> Map<List<(Size, Size)>, Int> {
-  var by_seat = List.filled(colony_count, Size(0)), counts = Map<List<(Size, Size)>, Int>()
-  for colony, seat in seats { by_seat[seat] = launched[colony] }
+fn results(
+  launches: [(Size, Ground)],
+  seats: [Int],
+  sky: Sky,
+  days: [Day],
+) -> Map<List<(Size, Size)>, Int> {
+  var by_seat = launches.list(), counts = Map<List<(Size, Size)>, Int>()
+  for colony, seat in seats { by_seat[seat] = launches[colony] }
+  (launched, grounds) = (by_seat.map(it => it.0), by_seat.map(it => it.1))
   for day in days {
-    flight = fly(by_seat, sky, day.lots)
+    flight = fly(launched, grounds, sky, day.lots)
     counts.get_or_insert(seats.map(seat => (flight.eaten[seat], flight.settled[seat])), 0) += 1
   }
 
@@ -167,15 +175,26 @@ fn results(launched: [Size], seats: [Int], sky: Sky, days: [Day]) -> Map<List<(S
 
 test "however the colonies are seated, every result of a flight is as likely" {
   set_time_limit(120s)
+  has_grounds = each(false, true)
   days = many_days()[..6000].list()
   var rng = random.new(1)
   for _ in 0..20 {
-    launched = List.filled_by(colony_count, _ => Size(rng.between(0, 12)))
-    sky = Sky { weather: :fine, appetite: 3 * rng.between(4, 7), free_sites: rng.between(1, 40) }
+    launches = List.filled_by(colony_count, _ => {
+      (Size(rng.between(0, 12)), if has_grounds { Ground.all[rng.below(3)] } else { Ground.lawn })
+    })
+
+    appetite = 3 * rng.between(4, 7)
+    free_sites = if has_grounds {
+      Sites { lawn: rng.between(1, 8), flowerbed: rng.between(1, 8), patio: rng.between(1, 8) }
+    } else {
+      Sites { lawn: rng.between(1, 40) }
+    }
+
+    sky = Sky { weather: :fine, appetite, free_sites }
     var seats = List.filled_by(colony_count, seat => seat)
-    before = results(launched, seats, sky, days[..3000])
+    before = results(launches, seats, sky, days[..3000])
     rng.shuffle(edit seats)
-    after = results(launched, seats, sky, days[3000..])
+    after = results(launches, seats, sky, days[3000..])
 
     // No two counts are more than six standard deviations apart.
     for outcome in before.keys() + after.keys() {

@@ -1,16 +1,23 @@
 import ./colonies { Queens }
-import ./flight { Lots, Sky, fly }
+import ./flight { Lots, Sky }
+import ./grounds { Sites }
+import ./helpers { fly_to_lawn }
 
 expect expected_nests(0, 0, 12, 40) == 0.0
 expect expected_nests(12, 12, 12, 40) == 6.0
 
 test "the odds are the average of real flights, over every pair of lots" (yours: Queens) {
   (others, free_sites) = (each(0, 7, 19), each(3, 40))
-  sky = Sky { weather: :fine, appetite: 12, free_sites }
+  sky = Sky { weather: :fine, appetite: 12, free_sites: Sites { lawn: free_sites } }
   var nests = 0, flights = 0
   for for_birds in 0..max(1, yours + others) {
     for for_sites in 0..max(1, yours + others - 12) {
-      nests += fly([yours, others], sky, Lots { for_line: 0, for_birds, for_sites }).settled[0]
+      nests += fly_to_lawn([yours, others], sky, Lots {
+        for_line: 0,
+        for_birds,
+        for_sites,
+      }).settled[0]
+
       flights += 1
     }
   }

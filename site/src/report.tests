@@ -1,10 +1,12 @@
 import ./colonies { Scouts }
-import ./flight { Lots, Sky, Weather, fly }
+import ./flight { Lots, Sky, Weather }
+import ./grounds { Sites }
+import ./helpers { fly_to_lawn }
 
 fn flown(weather: Weather, launched: [Size]) -> Flight {
-  fly(
+  fly_to_lawn(
     launched,
-    Sky { weather, appetite: 12, free_sites: 40 },
+    Sky { weather, appetite: 12, free_sites: Sites { lawn: 40 } },
     Lots { for_line: 0, for_birds: 0, for_sites: 0 },
   )
 }
