@@ -301,6 +301,8 @@ fn Game.outlook(self, colony: Colony) -> Outlook {
     today: forecast[@today],
     days_ahead: forecast[@today + 1..],
     neighbors: Colony.all.filter(other => other != colony).map(other => @neighbor(other)),
+    layout: :one_lawn,
+    free_sites: Sites { lawn: @free_sites() },
   }
 }
 

@@ -24,3 +24,25 @@ pub fn Sites.on(self, ground: Ground) -> Size {
     :patio => @patio
   }
 }
+
+// A tie goes to the richer ground.
+pub fn Sites.roomiest(self) -> Ground {
+  claim every other: Ground {
+    @on(other) < @on(result) or (@on(other) == @on(result) and not is_richer(other, result))
+  }
+
+  if @patio >= @flowerbed and @patio >= @lawn { return :patio }
+  if @flowerbed >= @lawn { :flowerbed } else { :lawn }
+}
+
+// The points for a nest.
+pub table worth(layout: Layout, ground: Ground) -> Size {
+  :one_lawn      | _          => 1
+  :three_grounds | :lawn      => 2
+  :three_grounds | :flowerbed => 3
+  :three_grounds | :patio     => 4
+}
+
+pub spec fn is_richer(ground: Ground, other: Ground) -> Bool {
+  worth(:three_grounds, ground) > worth(:three_grounds, other)
+}

@@ -1,13 +1,14 @@
 // How a rival decides. All that it can go on is in its Outlook, which has no weather, no other
-// colony's forecast, and nobody's choice of queens.
+// colony's forecast, and nobody's choice of queens or of where they'll fly.
 import ./colonies { Colony, Queens, Scouts, hand_size }
+import ./grounds { Ground, Layout, Sites, is_richer, worth }
 import ./week { Gulls, Hint }
 
 // One day, as a colony foresees it.
 pub data Prospect { hint: Hint, gulls: Gulls }
 
 // What anyone on the pavement can tell about another colony.
-pub data Neighbor { queens: Queens, scouts: Scouts, bluffs: Size }
+pub data Neighbor { queens: Queens, scouts: Scouts, mark: Ground? = none, bluffs: Size }
 
 pub data Outlook {
   colony: Colony,
@@ -15,6 +16,8 @@ pub data Outlook {
   today: Prospect,
   days_ahead: List<Prospect>,
   neighbors: List<Neighbor>,
+  layout: Layout,
+  free_sites: Sites,
 }
 
 // The numbers are points, on the same scale as a forecast's percentage. `haste` is added every day,
@@ -79,4 +82,68 @@ fn believed_scouts(neighbors: [Neighbor], points_each: Int) -> Int {
     points_each * neighbor.scouts * (neighbor.queens + hand_size)
       / (2 * hand_size * (1 + neighbor.bluffs))
   })
+}
+
+// The ground that a rival's scouts mark, if it sends any.
+pub fn choose_mark(outlook: Outlook) -> Ground {
+  spec percent = outlook.today.hint.percent_fine
+  spec liked = if percent == 90 { Ground.patio } else if percent == 70 { :flowerbed } else { :lawn }
+  claim result
+    == if outlook.free_sites.on(liked) == 0 { outlook.free_sites.roomiest() } else { liked }
+
+  ground = ground_for(outlook.today.hint)
+  if outlook.free_sites.on(ground) > 0 { ground } else { outlook.free_sites.roomiest() }
+}
+
+table ground_for(hint: Hint) -> Ground {
+  :sunny  => :patio
+  :bright => :flowerbed
+  else    => :lawn
+}
+
+// Where a rival flies its queens. `mark` is none if it sent no scouts.
+pub fn choose_ground(outlook: Outlook, mark: Ground?) -> Ground {
+  claim if outlook.colony is :kerb | :compost | :sundial and mark is some(ground) {
+    result == ground
+  }
+
+  claim if outlook.colony is :rockery | :drain or mark is none {
+    result == most_promising(outlook, choose_queens(outlook))
+  }
+
+  if mark is some(ground) and outlook.colony is not :rockery | :drain { return ground }
+  most_promising(outlook, choose_queens(outlook))
+}
+
+fn most_promising(outlook: Outlook, queens: Queens) -> Ground {
+  claim every other: Ground {
+    (best, rest) = (promise(outlook, queens, result), promise(outlook, queens, other))
+    not rest.beats(best) and (best.beats(rest) or not is_richer(other, result))
+  }
+
+  // It's never a full ground while another has room.
+  claim outlook.free_sites.on(result) > 0 or outlook.free_sites == Sites {}
+
+  var best = Ground.patio
+  for poorer in [Ground.flowerbed, :lawn] {
+    if promise(outlook, queens, poorer).beats(promise(outlook, queens, best)) { best = poorer }
+  }
+
+  best
+}
+
+// So many points among so many queens. It's kept as a fraction, so that a tie is exact.
+data Promise { points: Int, queens: Int }
+
+fn Promise.beats(self, other: Promise) -> Bool { @points * other.queens > other.points * @queens }
+
+fn promise(outlook: Outlook, queens: Queens, ground: Ground) -> Promise {
+  others = outlook.neighbors.sum(neighbor => {
+    if neighbor.mark == ground { 4 * neighbor.scouts / (1 + neighbor.bluffs) } else { 0 }
+  })
+
+  // With no crowd at all, a ground promises what it would to one queen.
+  crowd = max(1, queens + others)
+  nests = min(crowd, outlook.free_sites.on(ground))
+  Promise { points: worth(outlook.layout, ground) * nests, queens: crowd }
 }

@@ -8,6 +8,8 @@ fn thursday(colony: Colony, hint: Hint, scouts: Scouts, bluffs: Size = 0) -> Out
     today: Prospect { hint, gulls: 5 },
     days_ahead: [cloudy, cloudy, cloudy],
     neighbors: List.filled(5, Neighbor { queens: 12, scouts, bluffs }),
+    layout: :three_grounds,
+    free_sites: Layout.three_grounds.sites,
   }
 }
 
@@ -68,4 +70,41 @@ test "more gulls, or better days to come, make a rival launch fewer" {
   expect choose_queens(Outlook { ..outlook, today: Prospect { hint: :bright, gulls: 7 } }) == 7
   sunny = Prospect { hint: :sunny, gulls: 5 }
   expect choose_queens(Outlook { ..outlook, days_ahead: [sunny, sunny, sunny] }) == 7
+}
+
+test "a better forecast marks a richer ground, or the roomiest if that's full" (colony: Colony) {
+  expect Hint.all.map(hint => choose_mark(thursday(colony, hint, 0)))
+    == [:lawn, :lawn, :lawn, :flowerbed, :patio]
+
+  (sunny, cloudy_day) = (thursday(colony, :sunny, 0), thursday(colony, :cloudy, 0))
+  expect choose_mark(Outlook { ..sunny, free_sites: Sites { lawn: 4, flowerbed: 3 } }) == :lawn
+  expect choose_mark(Outlook { ..cloudy_day, free_sites: Sites { flowerbed: 3, patio: 3 } })
+    == :patio
+}
+
+test "only Rockery and Drain leave their scouts' ground, and nobody is tied to one without scouts" {
+  rivals = Colony.all[1..].map(colony => thursday(colony, :cloudy, 0))
+  expect rivals.map(it => choose_ground(it, Ground.lawn)) == [:lawn, :lawn, :patio, :patio, :lawn]
+  expect rivals.all(it => choose_ground(it, none) == :patio)
+}
+
+// Each neighbor has marked the Patio, and is given as its scouts and its past bluffs.
+fn choice(queens: Queens, free_sites: Sites, on_patio: [(Int, Int)]) -> Ground {
+  neighbors =
+    on_patio.map(((scouts, bluffs)) => Neighbor { queens: 12, scouts, mark: Ground.patio, bluffs })
+  most_promising(Outlook { ..thursday(:drain, :cloudy, 0), neighbors, free_sites }, queens)
+}
+
+test "a crowd spoils a ground's promise, and a tie goes to the richer" {
+  sites = Sites { lawn: 20, patio: 3 }
+  expect choice(6, sites, []) == :patio and choice(7, sites, []) == :lawn
+  expect choice(2, sites, [(1, 0)]) == :patio and choice(3, sites, [(1, 0)]) == :lawn
+  expect choice(3, sites, [(3, 3)]) == :patio and choice(3, sites, [(3, 2)]) == :lawn
+
+  // Each colony's 8 ÷ 3 is rounded down by itself, so this crowd is 6 and not 7.
+  expect choice(2, sites, [(2, 2), (2, 2)]) == :patio
+}
+
+test "a full ground is never the most promising, even with no crowd" (queens: Queens) {
+  expect choice(queens, Sites { lawn: 1 }, []) == :lawn
 }
