@@ -1,5 +1,5 @@
 // What becomes of the queens that are launched on one day.
-import ./grounds { Ground, Sites }
+import ./grounds { Ground, Layout, Sites, worth }
 import ./line { Line }
 import ./shares { is_rounded_share, most_members, portion, share_out, shares_average_out }
 
@@ -82,6 +82,23 @@ pub fn fly(launched: [Size], grounds: [Ground], sky: Sky, lots: Lots) -> Flight 
   sites = if is_fine { sky.free_sites } else { Sites {} }
   settled = land(survivors, grounds, sites, line, lots.for_sites)
   Flight { sky, launched, grounds, eaten, stranded: subtract(survivors, settled), settled }
+}
+
+// What a colony's new nests are worth.
+pub fn Flight.points(self, seat: Int, layout: Layout) -> Size {
+  @settled[seat] * worth(layout, @grounds[seat])
+}
+
+pub fn Flight.sites_left(self) -> Sites {
+  claim every ground: Ground {
+    result.on(ground) == @sky.free_sites.on(ground) - total_on(ground, @grounds, @settled)
+  }
+
+  Sites { lawn: @left_on(:lawn), flowerbed: @left_on(:flowerbed), patio: @left_on(:patio) }
+}
+
+fn Flight.left_on(self, ground: Ground) -> Size {
+  @sky.free_sites.on(ground) - only_on(ground, @grounds, @settled).sum()
 }
 
 // Whether this is the flight that these lots give.

@@ -50,6 +50,10 @@ pub fn Save.add(edit self, move: Move) -> Bool {
     :scout(_) => before.phase == :scouting
     :launch(count) => before.phase == :launching and count <= before.tally(:you).at_home
     :sleep => before.phase == :evening
+    :scout_at(_, ground) => before.phase == :scouting and before.room.on(ground) > 0
+    :launch_at(count, ground) => before.phase == :launching
+      and count <= before.tally(:you).at_home
+      and before.room.on(ground) > 0
   }
 
   claim if result {

@@ -3,16 +3,18 @@ import ./week { WeekNumber, deal }
 
 // driver.tests tells the story of week 306.
 fn week_306(wednesday: Int) -> Game {
-  finished_game(306, [(2, 0), (0, 0), (2, wednesday), (0, 0), (0, 0), (0, 0), (0, 0)])
+  finished_game(306, Plans {
+    days: [(2, 0), (0, 0), (2, wednesday), (0, 0), (0, 0), (0, 0), (0, 0)],
+  })
 }
 
 expect verdict(week_306(12)) == "You, Compost and Drain share the garden"
 expect reason_for_ending(week_306(12)) == "Every site is taken."
 expect reason_for_ending(week_306(1)) == "The week is over."
 
-expect reason_for_ending(finished_game(1, [
-  (2, 0), (0, 0), (0, 0), (2, 12), (0, 0), (0, 0), (0, 0),
-])) == "Every queen has flown."
+expect reason_for_ending(finished_game(1, Plans {
+  days: [(2, 0), (0, 0), (0, 0), (2, 12), (0, 0), (0, 0), (0, 0)],
+})) == "Every queen has flown."
 
 expect verdict(Game(deal(306))) == "Nobody founded a nest"
 
