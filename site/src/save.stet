@@ -1,6 +1,7 @@
 // A game is saved as its week's number and your moves, and everything else is worked out again.
 import json { Json }
 import ./game { Game, Move }
+import ./grounds { Layout }
 import ./standings { winners }
 import ./week { WeekNumber, day_count, deal }
 
@@ -8,23 +9,25 @@ import ./week { WeekNumber, day_count, deal }
 pub data Record { played: Size = 0, won: Size = 0 }
 
 // A week that an earlier version began has no `draws_line`. Its colonies go on lining up by seat,
-// or the days that it has already flown would come out differently.
+// or the days that it has already flown would come out differently. One from before the grounds has
+// no `layout`, and keeps its one lawn.
 pub data Save {
   week: WeekNumber,
   moves: List<Move> = [],
   record: Record = Record {},
   draws_line: Bool = false,
+  layout: Layout = :one_lawn,
 }
 
 pub Save is Json
 
-pub fn Save.new(week: WeekNumber, record: Record = Record {}) -> Save {
-  Save { week, record, draws_line: true }
+pub fn Save.new(week: WeekNumber, layout: Layout = :one_lawn, record: Record = Record {}) -> Save {
+  Save { week, record, draws_line: true, layout }
 }
 
 // A move that's out of turn can only come from a save that was edited, and is passed over.
 pub fn Save.replay(self) -> Game {
-  claim result.has_usual_weather()
+  claim result.has_usual_weather() and result.layout == @layout
   claim never panics except [week.deal_hint]
   claim terminates
 
@@ -33,7 +36,7 @@ pub fn Save.replay(self) -> Game {
     for edit day in week.days { day.lots.for_line = 0 }
   }
 
-  var game = Game(week)
+  var game = Game(week, layout: @layout)
   for move in @moves { _ = game.play(move) }
   game
 }

@@ -1,15 +1,18 @@
 import json
 import ./colonies { Colony, Queens, Scouts }
 import ./flight { Lots }
+import ./grounds { Ground }
 import ./week { Day }
 
 // A day's three moves in order, or else any move at all, which is usually out of turn.
-type Step = whole_day(Scouts, Queens) | stray(Move)
+type Step = whole_day(Scouts, Queens) | day_at(Scouts, Ground, Queens, Ground) | stray(Move)
 
 fn moves_of(steps: [Step]) -> List<Move> {
   steps.flat_map(step => match step {
     :whole_day(scouts, queens) =>
       List<Move>() + [:scout(scouts), :launch(queens), :launch(0), :sleep]
+    :day_at(scouts, mark, queens, ground) => List<Move>()
+      + [:scout_at(scouts, mark), :scout(0), :launch_at(queens, ground), :launch(0), :sleep]
     :stray(move) => List<Move>() + [move]
   })
 }
@@ -17,8 +20,10 @@ fn moves_of(steps: [Step]) -> List<Move> {
 test "a save that's written and read after each move gives the game that was played" (
   week: WeekNumber,
   steps: List<Step>,
+  layout: Layout,
 ) {
-  var save = Save(week, record: Record { played: 5, won: 2 }), game = Game(deal(week))
+  var save = Save(week, layout: layout, record: Record { played: 5, won: 2 })
+  var game = Game(deal(week), layout: layout)
   for move in moves_of(steps) {
     before = copy game
     is_allowed = game.play(move)
@@ -29,20 +34,21 @@ test "a save that's written and read after each move gives the game that was pla
   }
 
   is_over = game.phase == :over
-  most_nests = game.tallies.map(tally => tally.nests).max() else 0
-  has_won = is_over and most_nests > 0 and game.tallies[0].nests == most_nests
+  scores = game.tallies.map(tally => if layout == :one_lawn { tally.nests } else { tally.points })
+  has_won = is_over and scores[0] > 0 and scores[0] == scores.max()
   expect save.record
     == Record { played: if is_over { 6 } else { 5 }, won: if has_won { 3 } else { 2 } }
 
   // A save that has had the refused moves edited into it is the same game.
-  expect Save { ..Save(week), moves: moves_of(steps) }.replay() == game
+  expect Save { ..Save(week, layout: layout), moves: moves_of(steps) }.replay() == game
 }
 
 test "sitting out the week sends nobody, keeps what's been played, and counts once" (
   week: WeekNumber,
   steps: List<Step>,
+  layout: Layout,
 ) {
-  var save = Save(week)
+  var save = Save(week, layout: layout)
   for move in moves_of(steps) { _ = save.add(move) }
   played = copy save.moves
   save.finish()
@@ -107,5 +113,31 @@ test "so do two hundred that were saved before the line was drawn by lot" {
     "Rockery: 1160 scouts, 1074 eaten, 412 stranded, 845 nests",
     "Drain: 2058 scouts, 1130 eaten, 265 stranded, 998 nests",
     "Sundial: 864 scouts, 1050 eaten, 342 stranded, 997 nests",
+  ]
+}
+
+test "so do two hundred with grounds" {
+  games = List.filled_by(200, i => {
+    steps = List.filled_by(7, day => {
+      Step.day_at((i + day) % 4, Ground.all[i % 3], i * day % 7, Ground.all[(i + day) % 3])
+    })
+
+    Save { ..Save(i + 1, layout: :three_grounds), moves: moves_of(steps) }.replay()
+  })
+
+  expect games.all(game => game.phase == :over)
+  totals = Colony.all.map(colony => {
+    "{colony.title}: {games.sum(it => it.neighbor(colony).bluffs)} bluffs, "
+      + "{games.sum(it => it.tally(colony).nests)} nests, "
+      + "{games.sum(it => it.tally(colony).points)} points"
+  })
+
+  expect totals == [
+    "You: 419 bluffs, 187 nests, 533 points",
+    "Kerb: 73 bluffs, 732 nests, 2362 points",
+    "Compost: 88 bluffs, 821 nests, 2692 points",
+    "Rockery: 373 bluffs, 739 nests, 2060 points",
+    "Drain: 544 bluffs, 866 nests, 2239 points",
+    "Sundial: 90 bluffs, 715 nests, 2535 points",
   ]
 }

@@ -4,28 +4,28 @@ import ./game { Game }
 import ./report { names }
 import ./week { day_count }
 
-// A tie is shared, and nobody wins without a nest.
+// The most points wins. A tie is shared, and nobody wins without a nest.
 pub fn winners(game: Game) -> List<Colony> {
   claim every colony: Colony {
     result.has(colony)
       == (game.tally(colony).nests > 0
-        and every other: Colony { game.tally(other).nests <= game.tally(colony).nests })
+        and every other: Colony { game.tally(other).points <= game.tally(colony).points })
   }
 
   Colony.all.filter(colony => game.tally(colony).nests > 0 and ahead_of(game, colony) == 0)
 }
 
 fn ahead_of(game: Game, colony: Colony) -> Int {
-  Colony.all.count(other => game.tally(other).nests > game.tally(colony).nests)
+  Colony.all.count(other => game.tally(other).points > game.tally(colony).points)
 }
 
 pub fn ranked(game: Game) -> List<Colony> {
   claim is_permutation(result, Colony.all)
   claim every i in 1..result.size {
-    game.tally(result[i - 1]).nests >= game.tally(result[i]).nests
+    game.tally(result[i - 1]).points >= game.tally(result[i]).points
   }
 
-  Colony.all.sorted_by(colony => -Int(game.tally(colony).nests))
+  Colony.all.sorted_by(colony => -Int(game.tally(colony).points))
 }
 
 pub fn verdict(game: Game) -> Text {

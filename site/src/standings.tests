@@ -1,4 +1,4 @@
-import ./helpers { Plans, finished_game }
+import ./helpers { Plans, all_on_monday, finished_game, stay_home }
 import ./week { WeekNumber, deal }
 
 // driver.tests tells the story of week 306.
@@ -21,9 +21,16 @@ expect verdict(Game(deal(306))) == "Nobody founded a nest"
 test "the verdict names whoever is alone at the top" (number: WeekNumber, plans: Plans) {
   game = finished_game(number, plans)
   order = ranked(game)
-  nests = order.map(colony => game.tally(colony).nests)
-  expect nests.reversed() == game.tallies.map(tally => tally.nests).sorted()
-  if nests[0] == nests[1] { return }
+  scores = game.tallies.map(it => if plans.layout == :one_lawn { it.nests } else { it.points })
+  in_order = order.map(colony => scores[colony.seat()])
+  expect in_order.reversed() == scores.sorted()
+  if in_order[0] == in_order[1] { return }
   expect verdict(game)
     == if order[0] == :you { "The garden is yours!" } else { "{order[0].title} takes the garden" }
+}
+
+test "with grounds, the most points wins, and not the most nests" {
+  game = finished_game(4242, all_on_monday(:lawn, :lawn))
+  expect ranked(game) == [:drain, :you, :kerb, :compost, :rockery, :sundial]
+  expect winners(game) == [:drain] and winners(finished_game(2232, stay_home)) == [:kerb]
 }
