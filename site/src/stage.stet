@@ -2,6 +2,7 @@
 import ./colonies { Colony }
 import ./garden { home_position, site_position }
 import ./geometry { Point, mix, scatter }
+import ./grounds { Layout }
 
 pub const fence_top = 318.0
 pub const lawn_top = 368.0
@@ -11,8 +12,8 @@ pub fn home_spot(colony: Colony, width: F64) -> Point {
   Point { x: home_position(colony).x * width, y: 560.0 }
 }
 
-pub fn site_spot(site: Int, width: F64) -> Point {
-  place = site_position(site)
+pub fn site_spot(site: Int, layout: Layout, width: F64) -> Point {
+  place = site_position(site, layout)
   Point {
     x: mix(0.02, 0.98, place.x) * width,
     y: mix(lawn_top + 14.0, pavement_top - 6.0, place.y),
@@ -25,7 +26,7 @@ pub fn perch_spot(gull: Int, gulls: Int, width: F64) -> Point {
 }
 
 // Where a site is on the final map, which gives the lawn most of the picture.
-pub fn map_spot(site: Int, width: F64) -> Point {
-  place = site_position(site)
+pub fn map_spot(site: Int, layout: Layout, width: F64) -> Point {
+  place = site_position(site, layout)
   Point { x: mix(0.03, 0.97, place.x) * width, y: mix(112.0, pavement_top - 8.0, place.y) }
 }

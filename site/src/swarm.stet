@@ -6,28 +6,36 @@ import ./flight { Flight }
 import ./game { Game }
 import ./garden { Nest, place_nests }
 import ./geometry { Point, ease, mix, scatter }
+import ./grounds { Layout }
 import ./stage { home_spot, perch_spot, site_spot }
 import ./week { queens_per_gull }
 
 pub type Fate = eaten(gull: Int) | stranded | settled(site: Int)
 
 // `ends_at` is when she meets her fate.
-pub data Flyer { number: Int, colony: Colony, fate: Fate, ends_at: F64, is_wet: Bool }
+pub data Flyer {
+  number: Int,
+  colony: Colony,
+  fate: Fate,
+  ends_at: F64,
+  is_wet: Bool,
+  layout: Layout,
+}
 
-pub data Swarm { flyers: List<Flyer> = [], gulls: Int }
+pub data Swarm { flyers: List<Flyer> = [], gulls: Int, layout: Layout }
 
 // A gull passes a waypoint this often, and each of its catches is one of them.
 const swoop_time = 1.05
 
 // Today's swarm. Until the evening, that's just the gulls.
 pub fn Swarm.new(game: Game) -> Swarm {
-  if game.phase != :evening { return Swarm { gulls: game.gulls() } }
-  new_nests = place_nests(game.diary).filter(nest => nest.day == game.today)
-  choreograph(game.diary[game.today].flight, game.gulls(), new_nests)
+  if game.phase != :evening { return Swarm { gulls: game.gulls(), layout: game.layout } }
+  new_nests = place_nests(game.diary, game.layout).filter(nest => nest.day == game.today)
+  choreograph(game.diary[game.today].flight, game.gulls(), game.layout, new_nests)
 }
 
-fn choreograph(flight: Flight, gulls: Int, new_nests: [Nest]) -> Swarm {
-  var swarm = Swarm { gulls }
+fn choreograph(flight: Flight, gulls: Int, layout: Layout, new_nests: [Nest]) -> Swarm {
+  var swarm = Swarm { gulls, layout }
   for i, colony in mingled(flight.eaten) {
     (gull, catch_number) = (i % gulls, i / gulls)
     swarm.add(colony, :eaten(gull), waypoint_time(gull, 2 + catch_number))
@@ -46,7 +54,7 @@ fn choreograph(flight: Flight, gulls: Int, new_nests: [Nest]) -> Swarm {
 }
 
 fn Swarm.add(edit self, colony: Colony, fate: Fate, ends_at: F64, is_wet: Bool = false) {
-  @flyers.push(Flyer { number: @flyers.size, colony, fate, ends_at, is_wet })
+  @flyers.push(Flyer { number: @flyers.size, colony, fate, ends_at, is_wet, layout: @layout })
 }
 
 // Lists each colony as often as its count says, with the colonies taking turns.
@@ -92,7 +100,7 @@ pub fn Flyer.position(self, now: F64, width: F64) -> Point {
   aloft = home_spot(@colony, width).toward(@circling(now, width), climb)
   landing = match @fate {
     :eaten(_) => return aloft
-    :settled(site) => site_spot(site, width)
+    :settled(site) => site_spot(site, @layout, width)
     :stranded => @stranded_spot(width)
   }
 

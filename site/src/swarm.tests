@@ -54,7 +54,7 @@ test "a settled queen flies from her home to her site" (number: WeekNumber, plan
     for flyer in swarm.flyers {
       :settled(site) = flyer.fate else continue
       expect flyer.position(0.0, width) == home_spot(flyer.colony, width)
-      gap = flyer.position(flyer.ends_at, width) - site_spot(site, width)
+      gap = flyer.position(flyer.ends_at, width) - site_spot(site, plans.layout, width)
       expect gap.x.hypot(gap.y) < 0.01
     }
   }
@@ -65,8 +65,8 @@ test "the fence has the day's own gulls, and nobody flies before the evening" (n
   var game = Game(week)
   while game.phase != :over {
     gulls = week.days[game.today].gulls
-    expect Swarm(game) == Swarm { gulls } and game.play(:scout(1))
-    expect Swarm(game) == Swarm { gulls } and game.play(:launch(1))
+    expect Swarm(game) == Swarm { gulls, layout: :one_lawn } and game.play(:scout(1))
+    expect Swarm(game) == Swarm { gulls, layout: :one_lawn } and game.play(:launch(1))
     expect Swarm(game).gulls == gulls and game.play(:sleep)
   }
 }

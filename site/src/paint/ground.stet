@@ -3,23 +3,24 @@ import math { pi, tau }
 import ../colonies { Colony, site_count }
 import ../garden { Nest }
 import ../geometry { Point }
+import ../grounds { Layout }
 import ../stage { home_spot, site_spot }
 import ./brush { Brush }
 import ./creatures { paint_ant }
 import ./light { Light }
 
-pub fn paint_sites(brush: Brush, light: Light) {
+pub fn paint_sites(brush: Brush, light: Light, layout: Layout) {
   (rim, soil) = (light.on(0xb9b36e), light.on(0x8a6b45))
   for site in 0..site_count {
-    spot = site_spot(site, brush.width)
+    spot = site_spot(site, layout, brush.width)
     brush.oval(rim, spot.x, spot.y + 0.5, 15.0, 6.5)
     brush.oval(soil, spot.x, spot.y, 12.0, 4.6)
   }
 }
 
 // `growth` runs from 0 to 1, as the mound is dug and its flag goes up.
-pub fn paint_nest(brush: Brush, light: Light, nest: Nest, growth: F64) {
-  brush.at(site_spot(nest.site, brush.width), growth, 0.0, () => {
+pub fn paint_nest(brush: Brush, light: Light, layout: Layout, nest: Nest, growth: F64) {
+  brush.at(site_spot(nest.site, layout, brush.width), growth, 0.0, () => {
     paint_mound(brush, light)
     brush.line("#3b2a1e", 1.5, [(0.0, -8.0), (0.0, -31.0)])
     flag = [(0.0, -31.0), (21.0, -23.5), (0.0, -16.0), (0.0, -31.0)]

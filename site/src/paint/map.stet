@@ -4,6 +4,7 @@ import math { tau }
 import ../colonies { Colony, colony_count, site_count }
 import ../garden { Nest }
 import ../geometry { Point, ease, mix, scatter }
+import ../grounds { Layout }
 import ../stage { home_spot, map_spot, pavement_top }
 import ./brush { Brush, height }
 
@@ -11,23 +12,24 @@ const ink = "#4a3524"
 const paper = "#f3e7c9"
 const serif = `"Iowan Old Style", "Palatino Linotype", Palatino, Georgia, serif`
 
-pub fn paint_map(brush: Brush, nests: [Nest], winners: [Colony], elapsed: F64) {
+pub fn paint_map(brush: Brush, layout: Layout, nests: [Nest], winners: [Colony], elapsed: F64) {
   paint_paper(brush, nests.size)
   for colony in Colony.all {
     paint_territory(
       brush,
+      layout,
       colony,
       nests.filter(nest => nest.colony == colony),
       ease(elapsed, 0.5, 1.4),
     )
   }
 
-  for nest in nests { paint_route(brush, nest, ease(elapsed, 0.0, 1.0)) }
-  for site in 0..site_count { paint_empty_site(brush, map_spot(site, brush.width)) }
+  for nest in nests { paint_route(brush, layout, nest, ease(elapsed, 0.0, 1.0)) }
+  for site in 0..site_count { paint_empty_site(brush, map_spot(site, layout, brush.width)) }
   for i, nest in nests {
     appears_at = 0.5 + 0.015 * F64(i)
     size = ease(elapsed, appears_at, appears_at + 0.3)
-    brush.at(map_spot(nest.site, brush.width), size, 0.0, () => {
+    brush.at(map_spot(nest.site, layout, brush.width), size, 0.0, () => {
       paint_marker(brush, nest.colony, nest.colony.title[..1])
     })
   }
@@ -69,10 +71,10 @@ fn paint_paper(brush: Brush, nest_count: Int) {
 }
 
 // A wash of color round a colony's nests. It's one path, so that it's even where they overlap.
-fn paint_territory(brush: Brush, colony: Colony, nests: [Nest], spread: F64) {
+fn paint_territory(brush: Brush, layout: Layout, colony: Colony, nests: [Nest], spread: F64) {
   brush.pen.begin_path()
   for nest in nests {
-    spot = map_spot(nest.site, brush.width)
+    spot = map_spot(nest.site, layout, brush.width)
     brush.pen.move_to(spot.x, spot.y)
     brush.pen.ellipse(spot.x, spot.y, 0.062 * brush.width * spread, 46.0 * spread, 0, 0, tau)
   }
@@ -81,9 +83,9 @@ fn paint_territory(brush: Brush, colony: Colony, nests: [Nest], spread: F64) {
   brush.pen.fill()
 }
 
-fn paint_route(brush: Brush, nest: Nest, progress: F64) {
+fn paint_route(brush: Brush, layout: Layout, nest: Nest, progress: F64) {
   home = home_spot(nest.colony, brush.width)
-  end = home.toward(map_spot(nest.site, brush.width), progress)
+  end = home.toward(map_spot(nest.site, layout, brush.width), progress)
   brush.pen.begin_path()
   brush.pen.move_to(home.x, home.y)
   brush.pen.quadratic_curve_to(home.x, mix(home.y, end.y, 0.7), end.x, end.y)

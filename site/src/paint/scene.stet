@@ -3,6 +3,7 @@ import ../colonies { Colony }
 import ../game { Game }
 import ../garden { Nest }
 import ../geometry { ease }
+import ../grounds { Layout }
 import ../standings { winners }
 import ../swarm { Swarm }
 import ./brush { Brush }
@@ -19,7 +20,7 @@ pub data Scene { game: Game, nests: List<Nest>, swarm: Swarm }
 // `elapsed` is the seconds since the last move, and `clock` only keeps things stirring.
 pub fn Scene.paint(self, brush: Brush, elapsed: F64, clock: F64) {
   if @game.phase == :over {
-    paint_map(brush, @nests, winners(@game), elapsed)
+    paint_map(brush, @game.layout, @nests, winners(@game), elapsed)
   } else {
     @paint_garden(brush, elapsed, clock)
   }
@@ -27,9 +28,9 @@ pub fn Scene.paint(self, brush: Brush, elapsed: F64, clock: F64) {
 
 fn Scene.paint_garden(self, brush: Brush, elapsed: F64, clock: F64) {
   light = @light(elapsed)
-  paint_backdrop(brush, light, clock)
+  paint_backdrop(brush, light, @game.layout, clock)
   for nest in @nests.sorted_by(nest => nest.site) {
-    ground.paint_nest(brush, light, nest, @growth(nest, elapsed))
+    ground.paint_nest(brush, light, @game.layout, nest, @growth(nest, elapsed))
   }
 
   march = @march(elapsed)
@@ -66,13 +67,13 @@ fn Scene.light(self, elapsed: F64) -> Light {
   }
 }
 
-fn paint_backdrop(brush: Brush, light: Light, clock: F64) {
+fn paint_backdrop(brush: Brush, light: Light, layout: Layout, clock: F64) {
   sky.paint_sky(brush, light, clock)
   street.paint_houses(brush, light)
   sky.paint_mist(brush, light)
   street.paint_hedge(brush, light)
   street.paint_fence(brush, light)
   street.paint_lawn(brush, light)
-  ground.paint_sites(brush, light)
+  ground.paint_sites(brush, light, layout)
   street.paint_pavement(brush, light)
 }

@@ -7,7 +7,7 @@ import ../session
 
 live scene = Scene {
   game: session.game,
-  nests: place_nests(session.game.diary),
+  nests: place_nests(session.game.diary, session.game.layout),
   swarm: session.swarm,
 }
 

@@ -37,11 +37,13 @@ fn Picture.census(self, spots: [Point]) -> List<Int> {
 }
 
 fn Picture.flags(self) -> List<Int> {
-  @census(List.filled_by(40, site => site_spot(site, @width) + Point { x: 6.0, y: -23.5 }))
+  @census(
+    List.filled_by(40, site => site_spot(site, :one_lawn, @width) + Point { x: 6.0, y: -23.5 })
+  )
 }
 
 fn Picture.markers(self) -> List<Int> {
-  @census(List.filled_by(40, site => map_spot(site, @width) + Point { y: 12.5 }))
+  @census(List.filled_by(40, site => map_spot(site, :one_lawn, @width) + Point { y: 12.5 }))
 }
 
 test "the map has a marker for each nest, and crowns the winners" {
