@@ -9,6 +9,7 @@
 import json
 import test_tabs { BrowserTab, css, open_blank_tab, wait }
 import ./game { Move }
+import ./grounds { Layout }
 import ./save { Save }
 import ./week { WeekNumber }
 
@@ -42,11 +43,16 @@ pub fn open_second_swarm() -> BrowserTab {
 pub fn open_week(number: Int, moves: Str) -> BrowserTab { open_save(save_of(number, moves)) }
 
 // A week as its link deals it, after you've sent nobody for some days and then made these moves.
-pub fn quiet_week(number: WeekNumber, days: Int, moves: [Move] = []) -> Text {
-  var save = Save(number)
+pub fn quiet_week(number: WeekNumber, days: Int, moves: [Move] = [], layout: Layout = :one_lawn) -> Text {
+  var save = Save(number, layout: layout)
   for _ in 0..days { save.moves.extend([:scout(0), :launch(0), :sleep]) }
   save.moves.extend(moves)
   json.encode(save)
+}
+
+// Opens such a week with grounds. game.tests tells the stories of weeks 4242, 1410 and 2232.
+pub fn open_grounds(number: WeekNumber, days: Int, moves: [Move] = []) -> BrowserTab {
+  open_save(quiet_week(number, days, moves, layout: :three_grounds))
 }
 
 pub fn open_save(save: Str) -> BrowserTab {

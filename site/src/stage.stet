@@ -2,7 +2,7 @@
 import ./colonies { Colony }
 import ./garden { home_position, site_position }
 import ./geometry { Point, mix, scatter }
-import ./grounds { Layout }
+import ./grounds { Ground, Layout }
 
 pub const fence_top = 318.0
 pub const lawn_top = 368.0
@@ -17,6 +17,15 @@ pub fn site_spot(site: Int, layout: Layout, width: F64) -> Point {
   Point {
     x: mix(0.02, 0.98, place.x) * width,
     y: mix(lawn_top + 14.0, pavement_top - 6.0, place.y),
+  }
+}
+
+// A ground's left and right edges, in the garden and on the map.
+pub fn ground_edges(ground: Ground, width: F64) -> (F64, F64) {
+  match ground {
+    :lawn => (0.0, 0.5 * width)
+    :flowerbed => (0.5 * width, 0.785 * width)
+    :patio => (0.785 * width, width)
   }
 }
 

@@ -6,6 +6,8 @@ import ../geometry { Point }
 // A picture is always this many units high, and as wide as its canvas's shape makes it.
 pub const height = 600.0
 
+const serif = `"Iowan Old Style", "Palatino Linotype", Palatino, Georgia, serif`
+
 pub data Brush { pen: CanvasRenderingContext2D, width: F64 }
 
 // Gives the canvas a pixel for each one on the screen, and returns a brush that draws in units.
@@ -67,6 +69,14 @@ pub fn Brush.shape(self, color: Str, corners: [(F64, F64)]) {
   @trace(corners)
   @pen.fill_style = color
   @pen.fill()
+}
+
+pub fn Brush.write(self, color: Str, text: Str, style: Str, center: Point) {
+  @pen.font = "{style} {serif}"
+  @pen.text_align = :center
+  @pen.text_baseline = :middle
+  @pen.fill_style = color
+  @pen.fill_text(text, center.x, center.y)
 }
 
 fn Brush.trace(self, corners: [(F64, F64)]) {

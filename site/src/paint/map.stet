@@ -2,30 +2,38 @@
 import browser
 import math { tau }
 import ../colonies { Colony, colony_count, site_count }
+import ../game { Game }
 import ../garden { Nest }
 import ../geometry { Point, ease, mix, scatter }
 import ../grounds { Layout }
-import ../stage { home_spot, map_spot, pavement_top }
+import ../stage { ground_edges, home_spot, map_spot, pavement_top }
+import ../standings { winners }
 import ./brush { Brush, height }
+import ./plots { paint_bricks, paint_signs }
 
 const ink = "#4a3524"
 const paper = "#f3e7c9"
-const serif = `"Iowan Old Style", "Palatino Linotype", Palatino, Georgia, serif`
 
-pub fn paint_map(brush: Brush, layout: Layout, nests: [Nest], winners: [Colony], elapsed: F64) {
+pub fn paint_map(brush: Brush, game: Game, nests: [Nest], elapsed: F64) {
+  (layout, crowned) = (game.layout, winners(game))
   paint_paper(brush, nests.size)
+  if layout == :three_grounds { paint_grounds(brush) }
+
+  // Full-size washes would hide the grounds.
+  reach = if layout == :three_grounds { 0.55 } else { 1.0 }
   for colony in Colony.all {
     paint_territory(
       brush,
       layout,
       colony,
       nests.filter(nest => nest.colony == colony),
-      ease(elapsed, 0.5, 1.4),
+      reach * ease(elapsed, 0.5, 1.4),
     )
   }
 
   for nest in nests { paint_route(brush, layout, nest, ease(elapsed, 0.0, 1.0)) }
   for site in 0..site_count { paint_empty_site(brush, map_spot(site, layout, brush.width)) }
+  if layout == :three_grounds { paint_signs(brush, 78.0, 24.0) }
   for i, nest in nests {
     appears_at = 0.5 + 0.015 * F64(i)
     size = ease(elapsed, appears_at, appears_at + 0.3)
@@ -36,16 +44,16 @@ pub fn paint_map(brush: Brush, layout: Layout, nests: [Nest], winners: [Colony],
 
   for colony in Colony.all {
     brush.at(home_spot(colony, brush.width) + Point { y: 8.0 }, 1.35, 0.0, () => {
-      paint_marker(brush, colony, "{nests.count(nest => nest.colony == colony)}")
-      if winners.has(colony) { paint_crown(brush) }
+      paint_marker(brush, colony, "{game.tally(colony).points}")
+      if crowned.has(colony) { paint_crown(brush) }
     })
   }
 }
 
 fn paint_paper(brush: Brush, nest_count: Int) {
   brush.band(0.0, height, paper, "#ead9b0")
-  write(brush, "The New Nests", "italic 700 32px", Point { x: brush.width / 2.0, y: 32.0 })
-  write(brush, "{nest_count} of {site_count} sites settled", "italic 17px", Point {
+  brush.write(ink, "The New Nests", "italic 700 32px", Point { x: brush.width / 2.0, y: 32.0 })
+  brush.write(ink, "{nest_count} of {site_count} sites settled", "italic 17px", Point {
     x: brush.width / 2.0,
     y: 60.0,
   })
@@ -68,6 +76,22 @@ fn paint_paper(brush: Brush, nest_count: Int) {
     x = F64(i) / F64(colony_count) * brush.width
     brush.line(ink, 1.0, [(x, pavement_top), (x, height)])
   }
+}
+
+fn paint_grounds(brush: Brush) {
+  (left, right) = ground_edges(:flowerbed, brush.width)
+  top = 100.0
+  brush.box("#c9ae88", left, top, right - left, pavement_top - top)
+  for i in 0..60 {
+    x = mix(left + 10.0, right - 10.0, scatter(i, 53))
+    y = mix(top + 10.0, pavement_top - 10.0, scatter(i, 54))
+    brush.dot(if i % 2 == 0 { "#fbf3df" } else { "#d98a94" }, x, y, 4.0)
+    brush.dot("#a8823c", x, y, 1.4)
+  }
+
+  paint_bricks(brush, top, "#cf9f84", "#ecc7ad")
+  for x in [left, right] { brush.line(ink, 2.0, [(x, top), (x, pavement_top)]) }
+  brush.line(ink, 1.5, [(left, pavement_top), (brush.width, pavement_top)])
 }
 
 // A wash of color round a colony's nests. It's one path, so that it's even where they overlap.
@@ -105,7 +129,7 @@ fn paint_empty_site(brush: Brush, spot: Point) {
 fn paint_marker(brush: Brush, colony: Colony, label: Str) {
   brush.dot(ink, 0.0, 0.0, 18.0)
   brush.dot(colony.color, 0.0, 0.0, 16.0)
-  write(brush, label, "700 18px", Point { y: 1.0 })
+  brush.write(ink, label, "700 18px", Point { y: 1.0 })
 }
 
 fn paint_crown(brush: Brush) {
@@ -116,12 +140,4 @@ fn paint_crown(brush: Brush) {
 
   brush.shape("#ffd95e", outline)
   brush.line(ink, 1.5, outline)
-}
-
-fn write(brush: Brush, text: Str, style: Str, center: Point) {
-  brush.pen.font = "{style} {serif}"
-  brush.pen.text_align = :center
-  brush.pen.text_baseline = :middle
-  brush.pen.fill_style = ink
-  brush.pen.fill_text(text, center.x, center.y)
 }

@@ -4,13 +4,14 @@ import ../game { Game }
 import ../garden { Nest }
 import ../geometry { ease }
 import ../grounds { Layout }
-import ../standings { winners }
+import ../stage { pavement_top }
 import ../swarm { Swarm }
 import ./brush { Brush }
 import ./flyers { paint_flyer, paint_gulls }
 import ./ground
 import ./light { Light, dawn, downpour, night, sunset, sunshine }
 import ./map { paint_map }
+import ./plots
 import ./sky
 import ./street
 
@@ -20,7 +21,7 @@ pub data Scene { game: Game, nests: List<Nest>, swarm: Swarm }
 // `elapsed` is the seconds since the last move, and `clock` only keeps things stirring.
 pub fn Scene.paint(self, brush: Brush, elapsed: F64, clock: F64) {
   if @game.phase == :over {
-    paint_map(brush, @game.layout, @nests, winners(@game), elapsed)
+    paint_map(brush, @game, @nests, elapsed)
   } else {
     @paint_garden(brush, elapsed, clock)
   }
@@ -74,6 +75,12 @@ fn paint_backdrop(brush: Brush, light: Light, layout: Layout, clock: F64) {
   street.paint_hedge(brush, light)
   street.paint_fence(brush, light)
   street.paint_lawn(brush, light)
-  ground.paint_sites(brush, light, layout)
   street.paint_pavement(brush, light)
+  if layout == :three_grounds {
+    plots.paint_flowerbed(brush, light)
+    plots.paint_patio(brush, light)
+    plots.paint_signs(brush, pavement_top - 8.0, 17.0)
+  }
+
+  ground.paint_sites(brush, light, layout)
 }

@@ -2,9 +2,10 @@
 import math { tau }
 import test_tabs { BrowserTab, TestColor, css, wait }
 import ../colonies { Colony }
-import ../driver { Progress, open_at, open_second_swarm, open_week, step }
+import ../driver { Progress, open_at, open_grounds, open_second_swarm, open_week, step }
 import ../geometry { Point }
-import ../stage { fence_top, home_spot, map_spot, perch_spot, site_spot }
+import ../grounds { Ground }
+import ../stage { fence_top, ground_edges, home_spot, map_spot, perch_spot, site_spot }
 
 with test_tabs
 
@@ -46,15 +47,18 @@ fn Picture.markers(self) -> List<Int> {
   @census(List.filled_by(40, site => map_spot(site, :one_lawn, @width) + Point { y: 12.5 }))
 }
 
+fn Picture.crowned(self) -> List<Colony> {
+  Colony.all.filter(colony => {
+    color = @color(home_spot(colony, @width) + Point { x: 6.0, y: -19.0 })
+    color.r == 0xff and color.g == 0xd9 and color.b == 0x5e
+  })
+}
+
 test "the map has a marker for each nest, and crowns the winners" {
   set_time_limit(120s)
   picture = look(:finished)
   expect picture.markers() == [8, 7, 8, 4, 8, 5]
-  crowned = Colony.all.filter(colony => {
-    picture.color(home_spot(colony, picture.width) + Point { x: 6.0, y: -19.0 }).b == 0x5e
-  })
-
-  expect crowned == [:you, :compost, :drain]
+  expect picture.crowned() == [:you, :compost, :drain]
 }
 
 test "the lawn has a flag for each nest, but not until its queen has landed" {
@@ -131,4 +135,47 @@ test "the sky shows the weather in the evening, and never gives it away in the m
   fine_morning = look(:wednesday_scouted)
   expect (fine_morning.color(sky), fine_morning.color(corner)) == morning_colors
   expect look(:monday_evening).color(corner).r < 150 < look(:wednesday_evening).color(corner).r
+}
+
+// A census of the spots that lie between each ground's edges.
+fn Picture.census_by_ground(self, spots: [Point]) -> List<List<Int>> {
+  Ground.all.map(ground => {
+    (left, right) = ground_edges(ground, @width)
+    @census(spots.filter(spot => left + 10.0 < spot.x < right - 10.0))
+  })
+}
+
+test "each flag stands on the ground that its queen flew to" {
+  set_time_limit(120s)
+  picture = picture_of(open_grounds(4242, 0, [:scout_at(3, :flowerbed), :launch(12)]))
+  flags = List.filled_by(
+    40,
+    site => site_spot(site, :three_grounds, picture.width) + Point { x: 6.0, y: -23.5 },
+  )
+  expect picture.census_by_ground(flags)
+    == [[0, 0, 0, 3, 6, 0], [9, 0, 0, 0, 0, 0], [0, 4, 4, 0, 0, 0]]
+}
+
+test "the map has each ground's nests, and crowns the most points" {
+  set_time_limit(120s)
+  picture = picture_of(open_grounds(2232, 7))
+  markers =
+    List.filled_by(40, site => map_spot(site, :three_grounds, picture.width) + Point { y: 12.5 })
+  expect picture.census(markers) == [0, 5, 4, 4, 6, 3]
+  expect picture.census_by_ground(markers).map(it => it.sum()) == [3, 12, 7]
+  expect picture.crowned() == [:kerb]
+}
+
+test "each ground has a color of its own, in the garden and on the map" {
+  set_time_limit(120s)
+  picture = picture_of(open_grounds(2232, each(0, 7)))
+  colors = Ground.all.map(ground => {
+    picture.color(Point { x: ground_edges(ground, picture.width).0 + 5.0, y: 505.0 })
+  })
+
+  for i, color in colors {
+    for other in colors[..i] {
+      expect (Int(color.r) - other.r).abs() + (Int(color.g) - other.g).abs() > 30
+    }
+  }
 }
