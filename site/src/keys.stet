@@ -3,9 +3,10 @@ import widgets/shortcuts { Command }
 import ./colonies { Scouts, hand_size }
 import ./session
 
-pub type Order = scout(Scouts) | more | fewer | all_in | launch | go_on
+pub type Order = next_ground | scout(Scouts) | more | fewer | all_in | launch | go_on
 
 pub const commands: List<Command<Order>> = [
+  Command { id: :next_ground, label: "Change ground", keys: "g" },
   Command { id: :scout(0), label: "Send no scouts", keys: "0" },
   Command { id: :scout(1), label: "Send one scout", keys: "1" },
   Command { id: :scout(2), label: "Send two scouts", keys: "2" },
@@ -22,11 +23,12 @@ pub const commands: List<Command<Order>> = [
 pub fn obey(order: Order, is_repeat: Bool) {
   if is_repeat and order is not :more | :fewer { return }
   match order {
-    :scout(count) => session.play(:scout(count))
+    :next_ground => session.choose_next_ground()
+    :scout(count) => session.send_scouts(count)
     :more => session.pick(session.picked + 1)
     :fewer => session.pick(session.picked - 1)
     :all_in => session.pick(hand_size)
-    :launch => session.play(:launch(session.picked))
+    :launch => session.launch()
     :go_on => if session.is_flying { session.skip_replay() } else { session.play(:sleep) }
   }
 }

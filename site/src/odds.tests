@@ -24,3 +24,11 @@ test "the odds are the average of real flights, over every pair of lots" (yours:
 
   expect expected_nests(yours, others, 12, free_sites).is_near(F64(nests) / F64(flights), 1e-9)
 }
+
+expect expected_points(0, 0, 12, 8, 4) == 0.0 and expected_points(12, 0, 12, 8, 4) == 0.0
+
+// Half survive, so 6 of yours and 2 others come to the ground.
+expect expected_points(12, 12, 12, 8, 4) == 24.0 and expected_points(12, 12, 12, 4, 3) == 9.0
+
+// A third of 14 isn't rounded, so yours are 2 in a crowd of 6⅔.
+expect expected_points(2, 14, 12, 1, 4) == 1.2

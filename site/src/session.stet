@@ -1,8 +1,9 @@
-// The page's state: the game, the cards that you've picked up, and how far the last move has played
+// The page's state: the game, the cards and the ground that you've picked, and how far the last move has played
 // out. A move is saved as soon as it's made, and what follows on the canvas is only a replay of it.
 import storage
-import ./colonies { Queens }
+import ./colonies { Queens, Scouts }
 import ./game { Move }
+import ./grounds { Ground }
 import ./save { Save }
 import ./swarm { Swarm }
 import ./week { WeekNumber, last_week_number }
@@ -18,9 +19,14 @@ pub live record = @saved.value.record
 pub live game = @saved.value.replay()
 pub live is_under_way = not @saved.value.moves.is_empty() and @game.phase != :over
 pub live hand = @game.tally(:you).at_home
+pub live has_grounds = @game.layout == :three_grounds
 
 // How many queens you're about to launch.
 pub var picked: Queens = 0
+
+// Where you're about to send scouts or queens.
+var changed_ground: Ground? = none
+pub live ground = @changed_ground else @game.your_ground
 
 // The seconds since the last move.
 pub var elapsed = long_ago
@@ -72,6 +78,22 @@ pub fn pick(count: Int) {
   if @game.phase == :launching { @picked = count.clamp(0, @hand) }
 }
 
+pub fn choose(choice: Ground) {
+  if @game.phase is :scouting | :launching and @game.room.on(choice) > 0 { @changed_ground = choice }
+}
+
+pub fn choose_next_ground() {
+  open = Ground.all.filter(it => @game.room.on(it) > 0)
+  first = open.first() else return
+  choose(open.first_where(it => Int(it) > Int(@ground)) else first)
+}
+
+pub fn send_scouts(count: Scouts) {
+  play(if @has_grounds { :scout_at(count, @ground) } else { :scout(count) })
+}
+
+pub fn launch() { play(if @has_grounds { :launch_at(@picked, @ground) } else { :launch(@picked) }) }
+
 // A change goes to the newest save, which this tab may not have heard of. You chose it for the game
 // on show, so each of those below is dropped if that's out of date, and the tab just catches up.
 pub fn play(move: Move) {
@@ -95,6 +117,7 @@ pub fn start_week(week: WeekNumber) {
 
 fn begin_replay() {
   @picked = 0
+  @changed_ground = none
   @elapsed = 0.0
   @is_still = wants_stillness()
 }
@@ -106,5 +129,6 @@ pub fn wants_stillness() -> Bool { Window.matches_media("(prefers-reduced-motion
 // Another tab has moved.
 fn catch_up() {
   @picked = 0
+  @changed_ground = none
   skip_replay()
 }

@@ -1,9 +1,11 @@
-// The morning's two choices: how many scouts to send, and then how many queens.
+// The morning's two choices: how many scouts to send and where, and then likewise the queens.
 import ../colonies { most_scouts }
-import ../odds { expected_nests }
+import ../grounds { worth }
+import ../odds { expected_nests, expected_points }
 import ../session
 import ../week { appetite, day_names }
 import ./ant { Ant }
+import ./ground_choice { GroundChoice }
 
 pub view Morning() {
   live game = session.game
@@ -22,10 +24,13 @@ pub view Morning() {
         }
         none => { "Your forecast is " <b>"{@chance}% fine"</b> ". " }
       }
-      "{@gulls} gulls will eat up to " <b>"{appetite(@gulls)} queens"</b> ". The lawn has "
-      <b>{@game.free_sites().with_noun("free site", "free sites")}</b> "."
+      "{@gulls} gulls will eat up to " <b>"{appetite(@gulls)} queens"</b> "."
+      if not session.has_grounds {
+        " The lawn has " <b>{@game.free_sites().with_noun("free site", "free sites")}</b> "."
+      }
     </p>
   </header>
+  if session.has_grounds { <GroundChoice/> }
   <ScoutStep/>
   <LaunchStep/>
 }
@@ -34,7 +39,9 @@ view ScoutStep() {
   live is_now = session.game.phase == :scouting
 
   <section class="step" class.now={@is_now}>
-    <h3>"1. Send scouts"</h3>
+    <h3>
+      "1. Send scouts" if @is_now and session.has_grounds { " to the {session.ground.title}" }
+    </h3>
     <p>"Everyone sees them, and takes them to mean that you’ll fly. You don’t have to."</p>
     <div class="scout-choices">
       for count in 0..=most_scouts {
@@ -42,7 +49,7 @@ view ScoutStep() {
           aria-label="Send {count.with_noun("scout", "scouts")}"
           class.sent={not @is_now and session.game.neighbor(:you).scouts == count}
           disabled={not @is_now or session.is_busy}
-          on.click={session.play(:scout(count))}
+          on.click={session.send_scouts(count)}
         >
           if count == 0 { "None" }
           for _ in 0..count { <Ant/> }
@@ -77,15 +84,12 @@ view LaunchStep() {
         <Odds/>
       }
     }
-    <button
-      class="primary"
-      disabled={not @is_now or session.is_busy}
-      on.click={session.play(:launch(session.picked))}
-    >
+    <button class="primary" disabled={not @is_now or session.is_busy} on.click={session.launch()}>
       if session.picked == 0 {
         "Stay home today"
       } else {
         "Launch {session.picked.with_noun("queen", "queens")}"
+        if session.has_grounds { " at the {session.ground.title}" }
       }
     </button>
   </section>
@@ -112,17 +116,31 @@ view Odds() {
   live yours = if session.picked == 0 { session.hand } else { session.picked }
   live rival_queens = @game.tallies.sum(tally => tally.at_home) - session.hand
 
+  fn winnings(others: Size) -> Text {
+    (eaten, free) = (appetite(@game.gulls()), @game.room.on(session.ground))
+    if not session.has_grounds {
+      return "{expected_nests(@yours, others, eaten, free).to_fixed(1)} nests"
+    }
+
+    points = expected_points(@yours, others, eaten, free, worth(@game.layout, session.ground))
+    "{points.to_fixed(1)} points"
+  }
+
   <div class="odds">
-    <p>"If it’s fine, {@yours.with_noun("queen", "queens")} would found on average"</p>
+    queens = @yours.with_noun("queen", "queens")
+    if session.has_grounds {
+      <p>"If it’s fine, and ⅓ of the others land with your {queens}"</p>
+    } else {
+      <p>"If it’s fine, {queens} would found on average"</p>
+    }
     <dl>
       for halves in 0..=2 {
         others = @rival_queens * halves / 2
-        nests = expected_nests(@yours, others, appetite(@game.gulls()), @game.free_sites())
         <div>
           <dt>
             if others == 0 { "alone" } else { "with {others.with_noun("other", "others")}" }
           </dt>
-          <dd>"{nests.to_fixed(1)} nests"</dd>
+          <dd>{winnings(others)}</dd>
         </div>
       }
     </dl>
