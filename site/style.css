@@ -66,6 +66,8 @@ main { display: grid; grid-template: minmax(0, 1fr) / minmax(0, 1fr) 380px; gap:
 
 .ledger { flex: none; --row-background: var(--soil-light); border: 0; background: none }
 .ledger :is(th, td) { height: auto; padding: 7px 6px; border-color: var(--seam); background: var(--soil-light) }
+.ledger.scored :is(th, td) { padding-inline: 2px; line-height: 1.2 }
+.ledger.scored small { display: block; color: var(--faint) }
 .reveal { margin-top: 10px }
 .reveal td { vertical-align: top }
 

@@ -1,5 +1,5 @@
 import test_tabs { css, wait }
-import ./driver { open_at, step }
+import ./driver { open_at, open_grounds, step }
 
 with test_tabs
 
@@ -70,6 +70,18 @@ test "each step of the day is narrated" {
     "The map of new nests: You 8, Kerb 7, Compost 8, Rockery 4, Drain 8, Sundial 5. "
       + "You, Compost and Drain share the garden",
   ]
+}
+
+test "the marks and the points are narrated too" {
+  set_time_limit(120s)
+  expect open_grounds(4242, 0, [:scout_at(3, :flowerbed)]).has_text(
+    css(".narration"),
+    "Sundial 0. You, Rockery and Drain marked the Flowerbed. Kerb and Compost marked the Patio.",
+  )
+  expect open_grounds(2232, 7).has_text(
+    css(".narration"),
+    "Points: You 0, Kerb 20, Compost 12, Rockery 13, Drain 19, Sundial 6. Kerb takes the garden",
+  )
 }
 
 test "the garden is painted, with sky above grass" {

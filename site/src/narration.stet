@@ -1,6 +1,7 @@
 // What the canvas shows, in words, for someone who can't see it.
 import ./colonies { Colony }
 import ./game { Game }
+import ./grounds { Ground }
 import ./report
 import ./standings
 import ./week { day_names }
@@ -9,7 +10,7 @@ pub fn narrate(game: Game) -> Text {
   match game.phase {
     :scouting => "{day_names[game.today]} dawns, with {game.gulls()} gulls on the fence."
     :launching =>
-      "Scouts on the pavement: {listed(Colony.all.map(it => Int(game.neighbor(it).scouts)))}."
+      "Scouts on the pavement: {listed(Colony.all.map(it => Int(game.neighbor(it).scouts)))}." + marks(game)
     :evening => {
       flight = game.diary[game.today].flight
       "{flight.eaten.sum()} eaten, {flight.stranded.sum()} stranded, "
@@ -17,9 +18,25 @@ pub fn narrate(game: Game) -> Text {
     }
     :over => {
       nests = listed(game.tallies.map(tally => Int(tally.nests)))
-      "The map of new nests: {nests}. {standings.verdict(game)}"
+      "The map of new nests: {nests}.{scores(game)} {standings.verdict(game)}"
     }
   }
+}
+
+fn marks(game: Game) -> Text {
+  if game.layout == :one_lawn { return "" }
+  var words = ""
+  for ground in Ground.all {
+    markers = Colony.all.filter(colony => game.neighbor(colony).mark == ground)
+    if not markers.is_empty() { words.add(" {report.names(markers)} marked the {ground.title}.") }
+  }
+
+  words
+}
+
+fn scores(game: Game) -> Text {
+  if game.layout == :one_lawn { return "" }
+  " Points: {listed(game.tallies.map(tally => Int(tally.points)))}."
 }
 
 fn listed(counts: [Int]) -> Text {

@@ -2,6 +2,7 @@
 import ./colonies { Colony }
 import ./flight { Flight }
 import ./game { Entry }
+import ./grounds { Layout }
 
 // Half of all the queens in the garden.
 const great_swarm = 36
@@ -21,12 +22,14 @@ pub fn headline(flight: Flight) -> Text {
   if flew >= great_swarm { "It’s Flying Ant Day!" } else { "A thin swarm" }
 }
 
-pub fn your_day(flight: Flight) -> Text {
+pub fn your_day(flight: Flight, layout: Layout) -> Text {
   seat = Colony.you.seat()
   if flight.launched[seat] == 0 { return "You stayed home." }
   launched = flight.launched[seat].with_noun("queen", "queens")
   if flight.sky.weather == :rain { return "The rain stranded your {launched}." }
-  "Your {launched} founded {flight.settled[seat].with_noun("nest", "nests")}."
+  founded = "Your {launched} founded {flight.settled[seat].with_noun("nest", "nests")}"
+  if layout == :one_lawn { return "{founded}." }
+  "{founded} on the {flight.grounds[seat].title}, for {flight.points(seat, layout)} points."
 }
 
 pub fn bluffs_called(entry: Entry) -> Text? {

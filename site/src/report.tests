@@ -18,9 +18,9 @@ expect headline(flown(:fine, [6, 6])) == "A feast for the gulls"
 expect headline(flown(:fine, [12, 12, 11])) == "A thin swarm"
 expect headline(flown(:fine, [12, 12, 12])) == "It’s Flying Ant Day!"
 
-expect your_day(flown(:fine, [0, 12])) == "You stayed home."
-expect your_day(flown(:rain, [1, 12])) == "The rain stranded your 1 queen."
-expect your_day(flown(:fine, [6, 12])) == "Your 6 queens founded 2 nests."
+expect your_day(flown(:fine, [0, 12]), :one_lawn) == "You stayed home."
+expect your_day(flown(:rain, [1, 12]), :one_lawn) == "The rain stranded your 1 queen."
+expect your_day(flown(:fine, [6, 12]), :one_lawn) == "Your 6 queens founded 2 nests."
 
 test "bluffers are named" {
   flight = flown(:rain, [0, 5, 0, 0, 0, 0])

@@ -11,7 +11,14 @@ fn lines(game: Game) -> List<Line> {
   standings.ranked(game).map(colony => {
     tally = game.tally(colony)
     flew = hand_size - tally.at_home
-    Line { colony, flew, eaten: tally.eaten, stranded: tally.stranded, nests: tally.nests }
+    Line {
+      colony,
+      flew,
+      eaten: tally.eaten,
+      stranded: tally.stranded,
+      nests: tally.nests,
+      points: tally.points,
+    }
   })
 }
 
@@ -22,12 +29,17 @@ pub view Ending() {
     <p class="eyebrow">{standings.reason_for_ending(session.game)}</p>
     <h2>{standings.verdict(session.game)}</h2>
   </header>
-  <Ledger lines={lines(session.game)} label="The whole week"/>
+  <Ledger lines={lines(session.game)} layout={session.game.layout} label="The whole week"/>
   <p class="aside record">"Weeks won or shared: {session.record.won} of {session.record.played}"</p>
   <button class="quiet" on.click={@is_revealing = true}>"See what everyone knew"</button>
   <button class="quiet" on.click={weeks.copy_challenge()}>"Challenge a friend"</button>
   if @is_revealing and session.game.revealed_week() is some(week) {
-    <Reveal week={week} diary={session.game.diary} on.close={@is_revealing = false}/>
+    <Reveal
+      week={week}
+      diary={session.game.diary}
+      layout={session.game.layout}
+      on.close={@is_revealing = false}
+    />
   }
   <button class="primary" disabled={session.is_busy} on.click={session.start_new_week()}>
     "Play a new week"

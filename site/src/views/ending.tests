@@ -1,5 +1,5 @@
 import test_tabs { css }
-import ../driver { open_at, open_second_swarm, rows, step }
+import ../driver { open_at, open_grounds, open_second_swarm, rows, step }
 import ../week { deal }
 
 with test_tabs
@@ -67,4 +67,28 @@ test "an evening's report is of that day alone, and the standings add up every d
     "Sundial 12 4 3 5",
   ]
   expect tab.texts(css(".record")) == ["Weeks won or shared: 0 of 1"]
+}
+
+test "with grounds, the standings and your record go by points" {
+  set_time_limit(120s)
+  tab = open_grounds(4242, 0, [:scout_at(3, :lawn), :launch_at(12, :lawn)])
+  step(tab, "Skip to the map")
+  expect tab.is_visible("Drain takes the garden") and tab.count(css(".flown")) == 6
+  expect tab.texts(css(".ledger tbody tr > :is(:first-child, :nth-last-child(-n+2))")).join(" ")
+    == "Drain 7 20 You 9 18 Kerb 4 16 Compost 4 16 Rockery 5 15 Sundial 2 4"
+  expect tab.texts(css(".record")) == ["Weeks won or shared: 0 of 1"]
+
+  winner = open_grounds(4242, 0, [:scout_at(3, :flowerbed), :launch_at(12, :flowerbed)])
+  step(winner, "Skip to the map")
+  expect winner.is_visible("The garden is yours!")
+  expect winner.texts(css(".record")) == ["Weeks won or shared: 1 of 1"]
+}
+
+test "what everyone knew says what each colony marked, and where it flew" {
+  tab = open_grounds(2232, 7)
+  tab.click("See what everyone knew")
+  cells = tab.texts(css(".reveal td")).chunks(8).map(row => row.list())
+  expect cells[4][7].ends_with("a bluff marked Lawn 3 flew to Patio")
+  expect cells[2][3].ends_with("% 9 flew to Flowerbed")
+  expect cells[0][1..].all(cell => cell.ends_with("%"))
 }

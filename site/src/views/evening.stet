@@ -2,29 +2,34 @@
 import ../colonies { Colony }
 import ../flight { Flight }
 import ../game { Entry }
+import ../grounds { Layout }
 import ../report
 import ../session
 import ../week { day_names }
 import ./ledger { Ledger, Line }
 
-fn lines(flight: Flight) -> List<Line> {
+fn lines(flight: Flight, layout: Layout) -> List<Line> {
   Colony.all.filter(colony => flight.launched[colony.seat()] > 0).map(colony => Line {
     colony,
+    ground: flight.grounds[colony.seat()],
     flew: flight.launched[colony.seat()],
     eaten: flight.eaten[colony.seat()],
     stranded: flight.stranded[colony.seat()],
     nests: flight.settled[colony.seat()],
+    points: flight.points(colony.seat(), layout),
   })
 }
 
 pub view Evening(entry: Entry) {
+  live layout = session.game.layout
+
   <header>
     <p class="eyebrow">"{day_names[session.game.today]} evening"</p>
     <h2>{report.headline(entry.flight)}</h2>
-    <p class="your-day">{report.your_day(entry.flight)}</p>
+    <p class="your-day">{report.your_day(entry.flight, @layout)}</p>
   </header>
   if entry.flight.launched.sum() > 0 {
-    <Ledger lines={lines(entry.flight)} label="Today’s flight"/>
+    <Ledger lines={lines(entry.flight, @layout)} layout={@layout} label="Today’s flight"/>
   }
   if report.bluffs_called(entry) is some(news) { <p class="aside">{news}</p> }
   if session.hand == 0 and not session.game.is_last_day() {

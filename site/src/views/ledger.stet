@@ -2,8 +2,10 @@
 import fields
 import extra/data_table
 import ../colonies { Colony }
+import ../grounds { Ground, Layout }
 
-pub data Line { colony: Colony, flew: Int, eaten: Int, stranded: Int, nests: Int }
+// A line for the whole week has no ground.
+pub data Line { colony: Colony, ground: Ground? = none, flew: Int, eaten: Int, stranded: Int, nests: Int, points: Int }
 pub Line is fields.Fields
 
 const columns = [
@@ -14,14 +16,22 @@ const columns = [
   data_table.column("nests", "Nests", sortable: false, numeric: true),
 ]
 
-pub view Ledger(lines: List<Line>, label: Str) {
-  live table = data_table.table(lines, line => Text(line.colony.name), columns)
+const points_column = data_table.column("points", "Points", sortable: false, numeric: true)
 
-  <data_table.Table table={@table} label={label} cards={false} class="ledger">
+pub view Ledger(lines: List<Line>, layout: Layout, label: Str) {
+  live has_grounds = layout == :three_grounds
+  live shown = if @has_grounds { columns.list() + [points_column] } else { columns.list() }
+  live table = data_table.table(lines, line => Text(line.colony.name), @shown)
+
+  <data_table.Table table={@table} label={label} cards={false} class="ledger" class.scored={@has_grounds}>
     view cell(line, field) {
       match field {
-        "colony" => <b style.color={line.colony.color}>{line.colony.title}</b>
-        "nests" => <b>"{line.nests}"</b>
+        "colony" => {
+          <b style.color={line.colony.color}>{line.colony.title}</b>
+          if @has_grounds and line.ground is some(ground) { <small>{ground.title}</small> }
+        }
+        "nests" if not @has_grounds => <b>"{line.nests}"</b>
+        "points" => <b>"{line.points}"</b>
         else => "{@table.cell_text(line, field)}"
       }
     }

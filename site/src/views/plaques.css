@@ -21,6 +21,7 @@ h2 { grid-column: 1 / -1; font-size: 1.1rem; color: inherit }
 p { min-height: 1lh; margin: 0; font-size: 0.85rem; white-space: nowrap; color: var(--cream) }
 .character { grid-column: 1 / -1; margin-bottom: 4px; font-size: 0.78rem; color: var(--faint) }
 .nests, .bluffs { text-align: end }
+.points { grid-column: 1 / -1; font-weight: 700 }
 .scouts { font-weight: 700; color: inherit }
 .bluffs { font-style: italic; color: var(--faint) }
 

@@ -3,6 +3,7 @@ import fields
 import extra/data_table { Column }
 import ../colonies { Colony }
 import ../game { Entry }
+import ../grounds { Layout }
 import ../week { Week, day_names }
 import ./forecast { HintIcon }
 import ./sheet { Sheet }
@@ -22,7 +23,7 @@ fn columns(week: Week) -> List<Column> {
   all
 }
 
-pub view Reveal(week: Week, diary: List<Entry>, on.close) {
+pub view Reveal(week: Week, diary: List<Entry>, layout: Layout, on.close) {
   live table = data_table.table(rows, row => Text(row.colony.name), columns(week))
 
   <Sheet title="What everyone knew" on.close={on.close()}>
@@ -37,7 +38,7 @@ pub view Reveal(week: Week, diary: List<Entry>, on.close) {
         if day_names.find_where(name => name == field) is some(day) {
           hint = week.days[day].hints[row.colony.seat()]
           <div class="hint"><HintIcon hint={hint}/>"{hint.percent_fine}%"</div>
-          if diary.get(day) is some(entry) { <Deeds entry={entry} colony={row.colony}/> }
+          if diary.get(day) is some(entry) { <Deeds entry={entry} colony={row.colony} has_grounds={layout == :three_grounds}/> }
         } else {
           <b style.color={row.colony.color}>{row.colony.title}</b>
         }
@@ -46,7 +47,7 @@ pub view Reveal(week: Week, diary: List<Entry>, on.close) {
   </Sheet>
 }
 
-view Deeds(entry: Entry, colony: Colony) {
+view Deeds(entry: Entry, colony: Colony, has_grounds: Bool) {
   scouts = entry.scouts[colony.seat()]
   queens = entry.flight.launched[colony.seat()]
 
@@ -55,7 +56,9 @@ view Deeds(entry: Entry, colony: Colony) {
       {scouts.with_noun("scout", "scouts")} if entry.is_bluff(colony) { ", a bluff" }
     </small>
   }
+  if has_grounds and entry.marks[colony.seat()] is some(mark) { <small>"marked {mark.title}"</small> }
   if queens > 0 {
     <small style.color={colony.color}><b>"{queens} flew"</b></small>
+    if has_grounds { <small style.color={colony.color}>"to {entry.flight.grounds[colony.seat()].title}"</small> }
   }
 }
