@@ -116,3 +116,7 @@ dialog.reading h2 { font-size: 1.6rem; color: var(--gold) }
   .morning .panel { gap: 4px; padding-block: 6px 8px }
   .morning .panel :is(h2, p) { line-height: 1.25 }
 }
+
+@media (max-width: 359px) {
+  .ledger.scored thead th { font-size: 0.7rem }
+}

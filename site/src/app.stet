@@ -31,6 +31,7 @@ view Page() {
 
   <div
     class="game dark"
+    class.has-grounds={session.has_grounds}
     class.morning={session.game.phase is :scouting | :launching}
     on.keydown={
       if @listener.press(event, keys.commands) is some(order) { keys.obey(order, event.repeat) }

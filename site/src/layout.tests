@@ -1,6 +1,7 @@
 // Measures the page in small windows.
 import test_tabs { BoundingBox, BrowserTab, css, open_blank_tab, wait }
-import ./driver { Progress, open_save, quiet_week, step }
+import ./driver { Progress, open_grounds, open_save, quiet_week, step }
+import ./grounds { Layout }
 
 with test_tabs
 
@@ -86,21 +87,36 @@ test "at 320 wide, each plaque's words are inside it" {
 }
 
 // Both steps of each kind of morning: the first, a later one, certain rain, certainly fine, and one
-// with an empty hand.
-fn mornings() -> List<Text> {
+// with an empty hand. In week 346, all six mark one ground on a day that's certainly fine.
+fn mornings(layout: Layout) -> List<Text> {
   var saves = List<Text>()
   for (week, days) in [(4242, 0), (306, 2), (194, 4), (160, 4)] {
-    saves.extend([quiet_week(week, days), quiet_week(week, days, [:scout(3)])])
+    saves.push(quiet_week(week, days, layout: layout))
+    saves.push(quiet_week(week, days, [:scout(3)], layout: layout))
   }
 
-  saves.push(quiet_week(160, 3, [:scout(3), :launch(12), :sleep]))
-  saves.push(quiet_week(160, 3, [:scout(3), :launch(12), :sleep, :scout(3)]))
+  saves.push(quiet_week(160, 3, [:scout(3), :launch(12), :sleep], layout: layout))
+  saves.push(quiet_week(160, 3, [:scout(3), :launch(12), :sleep, :scout(3)], layout: layout))
+  if layout == :three_grounds {
+    saves.push(quiet_week(346, 5, [:scout_at(3, :patio)], layout: layout))
+  }
+
   saves
 }
 
+fn crowded_evening() -> Text {
+  quiet_week(4242, 0, [:scout(3), :launch(12)], layout: :three_grounds)
+}
+
 // The last is an evening with an empty hand, which has two buttons.
-fn screens() -> List<Text> {
-  mornings() + Progress.all.map(it => it.save()) + [quiet_week(306, 0, [:scout(3), :launch(12)])]
+fn screens(layout: Layout) -> List<Text> {
+  if layout == :three_grounds {
+    return mornings(layout) + [quiet_week(2232, 7, layout: layout), crowded_evening()]
+  }
+
+  mornings(layout)
+    + Progress.all.map(it => it.save())
+    + [quiet_week(306, 0, [:scout(3), :launch(12)])]
 }
 
 // A touch screen gets taller buttons.
@@ -114,10 +130,13 @@ fn open_phone() -> BrowserTab {
 
 test "every kind of morning fits an upright phone, from 360 by 640 up" {
   set_time_limit(120s)
+  layout = each(Layout.all)
   tab = open_phone()
-  for (width, height) in [(360, 640), (375, 667), (360, 780), (430, 932), (480, 640), (768, 1024)] {
+  for (width, height) in [
+    (360, 640), (375, 667), (360, 780), (360, 840), (430, 932), (480, 640), (768, 1024),
+  ] {
     tab.resize(width, height)
-    for save in mornings() {
+    for save in mornings(layout) {
       tab.store(:local, "game", save)
       expect_morning_in_view(tab, width, height)
     }
@@ -129,7 +148,7 @@ test "on every screen, no button covers another wherever the page is scrolled to
   (width, height) = each((320, 568), (360, 640), (683, 325))
   tab = open_phone()
   tab.resize(width, height)
-  for save in screens() {
+  for save in screens(each(Layout.all)) {
     tab.store(:local, "game", save)
     tab.scroll_by(css("html"), 0.0, -2000.0)
     loop {
@@ -148,9 +167,34 @@ test "from 320 wide up, each plaque's words are inside it" {
   tab = open_phone()
   for width in [320, 360, 760, 960, 1000, 1270] {
     tab.resize(width, 800)
-    for save in [quiet_week(160, 4, [:scout(3)]), Progress.wednesday_evening.save()] {
+    for save in [
+      quiet_week(160, 4, [:scout(3)]),
+      Progress.wednesday_evening.save(),
+      crowded_evening(),
+    ] {
       tab.store(:local, "game", save)
       expect_words_inside_plaques(tab)
     }
+  }
+}
+
+test "on a laptop, a morning with grounds fits its panel" {
+  set_time_limit(120s)
+  tab = open_grounds(346, 5, [:scout_at(3, :patio)])
+  for height in [650, 730, 780, 880] {
+    tab.resize(1366, height)
+    expect is_inside(tab.bounding_box("Stay home today"), tab.bounding_box(css(".panel")))
+  }
+}
+
+test "at 320 wide, the grounds and the points fit across the panel" {
+  set_time_limit(120s)
+  tab = open_phone()
+  tab.resize(320, 568)
+  for save in screens(:three_grounds) {
+    tab.store(:local, "game", save)
+    panel = tab.bounding_box(css(".panel"))
+    expect tab.bounding_boxes(css(".ground, .panel table"))
+      .all(it => is_inside(it, panel, margin: 11.0))
   }
 }

@@ -35,5 +35,6 @@
   .grounds { gap: 3px }
   .ground { justify-content: center; padding: 1px; line-height: 1.15 }
   .ground:has(.marks) { justify-content: start }
+  .name { font-size: 0.875rem }
   .facts, .marks { font-size: clamp(0.62rem, 3.1vw, 0.75rem) }
 }

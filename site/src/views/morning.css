@@ -88,3 +88,30 @@
 @media (max-height: 779px) {
   .step:has(+ .now), .step:not(.now) .primary { display: none }
 }
+
+/* The choice of ground takes some height, which the rest gives up. */
+@media (max-height: 879px) {
+  :global(.has-grounds) :is(.step:has(+ .now), .step:not(.now) .primary) { display: none }
+}
+
+@media (min-width: 960px) and (max-height: 729px) {
+  :global(.has-grounds) .step { gap: 4px; padding-top: 0; border-top: 0 }
+  :global(.has-grounds) .queen { height: 38px; padding-top: 0; aspect-ratio: auto }
+  :global(.has-grounds) .queen :global(.ant) { height: 32px }
+}
+
+@media (max-width: 959px) and (max-height: 839px) {
+  :global(.has-grounds) header { line-height: 1 }
+  :global(.has-grounds) header h2 { display: inline; margin-right: 6px; font-size: 1rem }
+  :global(.has-grounds) header p { display: inline; font-size: 0.8rem }
+  :global(.has-grounds) .title button { height: 28px; min-height: 0; padding-block: 0 }
+  :global(.has-grounds) .queen { height: 40px }
+  :global(.has-grounds) .queen :global(.ant) { height: 26px }
+  :global(.has-grounds) .odds dl div { padding: 0 }
+  :global(.has-grounds) .step .primary { min-height: 40px }
+}
+
+@media (max-width: 379px) {
+  :global(.has-grounds) .odds { font-size: 0.75rem }
+  :global(.has-grounds) .primary { padding-inline: 0 }
+}

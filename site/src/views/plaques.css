@@ -43,3 +43,8 @@ p { min-height: 1lh; margin: 0; font-size: 0.85rem; white-space: nowrap; color: 
 @media (max-width: 359px) {
   .queens { width: min-content; white-space: normal; text-align: center }
 }
+
+/* A short phone's morning has room for the points or the nests, but not both. */
+@media (max-width: 959px) and (max-height: 839px) {
+  :global(.morning) .nests:has(+ .points) { display: none }
+}
