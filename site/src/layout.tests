@@ -42,12 +42,16 @@ test "a first visit on a small phone shows each choice without scrolling" {
   tab = open_blank_tab()
   tab.set_frame_rate(4)
   tab.resize(360, 640)
-  tab.visit("/?week=4242")
+  (link, grounds) = each(("/?week=4242", 0), ("/?week=4242&grounds=1", 3))
+  tab.visit(link)
   wait(1s)
+  expect tab.texts(css(".ground .facts")).size == grounds
   expect tab.texts(css(".scout-choices button")).size == 4
   expect_morning_in_view(tab, 360, 640)
 
+  if grounds > 0 { tab.click(css(".flowerbed")) }
   step(tab, "Send 3 scouts")
+  expect tab.texts(css(".ground .marks")).size == grounds
   expect tab.texts(css(".queen")).size == 12
   expect ["None", "All", "Stay home today"].all(button => tab.is_visible(button))
   expect_morning_in_view(tab, 360, 640)

@@ -1,9 +1,10 @@
-// The page's state: the game, the cards and the ground that you've picked, and how far the last move has played
-// out. A move is saved as soon as it's made, and what follows on the canvas is only a replay of it.
+// The page's state: the game, the cards and the ground that you've picked, and how far the last
+// move has played out. A move is saved as soon as it's made, and what follows on the canvas is only
+// a replay of it.
 import storage
 import ./colonies { Queens, Scouts }
 import ./game { Move }
-import ./grounds { Ground }
+import ./grounds { Ground, Layout }
 import ./save { Save }
 import ./swarm { Swarm }
 import ./week { WeekNumber, last_week_number }
@@ -12,7 +13,9 @@ import ./week { WeekNumber, last_week_number }
 pub const long_ago = 60.0
 
 var first_week = random_week()
-live saved = storage.slot("game", Save(@first_week), on.outside_change: catch_up())
+
+live saved =
+  storage.slot("game", Save(@first_week, layout: :three_grounds), on.outside_change: catch_up())
 
 pub live week_number = @saved.value.week
 pub live record = @saved.value.record
@@ -79,7 +82,9 @@ pub fn pick(count: Int) {
 }
 
 pub fn choose(choice: Ground) {
-  if @game.phase is :scouting | :launching and @game.room.on(choice) > 0 { @changed_ground = choice }
+  if @game.phase is :scouting | :launching and @game.room.on(choice) > 0 {
+    @changed_ground = choice
+  }
 }
 
 pub fn choose_next_ground() {
@@ -92,7 +97,9 @@ pub fn send_scouts(count: Scouts) {
   play(if @has_grounds { :scout_at(count, @ground) } else { :scout(count) })
 }
 
-pub fn launch() { play(if @has_grounds { :launch_at(@picked, @ground) } else { :launch(@picked) }) }
+pub fn launch() {
+  play(if @has_grounds { :launch_at(@picked, @ground) } else { :launch(@picked) })
+}
 
 // A change goes to the newest save, which this tab may not have heard of. You chose it for the game
 // on show, so each of those below is dropped if that's out of date, and the tab just catches up.
@@ -107,11 +114,11 @@ pub fn finish_week() {
   begin_replay()
 }
 
-pub fn start_new_week() { start_week(random_week()) }
+pub fn start_new_week() { start_week(random_week(), :three_grounds) }
 
-pub fn start_week(week: WeekNumber) {
+pub fn start_week(week: WeekNumber, layout: Layout) {
   shown = copy @saved.value
-  @saved.change(it => if it == shown { it = Save(week, record: it.record) })
+  @saved.change(it => if it == shown { it = Save(week, layout: layout, record: it.record) })
   begin_replay()
 }
 

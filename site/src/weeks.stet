@@ -3,6 +3,7 @@ import browser
 import router
 import widgets/dialog
 import widgets/toasts
+import ./grounds { Layout }
 import ./session
 import ./week { WeekNumber }
 
@@ -25,23 +26,30 @@ pub action ask_for_new_week() {
 // The number is taken out of the address, or a reload would bring that week back.
 task follow_link {
   text = router.query("week") else return
+  layout: Layout = if router.query("grounds") == "1" { :three_grounds } else { :one_lawn }
   router.replace("?")
   week = WeekNumber.of(text.to_int() else 0) else {
     toasts.show("That link doesn’t name a week.", kind: :warning)
     return
   }
 
-  if week != session.week_number and await may_leave("Play week {week} from this link?") {
-    session.start_week(week)
-  }
+  is_this_week = week == session.week_number and layout == session.game.layout
+  if is_this_week and session.game.phase != :over { return }
+  if await may_leave("Play week {week} from this link?") { session.start_week(week, layout) }
 }
 
 pub action copy_challenge() {
   skip if running
 
-  link = "{window.location.origin}{window.location.pathname}?week={session.week_number}"
-  nests = session.game.tally(:you).nests.with_noun("nest", "nests")
-  if await Clipboard.write("I founded {nests} in Flying Ant Day. Try the same week: {link}") {
+  address = "{window.location.origin}{window.location.pathname}?week={session.week_number}"
+  tally = session.game.tally(:you)
+  (feat, link) = if session.has_grounds {
+    ("scored {tally.points} points", "{address}&grounds=1")
+  } else {
+    ("founded {tally.nests.with_noun("nest", "nests")}", address)
+  }
+
+  if await Clipboard.write("I {feat} in Flying Ant Day. Try the same week: {link}") {
     toasts.show("Copied. Your friend will be dealt the same week.", kind: :success)
   } else {
     toasts.show("This browser wouldn’t copy it. The link is {link}", kind: :warning, duration: 0s)

@@ -1,5 +1,5 @@
-import test_tabs { css, open_tab, wait }
-import ./driver { open_at, step }
+import test_tabs { BrowserTab, css, open_tab, wait }
+import ./driver { open_at, open_grounds, open_save, step }
 
 with test_tabs
 
@@ -14,7 +14,7 @@ test "a new week is asked about only while one is under way" {
   tab.click("New week")
   expect tab.is_visible("Start a new week?")
   tab.click("Keep playing")
-  expect tab.is_visible("Launch 12 queens")
+  expect tab.is_visible("Launch 12 queens at the Lawn")
   tab.click("New week")
   step(tab, "Abandon it")
   expect tab.is_enabled("Send 1 scout") and tab.count(css(".queen[aria-pressed=true]")) == 0
@@ -81,4 +81,72 @@ test "each way of beginning a week draws its lines by lot, even after a save tha
   friend = open_at(:finished)
   friend.visit("/?week=77")
   expect (friend.stored(:local, "game") else "").contains(`"draws_line":true`)
+}
+
+fn has_grounds(tab: BrowserTab) -> Bool { tab.count(css(".ground")) == 3 }
+
+test "every new week has grounds" {
+  set_time_limit(120s)
+  expect has_grounds(open_tab("/", browser: "newcomer"))
+  for button in ["New week", "Play a new week"] {
+    tab = open_at(:finished)
+    step(tab, button)
+    expect has_grounds(tab)
+  }
+}
+
+test "a challenge with grounds gives your points, and its link starts the finished week again" {
+  set_time_limit(120s)
+  tab = open_grounds(4242, 0, [:scout_at(3, :flowerbed), :launch_at(12, :flowerbed)])
+  tab.visit("/?week=4242&grounds=1")
+  for button in ["Skip to the map", "Challenge a friend"] { step(tab, button) }
+  message = tab.copied() else ""
+  expect message.starts_with("I scored 27 points") and message.ends_with("/?week=4242&grounds=1")
+
+  tab.visit("/?week=4242&grounds=1")
+  expect tab.is_visible("Week 4242") and tab.is_visible("Monday morning") and has_grounds(tab)
+  expect (tab.stored(:local, "game") else "").contains(`"record":{"played":1,"won":1}`)
+}
+
+test "an earlier link or save has no grounds or points, and ends as it always did" {
+  set_time_limit(120s)
+  quiet_day = ["Send 0 scouts", "Stay home today", "Next morning"]
+  (tab, days_to_saturday) = if each(true, false) {
+    (open_tab("/?week=145"), 5)
+  } else {
+    moves = [`{"scout":0},{"launch":0},"sleep"`; 4].join(",")
+    (open_save(`{"week":145,"moves":[` + moves + `],"draws_line":true}`), 1)
+  }
+
+  tab.set_frame_rate(4)
+  wait(1s)
+  for _ in 0..days_to_saturday {
+    for button in quiet_day { step(tab, button) }
+  }
+
+  tab.visit("/?week=145&grounds=1")
+  expect tab.is_visible("Play week 145 from this link?")
+  for button in [
+    "Keep playing", "Send 0 scouts", "All", "Launch 12 queens", "Skip to the map",
+    "See what everyone knew", "Close", "Challenge a friend",
+  ] {
+    step(tab, button)
+    screen = tab.screen()
+    expect not ["point", "Point", "Lawn", "Patio"].any(word => screen.contains(word))
+  }
+
+  expect tab.texts(css(".plaques .nests")) == [9, 4, 9, 4, 9, 4].map(it => "{it} nests")
+  expect (tab.copied() else "").ends_with("/?week=145")
+  tab.visit("/?week=145")
+  expect tab.is_visible("Week 145") and tab.is_visible("Monday morning") and not has_grounds(tab)
+}
+
+test "a link that differs only in its grounds is another week" {
+  set_time_limit(120s)
+  tab = open_grounds(145, 1)
+  tab.visit(each("/?week=145", "/?week=145&grounds=0"))
+  tab.click("Abandon it")
+  expect tab.is_visible("Monday morning") and not has_grounds(tab)
+  tab.visit("/?week=145&grounds=1")
+  expect has_grounds(tab)
 }

@@ -90,13 +90,15 @@
 }
 
 /* The choice of ground takes some height, which the rest gives up. */
-@media (max-height: 879px) {
-  :global(.has-grounds) :is(.step:has(+ .now), .step:not(.now) .primary) { display: none }
+@media (min-width: 960px) and (max-height: 879px) {
+  :global(.has-grounds) .step { gap: 4px; padding-top: 0; border-top: 0 }
+  :global(.has-grounds) .step:has(+ .now) p { display: none }
+  :global(.has-grounds) .queen { height: 56px; padding-top: 4px; aspect-ratio: auto }
+  :global(.has-grounds) .queen :global(.ant) { height: 48px }
 }
 
 @media (min-width: 960px) and (max-height: 729px) {
-  :global(.has-grounds) .step { gap: 4px; padding-top: 0; border-top: 0 }
-  :global(.has-grounds) .queen { height: 38px; padding-top: 0; aspect-ratio: auto }
+  :global(.has-grounds) .queen { height: 38px }
   :global(.has-grounds) .queen :global(.ant) { height: 32px }
 }
 
