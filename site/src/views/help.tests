@@ -1,0 +1,24 @@
+import test_tabs { css }
+import ../driver { open_at, open_grounds }
+
+with test_tabs
+
+test "the rules explain the grounds, and each rival's temper, on a phone too" {
+  tab = open_grounds(4242, 0)
+  for button in ["How to play", "Keys"] { tab.click(button) }
+  expect tab.is_visible("Change ground")
+  tab.resize(360, 640)
+  expect tab.has_text(css(".goal"), "most points")
+  expect tab.has_text(css(".rules"), "The Flowerbed has 12 sites, at 3 points a nest.")
+  expect tab.has_text(css(".rules"), "Kerb, Compost and Sundial fly where they marked.")
+  rivals = tab.texts(css(".rivals li"))
+  expect rivals.size == 5
+    and rivals[3].ends_with("A known liar. It sends three scouts whenever it expects rain.")
+}
+
+test "the rules of a week without grounds leave them out" {
+  tab = open_at(:monday)
+  for button in ["How to play", "Keys"] { tab.click(button) }
+  expect tab.has_text(css("dialog"), "The lawn has 40")
+  expect not tab.has_text(css("dialog"), "ground") and not tab.has_text(css("dialog"), "point")
+}
