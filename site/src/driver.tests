@@ -43,7 +43,12 @@ pub fn open_second_swarm() -> BrowserTab {
 pub fn open_week(number: Int, moves: Str) -> BrowserTab { open_save(save_of(number, moves)) }
 
 // A week as its link deals it, after you've sent nobody for some days and then made these moves.
-pub fn quiet_week(number: WeekNumber, days: Int, moves: [Move] = [], layout: Layout = :one_lawn) -> Text {
+pub fn quiet_week(
+  number: WeekNumber,
+  days: Int,
+  moves: [Move] = [],
+  layout: Layout = :one_lawn,
+) -> Text {
   var save = Save(number, layout: layout)
   for _ in 0..days { save.moves.extend([:scout(0), :launch(0), :sleep]) }
   save.moves.extend(moves)

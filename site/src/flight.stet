@@ -65,8 +65,15 @@ pub type Flight {
 
 // Adds up the counts of the colonies that chose this ground.
 pub spec fn total_on(ground: Ground, grounds: [Ground], counts: [Size]) -> Int {
-  range_list(0, min(grounds.size, counts.size))
-    .sum(seat => if grounds[seat] == ground { Int(counts[seat]) } else { 0 })
+  total_before(counts.size, ground, grounds, counts)
+}
+
+spec fn total_before(seat: Int, ground: Ground, grounds: [Ground], counts: [Size]) -> Int {
+  claim result >= 0
+
+  if seat <= 0 or seat > grounds.size or seat > counts.size { return 0 }
+  total_before(seat - 1, ground, grounds, counts)
+    + if grounds[seat - 1] == ground { counts[seat - 1] } else { 0 }
 }
 
 // The colonies leave their seats for a line that's drawn by lot, so no seat has any part in it.
@@ -74,6 +81,7 @@ pub fn fly(launched: [Size], grounds: [Ground], sky: Sky, lots: Lots) -> Flight 
   proved require launched.sum() <= most_members and grounds.size == launched.size
   claim result.launched == launched and result.grounds == grounds and result.sky == sky
   claim never panics
+  claim terminates
 
   line = Line(launched.size, lots.for_line)
   is_fine = sky.weather == :fine
@@ -81,6 +89,8 @@ pub fn fly(launched: [Size], grounds: [Ground], sky: Sky, lots: Lots) -> Flight 
   survivors = subtract(launched, eaten)
   sites = if is_fine { sky.free_sites } else { Sites {} }
   settled = land(survivors, grounds, sites, line, lots.for_sites)
+  proof grounds_add_up(grounds, settled, settled.size)
+  proof totals_subtract(grounds, launched, eaten, survivors, launched.size)
   Flight { sky, launched, grounds, eaten, stranded: subtract(survivors, settled), settled }
 }
 
@@ -93,6 +103,9 @@ pub fn Flight.sites_left(self) -> Sites {
   claim every ground: Ground {
     result.on(ground) == @sky.free_sites.on(ground) - total_on(ground, @grounds, @settled)
   }
+
+  claim never panics
+  claim terminates
 
   Sites { lawn: @left_on(:lawn), flowerbed: @left_on(:flowerbed), patio: @left_on(:patio) }
 }
@@ -111,24 +124,68 @@ pub spec fn is_drawn_by(flight: Flight, lots: Lots) -> Bool {
 fn land(survivors: [Size], grounds: [Ground], sites: Sites, line: Line, lot: Size) -> List<Size> {
   proved require survivors.sum() <= most_members
   require grounds.size == survivors.size and line.seats.size == survivors.size
+  claim result.size == survivors.size and every seat, nests in result { nests <= survivors[seat] }
+  claim every seat, ground in grounds {
+    result[seat]
+      == take_up_to(sites.on(ground), only_on(ground, grounds, survivors), line, lot)[seat]
+  }
 
-  List.filled_by(survivors.size, seat => {
-    ground = grounds[seat]
-    take_up_to(sites.on(ground), only_on(ground, grounds, survivors), line, lot)[seat]
+  claim every ground: Ground {
+    total_on(ground, grounds, result) == min(sites.on(ground), total_on(ground, grounds, survivors))
+  }
+
+  claim every seat, ground in grounds {
+    crowd = total_on(ground, grounds, survivors)
+    crowd == 0
+      or is_rounded_share(result[seat], min(sites.on(ground), crowd), survivors[seat], crowd)
+  }
+
+  claim never panics
+  claim terminates
+
+  lawn = take_up_to(sites.lawn, only_on(:lawn, grounds, survivors), line, lot)
+  flowerbed = take_up_to(sites.flowerbed, only_on(:flowerbed, grounds, survivors), line, lot)
+  patio = take_up_to(sites.patio, only_on(:patio, grounds, survivors), line, lot)
+  settled = List.filled_by(survivors.size, seat => match grounds[seat] {
+    :lawn => lawn[seat]
+    :flowerbed => flowerbed[seat]
+    :patio => patio[seat]
   })
+
+  proof part_adds_up(lawn, :lawn, grounds, settled, settled.size)
+  proof part_adds_up(flowerbed, :flowerbed, grounds, settled, settled.size)
+  proof part_adds_up(patio, :patio, grounds, settled, settled.size)
+  settled
 }
 
 // The counts of the colonies that chose this ground, with nothing for the others.
 fn only_on(ground: Ground, grounds: [Ground], counts: [Size]) -> List<Size> {
   require grounds.size == counts.size
+  claim is_part_on(result, ground, grounds, counts)
+  claim result.sum() == total_on(ground, grounds, counts) and result.sum() <= counts.sum()
 
-  List.filled_by(counts.size, seat => if grounds[seat] == ground { counts[seat] } else { 0 })
+  part = List.filled_by(counts.size, seat => if grounds[seat] == ground { counts[seat] } else { 0 })
+  proof part_adds_up(part, ground, grounds, counts, counts.size)
+  proof grounds_add_up(grounds, counts, counts.size)
+  part
+}
+
+spec fn is_part_on(part: [Size], ground: Ground, grounds: [Ground], counts: [Size]) -> Bool {
+  part.size == counts.size and grounds.size == counts.size and every seat, count in part {
+    count == if grounds[seat] == ground { counts[seat] } else { 0 }
+  }
 }
 
 // Takes as many of the queens as the limit allows, from each colony in proportion.
 fn take_up_to(limit: Size, queens: [Size], line: Line, lot: Size) -> List<Size> {
   proved require queens.sum() <= most_members
   require line.seats.size == queens.size
+  claim result.size == queens.size and result.sum() == min(limit, queens.sum())
+  claim every seat, taken in result { taken <= queens[seat] }
+  claim every seat, taken in result {
+    queens.sum() == 0
+      or is_rounded_share(taken, min(limit, queens.sum()), queens[seat], queens.sum())
+  }
 
   total: Int = queens.sum()
   line.by_seat(share_out(min(limit, total), line.in_order(queens), lot % max(total, 1)))
@@ -142,6 +199,36 @@ fn subtract(whole: [Size], part: [Size]) -> List<Size> {
   var rest = List<Size>()
   for i, count in whole { rest.push(count - part[i]) }
   rest
+}
+
+// The next three are facts about totals, which are proved a seat at a time.
+proof fn part_adds_up(part: [Size], ground: Ground, grounds: [Ground], counts: [Size], seat: Int) {
+  require is_part_on(part, ground, grounds, counts) and 0 <= seat <= counts.size
+  claim part[..seat].sum() == total_before(seat, ground, grounds, counts)
+
+  if seat > 0 { part_adds_up(part, ground, grounds, counts, seat - 1) }
+}
+
+proof fn grounds_add_up(grounds: [Ground], counts: [Size], seat: Int) {
+  require grounds.size == counts.size and 0 <= seat <= counts.size
+  claim counts[..seat].sum()
+    == total_before(seat, :lawn, grounds, counts)
+      + total_before(seat, :flowerbed, grounds, counts)
+      + total_before(seat, :patio, grounds, counts)
+
+  if seat > 0 { grounds_add_up(grounds, counts, seat - 1) }
+}
+
+proof fn totals_subtract(grounds: [Ground], whole: [Size], part: [Size], rest: [Size], seat: Int) {
+  require 0 <= seat <= grounds.size and grounds.size == whole.size
+  require part.size == whole.size and rest.size == whole.size
+  require every i in 0..whole.size { rest[i] == whole[i] - part[i] }
+  claim every ground: Ground {
+    total_before(seat, ground, grounds, rest)
+      == total_before(seat, ground, grounds, whole) - total_before(seat, ground, grounds, part)
+  }
+
+  if seat > 0 { totals_subtract(grounds, whole, part, rest, seat - 1) }
 }
 
 // Averaged over every lot, `take_up_to` takes exactly a colony's share, wherever it sits.
@@ -176,6 +263,7 @@ pub proof fn losses_favor_no_seat(
 
   line = Line(launched.size, lots.for_line)
   limit = if sky.weather == :fine { sky.appetite } else { 0 }
+  prove every lot, flight in flights { flight.eaten == take_up_to(limit, launched, line, lot) }
   takings_average_out(flights.map(flight => flight.eaten[seat]), limit, launched, line, seat)
 }
 
@@ -203,8 +291,23 @@ pub proof fn nests_favor_no_seat(
       * (launched[seat] - flights[0].eaten[seat])
 
   line = Line(launched.size, lots.for_line)
-  limit = if sky.weather == :fine { sky.free_sites.on(grounds[seat]) } else { 0 }
-  crowd = only_on(grounds[seat], grounds, subtract(launched, flights[0].eaten))
+  sites = if sky.weather == :fine { sky.free_sites } else { Sites {} }
+  eaten =
+    take_up_to(if sky.weather == :fine { sky.appetite } else { 0 }, launched, line, lots.for_birds)
+  prove every lot in 0..flights.size { flights[lot].eaten == eaten }
+  survivors = subtract(launched, eaten)
+  totals_subtract(grounds, launched, eaten, survivors, launched.size)
+  prove every lot, flight in flights {
+    flight.settled == land(survivors, grounds, sites, line, lot)
+  }
+
+  (limit, crowd) = (sites.on(grounds[seat]), only_on(grounds[seat], grounds, survivors))
+  prove every lot, flight in flights {
+    flight.settled[seat] == take_up_to(limit, crowd, line, lot)[seat]
+  }
+
+  prove total_on(grounds[seat], grounds, flights[0].settled) == min(limit, crowd.sum())
+  prove crowd[seat] == launched[seat] - flights[0].eaten[seat]
   takings_average_out(flights.map(flight => flight.settled[seat]), limit, crowd, line, seat)
 }
 
@@ -233,5 +336,101 @@ pub proof fn seats_make_no_difference(
   claim every place in 0..launched.size {
     (seat, new_seat) = (line.seats[place], new_line.seats[place])
     before.eaten[seat] == after.eaten[new_seat] and before.settled[seat] == after.settled[new_seat]
+  }
+
+  // First the same colonies lose the same queens, and then each ground goes the same way.
+  is_fine = sky.weather == :fine
+  prove every place in 0..launched.size {
+    line.in_order(launched)[place] == new_line.in_order(reseated)[place]
+  }
+
+  takings_match(
+    if is_fine { sky.appetite } else { 0 },
+    launched,
+    line,
+    reseated,
+    new_line,
+    lots.for_birds,
+  )
+  prove are_alike(before.eaten, line, after.eaten, new_line)
+  (survivors, new_survivors) = (subtract(launched, before.eaten), subtract(reseated, after.eaten))
+  sites = if is_fine { sky.free_sites } else { Sites {} }
+  landings_match(
+    survivors, grounds, line, new_survivors, new_grounds, new_line, sites, lots.for_sites,
+  )
+}
+
+// Whether each place in the two lines has the same count.
+spec fn are_alike(counts: [Size], line: Line, others: [Size], new_line: Line) -> Bool {
+  counts.size == line.seats.size
+    and others.size == counts.size
+    and new_line.seats.size == counts.size
+    and every place in 0..counts.size { counts[line.seats[place]] == others[new_line.seats[place]] }
+}
+
+proof fn takings_match(
+  limit: Size,
+  queens: [Size],
+  line: Line,
+  others: [Size],
+  new_line: Line,
+  lot: Size,
+) {
+  require are_alike(queens, line, others, new_line)
+  require queens.sum() <= most_members and others.sum() <= most_members
+  claim are_alike(
+    take_up_to(limit, queens, line, lot),
+    line,
+    take_up_to(limit, others, new_line, lot),
+    new_line,
+  )
+
+  prove line.in_order(queens) == new_line.in_order(others)
+  prove queens.sum() == others.sum()
+  prove every place in 0..queens.size {
+    line.place_of(line.seats[place]) == place and new_line.place_of(new_line.seats[place]) == place
+  }
+}
+
+proof fn landings_match(
+  survivors: [Size],
+  grounds: [Ground],
+  line: Line,
+  others: [Size],
+  new_grounds: [Ground],
+  new_line: Line,
+  sites: Sites,
+  lot: Size,
+) {
+  require are_alike(survivors, line, others, new_line)
+  require survivors.sum() <= most_members and others.sum() <= most_members
+  require grounds.size == survivors.size and new_grounds.size == others.size
+  require every place, seat in line.seats { grounds[seat] == new_grounds[new_line.seats[place]] }
+  claim are_alike(
+    land(survivors, grounds, sites, line, lot),
+    line,
+    land(others, new_grounds, sites, new_line, lot),
+    new_line,
+  )
+
+  prove every ground: Ground {
+    are_alike(
+      only_on(ground, grounds, survivors),
+      line,
+      only_on(ground, new_grounds, others),
+      new_line,
+    )
+  }
+
+  prove every ground: Ground {
+    are_alike(
+      take_up_to(sites.on(ground), only_on(ground, grounds, survivors), line, lot),
+      line,
+      take_up_to(sites.on(ground), only_on(ground, new_grounds, others), new_line, lot),
+      new_line,
+    )
+  } by {
+    (crowd, new_crowd) = (only_on(ground, grounds, survivors), only_on(ground, new_grounds, others))
+    takings_match(sites.on(ground), crowd, line, new_crowd, new_line, lot)
   }
 }

@@ -10,7 +10,8 @@ pub fn narrate(game: Game) -> Text {
   match game.phase {
     :scouting => "{day_names[game.today]} dawns, with {game.gulls()} gulls on the fence."
     :launching =>
-      "Scouts on the pavement: {listed(Colony.all.map(it => Int(game.neighbor(it).scouts)))}." + marks(game)
+      "Scouts on the pavement: {listed(Colony.all.map(it => Int(game.neighbor(it).scouts)))}."
+        + marks(game)
     :evening => {
       flight = game.diary[game.today].flight
       "{flight.eaten.sum()} eaten, {flight.stranded.sum()} stranded, "
@@ -28,7 +29,9 @@ fn marks(game: Game) -> Text {
   var words = ""
   for ground in Ground.all {
     markers = Colony.all.filter(colony => game.neighbor(colony).mark == ground)
-    if not markers.is_empty() { words.add(" {report.names(markers)} marked the {ground.title}.") }
+    if not markers.is_empty() {
+      words.add(" {report.names(markers)} marked the {ground.title}.")
+    }
   }
 
   words

@@ -5,7 +5,16 @@ import ../colonies { Colony }
 import ../grounds { Ground, Layout }
 
 // A line for the whole week has no ground.
-pub data Line { colony: Colony, ground: Ground? = none, flew: Int, eaten: Int, stranded: Int, nests: Int, points: Int }
+pub data Line {
+  colony: Colony,
+  ground: Ground? = none,
+  flew: Int,
+  eaten: Int,
+  stranded: Int,
+  nests: Int,
+  points: Int,
+}
+
 pub Line is fields.Fields
 
 const columns = [
@@ -23,7 +32,13 @@ pub view Ledger(lines: List<Line>, layout: Layout, label: Str) {
   live shown = if @has_grounds { columns.list() + [points_column] } else { columns.list() }
   live table = data_table.table(lines, line => Text(line.colony.name), @shown)
 
-  <data_table.Table table={@table} label={label} cards={false} class="ledger" class.scored={@has_grounds}>
+  <data_table.Table
+    table={@table}
+    label={label}
+    cards={false}
+    class="ledger"
+    class.scored={@has_grounds}
+  >
     view cell(line, field) {
       match field {
         "colony" => {

@@ -38,7 +38,9 @@ pub view Reveal(week: Week, diary: List<Entry>, layout: Layout, on.close) {
         if day_names.find_where(name => name == field) is some(day) {
           hint = week.days[day].hints[row.colony.seat()]
           <div class="hint"><HintIcon hint={hint}/>"{hint.percent_fine}%"</div>
-          if diary.get(day) is some(entry) { <Deeds entry={entry} colony={row.colony} has_grounds={layout == :three_grounds}/> }
+          if diary.get(day) is some(entry) {
+            <Deeds entry={entry} colony={row.colony} has_grounds={layout == :three_grounds}/>
+          }
         } else {
           <b style.color={row.colony.color}>{row.colony.title}</b>
         }
@@ -56,9 +58,13 @@ view Deeds(entry: Entry, colony: Colony, has_grounds: Bool) {
       {scouts.with_noun("scout", "scouts")} if entry.is_bluff(colony) { ", a bluff" }
     </small>
   }
-  if has_grounds and entry.marks[colony.seat()] is some(mark) { <small>"marked {mark.title}"</small> }
+  if has_grounds and entry.marks[colony.seat()] is some(mark) {
+    <small>"marked {mark.title}"</small>
+  }
   if queens > 0 {
     <small style.color={colony.color}><b>"{queens} flew"</b></small>
-    if has_grounds { <small style.color={colony.color}>"to {entry.flight.grounds[colony.seat()].title}"</small> }
+    if has_grounds {
+      <small style.color={colony.color}>"to {entry.flight.grounds[colony.seat()].title}"</small>
+    }
   }
 }
