@@ -398,8 +398,30 @@ pub fn Game.certain_weather(self) -> Weather? {
     every day in @diary.size..day_count { @week.days[day].weather == weather }
   }
 
+  proof four_days_settle_the_rest(@week, @diary)
   if @days_of(:fine) >= 4 { return Weather.rain }
   if @days_of(:rain) >= 4 { Weather.fine } else { none }
+}
+
+// This is a lemma only because it's slow to prove among all of a Game's other claims.
+proof fn four_days_settle_the_rest(week: Week, diary: [Entry]) {
+  require diary.size <= day_count
+  require every day, entry in diary { entry.flight.sky.weather == week.days[day].weather }
+  claim every day in diary.size..day_count {
+    if 3 <= week.days.count(it => it.weather == :fine) <= 4 {
+      if week.days[day].weather == :fine {
+        diary.count(it => it.flight.sky.weather == :fine) < 4
+      } else {
+        diary.count(it => it.flight.sky.weather == :rain) < 4
+      }
+    }
+  }
+
+  prove every flown in 0..=diary.size {
+    fine = week.days[..flown].count(it => it.weather == :fine)
+    diary[..flown].count(it => it.flight.sky.weather == :fine) == fine
+      and diary[..flown].count(it => it.flight.sky.weather == :rain) == flown - fine
+  }
 }
 
 // This holds of every game that the page shows, as Save.replay claims.

@@ -117,19 +117,35 @@ pub fn choose_ground(outlook: Outlook, mark: Ground?) -> Ground {
 
 fn most_promising(outlook: Outlook, queens: Queens) -> Ground {
   claim every other: Ground {
-    (best, rest) = (promise(outlook, queens, result), promise(outlook, queens, other))
-    not rest.beats(best) and (best.beats(rest) or not is_richer(other, result))
+    not promises_more(outlook, queens, other, result)
+      and (promises_more(outlook, queens, result, other) or not is_richer(other, result))
   }
 
   // It's never a full ground while another has room.
   claim outlook.free_sites.on(result) > 0 or outlook.free_sites == Sites {}
 
-  var best = Ground.patio
-  for poorer in [Ground.flowerbed, :lawn] {
-    if promise(outlook, queens, poorer).beats(promise(outlook, queens, best)) { best = poorer }
+  lawn = promise(outlook, queens, :lawn)
+  flowerbed = promise(outlook, queens, :flowerbed)
+  patio = promise(outlook, queens, :patio)
+  proof beating_carries_over(lawn, flowerbed, patio)
+  if flowerbed.beats(patio) {
+    if lawn.beats(flowerbed) { :lawn } else { :flowerbed }
+  } else {
+    if lawn.beats(patio) { :lawn } else { :patio }
   }
+}
 
-  best
+// The two fractions are compared by multiplying each by the other's crowd.
+spec fn promises_more(outlook: Outlook, queens: Int, ground: Ground, other: Ground) -> Bool {
+  (here, there) = (crowd_on(ground, outlook, queens), crowd_on(other, outlook, queens))
+  worth(outlook.layout, ground) * min(here, outlook.free_sites.on(ground)) * there
+    > worth(outlook.layout, other) * min(there, outlook.free_sites.on(other)) * here
+}
+
+spec fn crowd_on(ground: Ground, outlook: Outlook, queens: Int) -> Int {
+  marked =
+    outlook.neighbors.sum(it => if it.mark == ground { 4 * it.scouts / (1 + it.bluffs) } else { 0 })
+  max(1, queens + marked)
 }
 
 // So many points among so many queens. It's kept as a fraction, so that a tie is exact.
@@ -137,7 +153,23 @@ data Promise { points: Int, queens: Int }
 
 fn Promise.beats(self, other: Promise) -> Bool { @points * other.queens > other.points * @queens }
 
+// Fractions are in one order, so two comparisons find the best of three.
+proof fn beating_carries_over(a: Promise, b: Promise, c: Promise) {
+  spec a_beats_b = a.points * b.queens > b.points * a.queens
+  spec b_beats_c = b.points * c.queens > c.points * b.queens
+  spec a_beats_c = a.points * c.queens > c.points * a.queens
+
+  require a.queens > 0 and b.queens > 0 and c.queens > 0
+
+  claim if a_beats_b and b_beats_c { a_beats_c }
+  claim if a_beats_c { a_beats_b or b_beats_c }
+}
+
 fn promise(outlook: Outlook, queens: Queens, ground: Ground) -> Promise {
+  claim result.queens == crowd_on(ground, outlook, queens)
+  claim result.points
+    == worth(outlook.layout, ground) * min(result.queens, outlook.free_sites.on(ground))
+
   others = outlook.neighbors.sum(neighbor => {
     if neighbor.mark == ground { 4 * neighbor.scouts / (1 + neighbor.bluffs) } else { 0 }
   })
