@@ -69,7 +69,8 @@ SPEC.md has the brief. The numbers, and the rules that it doesn't give, are this
   report shows at once, and the same notes play over it at the same pace. They don't hold up the next
   move, they stop when it's made, and a reload doesn't play them again.
 - On an upright phone of 360x640 or more, each morning shows the row of days, the garden, the plaques
-  and the choice that's due without scrolling, and the garden shrinks to make room. A smaller window
+  and the choice that's due without scrolling, and the garden shrinks to make room. With grounds,
+  a short phone's plaques give the points and leave out the nests until the flight. A smaller window
   may scroll, but no button ever covers another. Down to 320 wide, a plaque's words stay inside it.
 - All your tabs share one game. If one has fallen behind, a move in it only brings it up to date.
 - Your record is a private tally of the weeks that you finish. So one that you replay counts again,
@@ -86,21 +87,27 @@ These hold for every deal and every move. The claims are in the files that are n
   queen, and no move rewrites a day that has been flown (flight, game).
 - **The gulls never eat beyond the day's limit,** which is three queens for each of that day's
   gulls. On a fine day they eat their fill, and the survivors take all that they can of the sites
-  that earlier days left. In the rain nobody is eaten and nobody settles, and there are never more
-  than 40 nests (flight, game).
-- **No seat is favored.** A colony's losses, and its nests among the survivors, are its exact share
-  rounded up or down. Each is settled by its own lot of that day's. Averaged over every way that the
-  lot can fall, each is exactly that share, wherever the colony sits. If the colonies change seats
-  and line up in the same order, nobody's result changes (shares, line, flight, game). That the
-  dealt lots are fair, and make every order as likely, is only tested.
+  that earlier days left on their ground. In the rain nobody is eaten and nobody settles (flight,
+  game).
+- **No ground holds more nests than it has sites,** nobody marks or flies to a full one, and a
+  colony's points are just its nests' worth on the grounds that it flew to (flight, game). That the
+  grounds have 20, 12 and 8 sites is only tested.
+- **No seat is favored, on any ground.** A colony's losses in the whole sky, and its nests among the
+  survivors on its ground, are its exact share rounded up or down. Each is settled by its own lot of
+  that day's, and the three grounds use the same one. Averaged over every way that the lot can fall,
+  each is exactly that share, wherever the colony sits. If the colonies change seats and line up in
+  the same order, nobody's result changes (shares, line, flight, game). That the dealt lots are fair,
+  and make every order as likely, is only tested.
 - **Rivals decide from their own forecasts and the visible scouts.** A rival is given its own hints
-  and queens, the gulls, and each other colony's scouts, queens and past bluffs. That's the same
-  whatever the weather to come, the lots and the other forecasts. It sends its scouts without seeing
-  yours, and its queens without knowing how many you launch (game). It launches all that it has on
-  Sunday (rivals). How it weighs what it knows is only tested.
-- **A move does what you chose.** Just that many scouts or queens go out. A move is refused, and
-  changes nothing, just when it's out of turn or needs queens that you don't have. A bluff and the
-  end of the week are as the rules above say (game).
+  and queens, the gulls, the free sites, and each other colony's scouts, mark, queens and past bluffs.
+  That's the same whatever the weather to come, the lots and the other forecasts. It sends its scouts
+  without seeing yours, and its queens without knowing where you launch, or how many (game). It
+  launches all that it has on Sunday, and chooses its mark and its ground as the rules above say
+  (rivals). How many it sends on other days is only tested.
+- **A move does what you chose.** Just that many scouts or queens go out, to just that ground. A move
+  is refused, and changes nothing, just when it's out of turn, needs queens that you don't have, or
+  names a full ground. Where your choice starts, a bluff and the end of the week are as the rules
+  above say (game, grounds).
 - **Your forecast is your own,** and the whole week is revealed only when the game is over (game).
   The compiler checks that the page deals a week only to replay a save (app), and that no view plays
   ahead, since only the session may replay one (package.stet). That the session and the morning's
@@ -109,17 +116,20 @@ These hold for every deal and every move. The claims are in the files that are n
 - **Weather that's called certain is never wrong.** It's called so just when four flown days have
   been fine, or four wet, so it gives nothing else away (game, save). That the page shows it, and
   waits for the queens to land first, is only tested.
-- **Each settled queen gets a site of her own** on the map, under her colony's name (garden).
-- **The winners** are just those with the most nests, if they have any, and the standings list every
-  colony in order of nests (standings). Adding a move to a save counts the week in your record just
-  when that move ends it, and as a win just when you're a winner (save). That goes by the game
-  that the save replays as, and it's only tested that this is the one that you played.
+- **Each settled queen gets a site of her own** on the map, under her colony's name, and each nest
+  is on the ground that its colony flew to that day (garden). That those nests add up to its points,
+  and are painted inside their ground, is only tested.
+- **The winners** are just those with the most points, if they have a nest, and the standings list
+  every colony in order of points. Without grounds, that's the order of their nests (standings,
+  game). Adding a move to a save counts the week in your record just when that move ends it, and as
+  a win just when you're a winner (save). That goes by the game that the save replays as, and it's
+  only tested that this is the one that you played.
 - **No move in a game panics or hangs,** and nor does replaying any save. "Skip to the map" never
   hangs (game, save). That leaves out one check in dealing a hint, that the weights aren't all zero,
   which is made on every deal. It also leaves out adding to your record, which overflows at 2^56.
 
 The other proofs are about calls that return. Placing a nest checks on every call that a site is
-left. No proof covers what the page draws, or which move a button makes.
+left on its ground. No proof covers what the page draws, or which move a button makes.
 
 ## What's only tested
 
@@ -131,15 +141,18 @@ left. No proof covers what the page draws, or which move a button makes.
   as good, and neither the gulls nor the day of the week gives away the weather.
 - For every tally of fine and wet days, the page calls a day certain just when all the weeks that
   could still be dealt agree on it.
-- Over 300 weeks, flying with the crowd founds more than twice the nests of any fixed day, reading
-  the scouts beats trusting your forecast, and your scouts do draw rivals out.
+- Over 300 weeks without grounds, flying with the crowd founds more than twice the nests of any fixed
+  day, reading the scouts beats trusting your forecast, and your scouts do draw rivals out.
 - How each rival behaves, how far a bluffer is trusted, and the odds under your hand.
-- A save replays as the game that was played. Two deals and the totals of 200 weeks are pinned in
-  save.tests, since changing the deal or the rivals would change people's saved games and links.
+- Generated weeks have the marks, grounds, bluffs and points that a plain model of the rules gives.
+- A save replays as the game that was played. Two deals and the totals of 200 weeks of each kind are
+  pinned in save.tests, since changing the deal or the rivals would change people's saved games and
+  links.
 - A flight's film has one flyer for each queen.
 - All that the page shows and does, including saving, two tabs, links, keys and a phone's layout.
-  Its figures are compared with the game's after every move of two weeks. The tests read the scouts,
-  flags, gulls' meals and map back from the canvas's pixels. The layout is measured in Chromium's
+  Its figures are compared with the game's after every move of two weeks without grounds, and with
+  worked examples in three that have them. The tests read the scouts, flags, gulls' meals and map
+  back from the canvas's pixels, but not the words on it. The layout is measured in Chromium's
   windows, with the test machine's fonts, and hasn't been tried on a real phone.
 
 Tests count and time a flight's notes through a fake speaker. The real one is only tested to play
@@ -149,7 +162,7 @@ without an error, and nobody has listened to it.
 
 | Part | Files |
 |-|-|
-| The rules | shares, line, flight, colonies, week, rivals, game, standings, odds, save |
+| The rules | shares, line, grounds, flight, colonies, week, rivals, game, standings, odds, save |
 | Words | report, narration |
 | Where things are, and how they move | geometry, garden, stage, swarm |
 | State and input | session, weeks, keys, sound, speaker |
@@ -158,3 +171,4 @@ without an error, and nobody has listened to it.
 
 The tables, dialogs, toasts, shortcuts and icons are Stet's own parts, on its look. Tooltips are left
 out because every figure is written beside its label, and extra/zoomable because the whole map fits.
+The grounds are plain buttons and not widgets/tabs, since choosing one opens no panel.
