@@ -19,7 +19,7 @@ test "the week ends with the standings, and counts once in your record" {
 
   step(tab, "Play a new week")
   expect tab.is_visible("Monday morning") and tab.count(css(".queen")) == 12
-  expect tab.has_text(css(".conditions"), "40 free sites")
+  expect tab.texts(css(".facts")) == ["2 points, 20 free", "3 points, 12 free", "4 points, 8 free"]
   expect (tab.stored(:local, "game") else "").contains(`"record":{"played":1,"won":1}`)
 }
 
