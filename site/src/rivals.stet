@@ -1,6 +1,6 @@
 // How a rival decides. All that it can go on is in its Outlook, which has no weather, no other
 // colony's forecast, and nobody's choice of queens or of where they'll fly.
-import ./colonies { Colony, Queens, Scouts, hand_size }
+import ./colonies { Colony, Queens, Scouts, colony_count, hand_size }
 import ./grounds { Ground, Layout, Sites, is_richer, worth }
 import ./week { Gulls, Hint }
 
@@ -103,6 +103,7 @@ table ground_for(hint: Hint) -> Ground {
 
 // Where a rival flies its queens. `mark` is none if it sent no scouts.
 pub fn choose_ground(outlook: Outlook, mark: Ground?) -> Ground {
+  require outlook.neighbors.size < colony_count
   claim if outlook.colony is :kerb | :compost | :sundial and mark is some(ground) {
     result == ground
   }
@@ -116,6 +117,9 @@ pub fn choose_ground(outlook: Outlook, mark: Ground?) -> Ground {
 }
 
 fn most_promising(outlook: Outlook, queens: Queens) -> Ground {
+  require outlook.neighbors.size < colony_count
+  claim never panics
+  claim terminates
   claim every other: Ground {
     not promises_more(outlook, queens, other, result)
       and (promises_more(outlook, queens, result, other) or not is_richer(other, result))
@@ -166,6 +170,8 @@ proof fn beating_carries_over(a: Promise, b: Promise, c: Promise) {
 }
 
 fn promise(outlook: Outlook, queens: Queens, ground: Ground) -> Promise {
+  claim 1 <= result.queens <= 12 + 12 * outlook.neighbors.size
+  claim 0 <= result.points <= 4 * result.queens
   claim result.queens == crowd_on(ground, outlook, queens)
   claim result.points
     == worth(outlook.layout, ground) * min(result.queens, outlook.free_sites.on(ground))
