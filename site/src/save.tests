@@ -22,6 +22,7 @@ test "a save that's written and read after each move gives the game that was pla
   steps: List<Step>,
   layout: Layout,
 ) {
+  set_time_limit(120s)
   var save = Save(week, layout: layout, record: Record { played: 5, won: 2 })
   var game = Game(deal(week), layout: layout)
   for move in moves_of(steps) {
