@@ -6,9 +6,10 @@ alone, so you do best by guessing the day that everyone else will fly, and then 
 don't. The most points wins.
 
 Each morning, choose a ground and send up to three scouts to it, as a signal or a bluff. Read
-everyone else's, pick up some cards, and launch them or stay home. The week ends with a map of the
-new nests, and you can then see what everyone knew, or send a friend a link to the same deal. "How
-to play" lists the keys. The game is saved in your browser when it's dealt, and after every move.
+everyone else's, pick up some cards, and launch them or stay home. Press a day in the row to look it
+up. The week ends with a map of the new nests, and you can then see what everyone knew, or send a
+friend a link to the same deal. "How to play" lists the keys. The game is saved in your browser when
+it's dealt, and after every move.
 
     stet run --watch    # serves it at http://127.0.0.1:8080
     stet prove          # proves the claims
@@ -59,6 +60,16 @@ SPEC.md has the brief. The numbers, and the rules that it doesn't give, are this
   and if gulls and sites are shared in exact fractions. That third isn't rounded either.
 - The week ends on Sunday, or when all the sites or the queens run out. The most points wins. A tie
   is shared, and nobody wins without a nest.
+- Each day in the row opens a page, with its weather and gulls. Once the day is flown, that gives
+  every colony's dealt forecast, its scouts, mark and bluff, and what became of its queens. At the
+  map, a day that was never reached gives its weather, gulls and forecasts, and says so.
+- Until the map, the page of a day that hasn't been flown gives only what you know already: the gulls,
+  your own dealt forecast, weather that's certain, and today's scouts and marks once they're out. The
+  rest stays secret, and today counts as flown only when its queens have landed.
+- Looking up a day changes nothing, and the game's keys do nothing while its page is open. The page
+  fits 360x640, doesn't step past Monday or Sunday, and is closed by a reload.
+- Each ground's sign hangs at the foot of the fence above it, clear of the gulls' meals, the sites
+  and their flags.
 - Every new week has grounds, and its link is `?week=N&grounds=1`. A save from before the grounds, or
   a link without `grounds=1`, is dealt the same week on one lawn of 40 sites, where the most nests
   wins. Its page, its "How to play" and its challenge have no grounds or points.
