@@ -6,7 +6,7 @@ import ./grounds { Ground, Layout, Sites }
 import ./rivals {
   Neighbor, Outlook, Prospect, choose_ground, choose_mark, choose_queens, choose_scouts,
 }
-import ./week { Gulls, Week, appetite, day_count }
+import ./week { Day, DayNumber, Gulls, Hint, Week, appetite, day_count }
 
 pub type Phase = scouting | launching | evening | over
 
@@ -439,6 +439,19 @@ pub fn Game.revealed_week(self) -> Week? {
   claim if result is some(week) { week == @week }
 
   if @phase == :over { @week } else { none }
+}
+
+// One day's are turned face up sooner, once it has been flown.
+pub fn Game.revealed_day(self, day: DayNumber) -> Day? {
+  claim (result is none) == (day >= @diary.size and @phase != :over)
+  claim if result is some(dealt) { dealt == @week.days[day] }
+
+  if day < @diary.size or @phase == :over { @week.days[day] } else { none }
+}
+
+// What a colony was told about a day, for claims to compare with. No code can call it.
+pub spec fn Game.dealt_hint(self, day: DayNumber, colony: Colony) -> Hint {
+  @week.days[day].hints[colony.seat()]
 }
 
 fn Game.outlook(self, colony: Colony) -> Outlook {

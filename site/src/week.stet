@@ -9,6 +9,7 @@ pub const last_week_number = 999_999
 pub const day_names = ["Monday", "Tuesday", "Wednesday", "Thursday", "Friday", "Saturday", "Sunday"]
 
 pub type WeekNumber = Int where 1 <= it <= last_week_number
+pub type DayNumber = Int where 0 <= it < day_count
 pub type Gulls = Int where 4 <= it <= 7
 
 // `percent_fine` is how often a day with this hint turns out fine.
