@@ -9,6 +9,7 @@ import ./save { Save }
 import ./session
 import ./sound
 import ./speaker { Speaker, WebAudio }
+import ./views/day_page { DayPage }
 import ./views/ending { Ending }
 import ./views/evening { Evening }
 import ./views/flying { Flying }
@@ -17,7 +18,7 @@ import ./views/garden_view { GardenView }
 import ./views/help { Help }
 import ./views/morning { Morning }
 import ./views/plaques { Plaques }
-import ./week
+import ./week { DayNumber }
 import ./weeks
 
 with Speaker = WebAudio {}
@@ -27,6 +28,7 @@ claim never uses week.deal except [Save.replay]
 
 view Page() {
   var listener = shortcuts.Listener()
+  var open_day: DayNumber? = none
   live narration = narrate(session.shown_game)
 
   <div
@@ -34,11 +36,21 @@ view Page() {
     class.has-grounds={session.has_grounds}
     class.morning={session.game.phase is :scouting | :launching}
     on.keydown={
+      // A dialog keeps its keys to itself, but not once its focused button has been disabled.
+      if @open_day is not none { return }
       if @listener.press(event, keys.commands) is some(order) { keys.obey(order, event.repeat) }
     }
   >
     <Masthead/>
-    <Forecast game={session.shown_game}/>
+    <Forecast game={session.shown_game} on.open={@open_day = value}/>
+    if @open_day is some(day) {
+      <DayPage
+        game={session.shown_game}
+        day={day}
+        on.turn={@open_day = value}
+        on.close={@open_day = none}
+      />
+    }
     <main>
       <div class="board">
         <GardenView description={@narration}/>

@@ -80,3 +80,6 @@ pub fn rows(tab: BrowserTab, table: Str) -> List<Text> {
   cells = tab.texts(css("{table} tbody :is(td, th)"))
   cells.chunks(tab.count(css("{table} thead th"))).map(row => row.join(" "))
 }
+
+// The button for a day in the row, where Monday is 0.
+pub fn day_button(day: Int) -> Text { css(".forecast li:nth-child({day + 1}) button") }

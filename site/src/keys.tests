@@ -1,5 +1,5 @@
 import test_tabs { css, wait }
-import ./driver { Progress, open_at }
+import ./driver { Progress, day_button, open_at }
 
 with test_tabs
 
@@ -42,7 +42,9 @@ test "holding an arrow goes on picking up cards, or putting them down" {
 test "in a small window, the card that Tab reaches isn't hidden behind the launch button" {
   tab = open_at(:wednesday_scouted)
   tab.resize(360, 640)
-  for _ in 0..6 { tab.press("tab") }
+
+  // The masthead has three buttons, then come the seven days, and then "None" and "All".
+  for _ in 0..13 { tab.press("tab") }
   expect tab.is_focused("Queen 1")
   expect not tab.bounding_box("Queen 1").overlaps(tab.bounding_box("Stay home today"))
 }
@@ -56,7 +58,7 @@ test "on every screen, Tab shows each button that it reaches" {
   focused = css(".panel button:focus")
   for progress in Progress.all {
     tab.store(:local, "game", progress.save())
-    tab.focus("How to play")
+    tab.focus(day_button(6))
     for _ in tab.texts(css(".panel button:enabled")) {
       tab.press("tab")
       if tab.is_visible(css(".ledger:focus-within")) { tab.press("tab") }

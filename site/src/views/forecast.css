@@ -7,26 +7,35 @@
   list-style: none;
 }
 
-li {
+li { margin: 0 }
+
+/* Each day is raised like a key, and goes down when it's pressed. */
+button {
   display: grid;
   grid-template-columns: auto 1fr;
   align-items: center;
-  column-gap: 12px;
-  margin: 0;
+  gap: 0 12px;
+  width: 100%;
+  height: 100%;
   padding: 8px 14px;
-  border: 2px solid transparent;
+  border: 2px solid var(--edge);
   border-radius: 12px;
   background: var(--soil-light);
+  box-shadow: 0 2px var(--edge);
   line-height: 1.25;
+  white-space: nowrap;
+  cursor: pointer;
+  --edge: #75604d;
 }
 
-li.flown { border-color: var(--soil-light); background: none }
-li.today { border-color: var(--gold) }
+.flown button { background: none }
+.today button { --edge: var(--gold) }
+li button:hover { background: var(--seam) }
+button:active { box-shadow: none; translate: 0 2px }
 li .weather { grid-area: 1 / 1 / 4; font-size: 36px }
 
-h2 { font: 600 0.8rem var(--font-sans); color: var(--faint); letter-spacing: 0 }
-.today h2 { color: var(--gold) }
-p { margin: 0; white-space: nowrap }
+.name { font: 600 0.8rem var(--font-sans); color: var(--faint) }
+.today .name { color: var(--gold) }
 .chance { font-size: 1.05rem; font-weight: 700 }
 .detail { font-size: 0.8rem; color: var(--faint) }
 
@@ -43,14 +52,14 @@ p { margin: 0; white-space: nowrap }
 
 @media (max-width: 1099px) {
   .forecast { gap: 4px }
-  li { grid-template-columns: 1fr; justify-items: center; padding: 4px 0; border-radius: 9px }
+  button { grid-template-columns: 1fr; justify-items: center; padding: 4px 0; border-radius: 9px }
   li .weather { grid-area: auto; font-size: 22px }
   .roomy { display: none }
   .chance { font-size: min(0.9rem, 4vw) }
-  h2, .detail { font-size: 0.72rem }
+  .name, .detail { font-size: 0.72rem }
 }
 
 @media (max-width: 959px) and (max-height: 779px) {
-  li { padding: 1px 0; line-height: 1.15 }
+  button { padding: 1px 0; line-height: 1.15 }
   li .weather { font-size: 18px }
 }

@@ -1,21 +1,26 @@
 // The row of days across the top: your forecast for those to come, and the facts for those gone by.
+// Each is a button that opens its page.
 import icons { Icon }
 import ../flight { Flight, Weather }
 import ../game { Game }
 import ../rivals { Prospect }
-import ../week { Hint, day_names }
+import ../week { DayNumber, Hint, day_names }
 
-pub view Forecast(game: Game) {
+pub view Forecast(game: Game, on.open: DayNumber) {
   <ol class="forecast" aria-label="Your forecast">
     for day, prospect in game.your_forecast() key day {
       is_today = day == game.today and game.phase != :over
       <li class.today={is_today} class.flown={day < game.diary.size}>
-        <h2>{day_names[day][..3]}<span class="roomy">{day_names[day][3..]}</span></h2>
-        if game.diary.get(day) is some(entry) {
-          <Outcome flight={entry.flight}/>
-        } else {
-          <Outlook prospect={prospect} certain={game.certain_weather()}/>
-        }
+        <button class="plain" aria-haspopup="dialog" on.click={on.open(day)}>
+          <span class="name">
+            {day_names[day][..3]}<span class="roomy">{day_names[day][3..]}</span>
+          </span>
+          if game.diary.get(day) is some(entry) {
+            <Outcome flight={entry.flight}/>
+          } else {
+            <Outlook prospect={prospect} certain={game.certain_weather()}/>
+          }
+        </button>
       </li>
     }
   </ol>
@@ -34,16 +39,16 @@ view Outlook(prospect: Prospect, certain: Weather?) {
   } else {
     <HintIcon hint={prospect.hint}/>
   }
-  <p class="chance">"{percent}%"<span class="roomy">" fine"</span></p>
-  <p class="detail">"{prospect.gulls} gulls"</p>
+  <span class="chance">"{percent}%"<span class="roomy">" fine"</span></span>
+  <span class="detail">"{prospect.gulls} gulls"</span>
 }
 
 view Outcome(flight: Flight) {
   <WeatherIcon weather={flight.sky.weather}/>
-  <p class="chance">
+  <span class="chance">
     if flight.sky.weather == :fine { "Fine" } else { "Rain" }
-  </p>
-  <p class="detail">"{flight.launched.sum()} flew"</p>
+  </span>
+  <span class="detail">"{flight.launched.sum()} flew"</span>
 }
 
 pub view HintIcon(hint: Hint) {

@@ -50,6 +50,10 @@ pub view Help(on.close) {
         "If others fly and you launch fewer queens than you sent scouts, yours are trusted less."
       </Rule>
       if session.has_grounds { <GroundRules/> }
+      <Rule icon={icons.calendar_search} title="Look up a day">
+        "Click or tap a day in the row of days to open its page. Once a day has been flown, that "
+        "shows every colony’s forecast, its scouts and bluffs, and what became of its queens."
+      </Rule>
     </div>
     <ul class="rivals" aria-label="Your rivals">
       for rival in Colony.all[1..] {

@@ -22,3 +22,9 @@ test "the rules of a week without grounds leave them out" {
   expect tab.has_text(css("dialog"), "The lawn has 40")
   expect not tab.has_text(css("dialog"), "ground") and not tab.has_text(css("dialog"), "point")
 }
+
+test "the rules say how to look up a day" {
+  tab = open_at(:monday)
+  tab.click("How to play")
+  expect tab.has_text(css(".rules"), "Click or tap a day in the row of days to open its page.")
+}
