@@ -2,9 +2,10 @@
 // the diary. In any one position two figures can happen to be equal, and hide a mix-up.
 import json
 import test_tabs { BrowserTab, css }
-import ./driver { open_week, rows }
+import ./driver { day_button, open_week, rows }
 import ./colonies { Colony }
 import ./game { Game, Move }
+import ./grounds { Layout }
 import ./save { Save }
 import ./week { Day, day_names, deal }
 
@@ -98,4 +99,73 @@ test "every figure on the page is the game's own, all through the week" {
     expect save.add(move)
     tab.store(:local, "game", json.encode(save))
   }
+}
+
+// The words and figures in a row of a table, without the words that only label them.
+fn figures_in(row: Str) -> List<Text> {
+  labels = ["flew", "to", "eaten", "stranded", "nest", "nests", "points"]
+  row.replace(",", "").split(' ').list().map(it => Text(it)).filter(word => not labels.has(word))
+}
+
+// Each cell of the open day's page, colony by colony.
+fn day_cells(tab: BrowserTab) -> List<List<Text>> {
+  cells = tab.texts(css(".day-page td"))
+  cells.chunks(cells.size / 6).map(row => row.list())
+}
+
+test "a day's page agrees with that evening's report, and with what everyone knew" {
+  set_time_limit(120s)
+  (week, layout) = each((2232, Layout.three_grounds), (3, Layout.one_lawn))
+  tab = open_week(week, "")
+  var save = Save(week, layout: layout), pages = List<List<List<Text>>>()
+  for day in 0..7 {
+    expect save.add(:scout(day % 4)) and save.add(:launch(day % 3))
+    tab.store(:local, "game", json.encode(save))
+    tab.click(day_button(day))
+    cells = day_cells(tab)
+    tab.click("Close")
+
+    // The report gives the ground before the number that flew, and the page gives it after.
+    flown = Colony.all.filter(colony => cells[colony.seat()][2] != "stayed home")
+    expect tab.texts(css(".panel tbody td")) == flown.flat_map(colony => {
+      var figures = figures_in(cells[colony.seat()][2])
+      ground = if layout == :three_grounds { " {figures.remove(1)}" } else { "" }
+      figures.insert(0, "{colony.title}{ground}")
+      figures
+    })
+
+    news = tab.texts(css(".panel .aside")).join("")
+    for seat, colony in Colony.all {
+      expect cells[seat][1].contains("caught bluffing") == news.contains(colony.title)
+    }
+
+    pages.push(cells)
+    expect save.add(:sleep)
+  }
+
+  tab.store(:local, "game", json.encode(save))
+  tab.click("See what everyone knew")
+  known = tab.texts(css(".reveal td"))
+  tab.click("Close")
+  for day, cells in pages {
+    tab.click(day_button(day))
+    expect day_cells(tab) == cells
+    tab.click("Close")
+    for seat, row in cells { expect known[8 * seat + 1 + day] == as_revealed(row) }
+  }
+}
+
+// A colony's row on a day's page, reworded as "See what everyone knew" has it.
+fn as_revealed(row: [Text]) -> Text {
+  var words = Text(row[0].cut(' ').1 else panic("a forecast follows the name"))
+  (scouts, mark) = row[1].replace(" caught bluffing", "").cut_text(" marked ")
+  if scouts != "0 scouts" { words.add(" {scouts}") }
+  if row[1].contains("bluffing") { words.add(", a bluff") }
+  if mark is some(ground) { words.add(" marked {ground}") }
+  queens = row[2].split(' ').list()
+  if queens[1] == "flew" {
+    words.add(" {queens[..if queens[2] == "to" { 4 } else { 2 }].join(" ")}")
+  }
+
+  words
 }

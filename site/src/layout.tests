@@ -1,6 +1,6 @@
 // Measures the page in small windows.
 import test_tabs { BoundingBox, BrowserTab, css, open_blank_tab, wait }
-import ./driver { Progress, open_grounds, open_save, quiet_week, step }
+import ./driver { Progress, day_button, open_grounds, open_save, quiet_week, step }
 import ./grounds { Layout }
 
 with test_tabs
@@ -200,5 +200,59 @@ test "at 320 wide, the grounds and the points fit across the panel" {
     panel = tab.bounding_box(css(".panel"))
     expect tab.bounding_boxes(css(".ground, .panel table"))
       .all(it => is_inside(it, panel, margin: 11.0))
+  }
+}
+
+fn expect_day_page_in_view(tab: BrowserTab) {
+  page = tab.bounding_box(css("dialog"))
+  expect is_inside(page, BoundingBox { x: 0.0, y: 0.0, width: 360.0, height: 640.0 })
+  parts = tab.bounding_boxes(css("dialog :is(h2, .summary, table, button)"))
+  expect parts.size == 6
+  for i, part in parts {
+    expect is_inside(part, page) and not parts[..i].any(it => it.overlaps(part))
+  }
+
+  for scroller in ["dialog", "dialog .ledger"] {
+    expect not tab.overflows_horizontally(css(scroller))
+    tab.scroll_by(css(scroller), 0.0, 100.0)
+  }
+
+  expect tab.bounding_boxes(css("dialog :is(h2, .summary, table, button)")) == parts
+}
+
+// These have crowded days, bluffs, days to come and days that were never reached.
+test "every day's page fits a small phone, and its buttons stay put from day to day" {
+  set_time_limit(120s)
+  tab = open_phone()
+  tab.resize(360, 640)
+  tab.store(
+    :local,
+    "game",
+    each(
+      quiet_week(
+        4242,
+        0,
+        [:scout_at(3, :flowerbed), :launch(12), :sleep, :scout(3)],
+        layout: :three_grounds,
+      ),
+      quiet_week(
+        1410,
+        0,
+        [:scout_at(3, :flowerbed), :launch_at(12, :lawn)],
+        layout: :three_grounds,
+      ),
+      quiet_week(145, 5, [:scout(0), :launch(12)]),
+      quiet_week(2232, 7, layout: :three_grounds),
+      Progress.finished.save(),
+    ),
+  )
+  tab.tap(day_button(0))
+  wait(1s)
+  buttons = tab.bounding_boxes(css("dialog button"))
+  for day in 0..7 {
+    // A tap would shrink the button for a moment, while it's being measured.
+    if day > 0 { tab.press_in("Day after", "enter") }
+    expect_day_page_in_view(tab)
+    expect tab.bounding_boxes(css("dialog button")) == buttons
   }
 }

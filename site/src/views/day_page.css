@@ -8,6 +8,9 @@
   padding: 12px clamp(10px, 3vw, 24px);
 }
 
+/* The look pulls the close button outward, which on a phone would be past the dialog's edge. */
+:global(dialog.reading):has(.day-page) > :global(header) { padding-inline-end: 4px }
+
 .day-page { display: flex; flex: 1; flex-direction: column; gap: 4px; margin: 0 }
 .summary { margin: 0 }
 
