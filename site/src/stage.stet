@@ -8,15 +8,21 @@ pub const fence_top = 318.0
 pub const lawn_top = 368.0
 pub const pavement_top = 516.0
 
+// The grounds' signs hang between the gulls' meals and the flags of the back row of sites.
+pub const sign_top = 346.0
+
 pub fn home_spot(colony: Colony, width: F64) -> Point {
   Point { x: home_position(colony).x * width, y: 560.0 }
 }
 
 pub fn site_spot(site: Int, layout: Layout, width: F64) -> Point {
   place = site_position(site, layout)
+
+  // Where there are grounds, the rows stand further forward, to leave room for the signs.
+  (behind, ahead) = if layout == :one_lawn { (14.0, 6.0) } else { (27.0, 3.0) }
   Point {
     x: mix(0.02, 0.98, place.x) * width,
-    y: mix(lawn_top + 14.0, pavement_top - 6.0, place.y),
+    y: mix(lawn_top + behind, pavement_top - ahead, place.y),
   }
 }
 

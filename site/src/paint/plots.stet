@@ -16,7 +16,7 @@ pub fn paint_flowerbed(brush: Brush, light: Light) {
   count = ((right - left) / 24.0).to_int_clamped(1, 1000)
   for i in 0..4 * count {
     x = mix(left + 10.0, right - 10.0, (F64(i % count) + scatter(i, 60)) / F64(count))
-    y = lawn_top + 10.0 + 33.0 * F64(i / count) + 4.0 * scatter(i, 61)
+    y = lawn_top + 23.0 + 29.5 * F64(i / count) + 4.0 * scatter(i, 61)
     brush.oval(light.on(0x4a8350), x, y + 3.0, 8.0, 3.0)
     brush.dot(light.on(petals[i % petals.size]), x, y - 1.0, 4.2)
     brush.dot(light.on(0xe8b23a), x, y - 1.0, 1.5)

@@ -4,7 +4,7 @@ import ../game { Game }
 import ../garden { Nest }
 import ../geometry { ease }
 import ../grounds { Layout }
-import ../stage { pavement_top }
+import ../stage { sign_top }
 import ../swarm { Swarm }
 import ./brush { Brush }
 import ./flyers { paint_flyer, paint_gulls }
@@ -79,7 +79,7 @@ fn paint_backdrop(brush: Brush, light: Light, layout: Layout, clock: F64) {
   if layout == :three_grounds {
     plots.paint_flowerbed(brush, light)
     plots.paint_patio(brush, light)
-    plots.paint_signs(brush, pavement_top - 8.0, 17.0)
+    plots.paint_signs(brush, sign_top, 17.0)
   }
 
   ground.paint_sites(brush, light, layout)

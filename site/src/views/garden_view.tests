@@ -5,7 +5,9 @@ import ../colonies { Colony }
 import ../driver { Progress, open_at, open_grounds, open_second_swarm, open_week, step }
 import ../geometry { Point }
 import ../grounds { Ground }
-import ../stage { fence_top, ground_edges, home_spot, map_spot, perch_spot, site_spot }
+import ../stage {
+  fence_top, ground_edges, home_spot, map_spot, pavement_top, perch_spot, site_spot,
+}
 
 with test_tabs
 
@@ -178,4 +180,28 @@ test "each ground has a color of its own, in the garden and on the map" {
       expect (Int(color.r) - other.r).abs() + (Int(color.g) - other.g).abs() > 30
     }
   }
+}
+
+// The heights at which there's any of a sign's board, down the middle of its ground.
+fn Picture.sign_heights(self, ground: Ground) -> List<F64> {
+  (left, right) = ground_edges(ground, @width)
+  List.filled_by(128, i => fence_top + 26.0 + 2.0 * F64(i)).filter(y => {
+    color = @color(Point { x: (left + right) / 2.0, y })
+    color.r == 0x3b and color.g == 0x2a and color.b == 0x1e
+  })
+}
+
+// Scouts and stranded queens keep to the pavement. Only x depends on the window's shape.
+test "each sign is above its ground, and clear of the meals, flags, sites and pavement" {
+  set_time_limit(120s)
+  tab = open_grounds(4242, 0, [:scout_at(3, :flowerbed)])
+  tab.resize(1280, 800)
+  picture = picture_of(tab)
+  sites = List.filled_by(40, site => site_spot(site, :three_grounds, picture.width))
+  (meals_bottom, flag_height, site_depth) = (fence_top + 25.5, 31.5, 7.0)
+  expect sites.all(site => site.y + site_depth < pavement_top)
+
+  heights = picture.sign_heights(each(Ground.all))
+  expect heights.size >= 4 and heights[0] > meals_bottom + 2.0
+  expect sites.all(site => heights[heights.size - 1] + 2.0 < site.y - flag_height)
 }
