@@ -8,6 +8,7 @@
 }
 
 section { margin: 0; padding: 14px 16px; border-radius: 10px; background: var(--soil) }
+section:last-child { grid-column: 1 / -1 }
 section p { margin: 6px 0 0 }
 h3 { display: flex; align-items: center; gap: 8px; font-size: 1rem; color: var(--gold) }
 
