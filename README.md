@@ -68,8 +68,8 @@ SPEC.md has the brief. The numbers, and the rules that it doesn't give, are this
   rest stays secret, and today counts as flown only when its queens have landed.
 - Looking up a day changes nothing, and the game's keys do nothing while its page is open. The page
   fits 360x640, doesn't step past Monday or Sunday, and is closed by a reload.
-- Each ground's sign hangs at the foot of the fence above it, clear of the gulls' meals, the sites
-  and their flags.
+- In the garden, each ground's sign hangs at the foot of the fence above it, clear of the gulls'
+  meals, the sites and their flags.
 - Every new week has grounds, and its link is `?week=N&grounds=1`. A save from before the grounds, or
   a link without `grounds=1`, is dealt the same week on one lawn of 40 sites, where the most nests
   wins. Its page, its "How to play" and its challenge have no grounds or points.
@@ -123,6 +123,12 @@ These hold for every deal and every move. The claims are in the files that are n
   The compiler checks that the page deals a week only to replay a save (app), and that no view plays
   ahead, since only the session may replay one (package.stet). That the session and the morning's
   picture don't give away the weather is only tested.
+- **Looking up a day tells the truth, and no secrets.** A flown day's facts are its own: the weather,
+  the gulls, the dealt forecasts, and each colony's scouts, mark, bluff, queens, ground and points.
+  They come from the same diary as its report, and the same week as "See what everyone knew". A
+  colony that stayed home has no ground, and a week without grounds has no marks, grounds or points.
+  Until the map, a day that hasn't been flown has no weather, no rival's forecast and no queens
+  (lookup, game). That the page shows those facts, and waits for the queens to land, is only tested.
 - Three or four days of every week are fine (week).
 - **Weather that's called certain is never wrong.** It's called so just when four flown days have
   been fine, or four wet, so it gives nothing else away (game, save). That the page shows it, and
@@ -159,11 +165,13 @@ left on its ground. No proof covers what the page draws, or which move a button 
 - A save replays as the game that was played. Two deals and the totals of 200 weeks of each kind are
   pinned in save.tests, since changing the deal or the rivals would change people's saved games and
   links.
+- Through one week of each kind, every day's page reads the same as that evening's report and as
+  "See what everyone knew". Looking leaves the save, your cards and your ground as they were.
 - A flight's film has one flyer for each queen.
 - All that the page shows and does, including saving, two tabs, links, keys and a phone's layout.
   Its figures are compared with the game's after every move of two weeks without grounds, and with
-  worked examples in three that have them. The tests read the scouts, flags, gulls' meals and map
-  back from the canvas's pixels, but not the words on it. The layout is measured in Chromium's
+  worked examples in three that have them. The tests read the scouts, flags, gulls' meals, signs
+  and map back from the canvas's pixels, but not the words on it. The layout is measured in Chromium's
   windows, with the test machine's fonts, and hasn't been tried on a real phone.
 
 Tests count and time a flight's notes through a fake speaker. The real one is only tested to play
@@ -173,7 +181,7 @@ without an error, and nobody has listened to it.
 
 | Part | Files |
 |-|-|
-| The rules | shares, line, grounds, flight, colonies, week, rivals, game, standings, odds, save |
+| The rules | shares, line, grounds, flight, colonies, week, rivals, game, standings, odds, lookup, save |
 | Words | report, narration |
 | Where things are, and how they move | geometry, garden, stage, swarm |
 | State and input | session, weeks, keys, sound, speaker |
@@ -182,4 +190,5 @@ without an error, and nobody has listened to it.
 
 The tables, dialogs, toasts, shortcuts and icons are Stet's own parts, on its look. Tooltips are left
 out because every figure is written beside its label, and extra/zoomable because the whole map fits.
-The grounds are plain buttons and not widgets/tabs, since choosing one opens no panel.
+The grounds are plain buttons and not widgets/tabs, since choosing one opens no panel. Nor
+are the days tabs, since each opens a dialog.
