@@ -93,6 +93,10 @@ SPEC.md has the brief. The numbers, and the rules that it doesn't give, are this
 
 These hold for every deal and every move. The claims are in the files that are named.
 
+They cover the rules, and not the page. So it's only tested that the page shows these facts, that it
+waits for the queens to land, and that each button makes the right move. The page also rebuilds the
+game from your saved moves each time, and it's only tested that this gives the game that you played.
+
 - **Every launched queen is counted exactly once,** as eaten, stranded or settled. At every moment,
   a colony's tally is just what the week's flights did with its twelve queens. A night moves no
   queen, and no move rewrites a day that has been flown (flight, game).
@@ -103,50 +107,45 @@ These hold for every deal and every move. The claims are in the files that are n
 - **No ground holds more nests than it has sites,** nobody marks or flies to a full one, and a
   colony's points are just its nests' worth on the grounds that it flew to (flight, game). That the
   grounds have 20, 12 and 8 sites is only tested.
-- **No seat is favored, on any ground.** A colony's losses in the whole sky, and its nests among the
-  survivors on its ground, are its exact share rounded up or down. Each is settled by its own lot of
-  that day's, and the three grounds use the same one. Averaged over every way that the lot can fall,
-  each is exactly that share, wherever the colony sits. If the colonies change seats and line up in
-  the same order, nobody's result changes (shares, line, flight, game). That the dealt lots are fair,
-  and make every order as likely, is only tested.
-- **Rivals decide from their own forecasts and the visible scouts.** A rival is given its own hints
-  and queens, the gulls, the free sites, and each other colony's scouts, mark, queens and past bluffs.
-  That's the same whatever the weather to come, the lots and the other forecasts. It sends its scouts
-  without seeing yours, and its queens without knowing where you launch, or how many (game). It
-  launches all that it has on Sunday, and chooses its mark and its ground as the rules above say
-  (rivals). How many it sends on other days is only tested.
+- **No seat is favored, if the lots are fair.** A colony's losses to the gulls, and its nests on its
+  ground, are its exact share rounded up or down. That day's lots decide which, and on average it
+  gets exactly its share, wherever it sits. A flight's result depends on the order of the line, and
+  not on the seats (shares, line, flight, game). That the lots are fair is only tested. A week saved
+  before the line was drawn by lot lines up by seat, so there a seat can have a better chance to win.
+- **Rivals decide from their own forecasts and the visible scouts.** A rival knows only its own
+  forecast and queens, the gulls, the free sites, and each other colony's scouts, mark, queens left
+  and past bluffs. It sends its scouts without seeing yours, and its queens without knowing where you
+  launch, or how many (game). It launches all that it has on Sunday, and chooses its mark and its
+  ground as the rules above say (rivals). How many scouts it sends, and how many queens before
+  Sunday, is only tested.
 - **A move does what you chose.** Just that many scouts or queens go out, to just that ground. A move
   is refused, and changes nothing, just when it's out of turn, needs queens that you don't have, or
-  names a full ground. Where your choice starts, a bluff and the end of the week are as the rules
-  above say (game, grounds).
+  names a full ground. Your choice starts on the roomiest ground. Who is caught bluffing, and when
+  the week ends, are as the rules above say (game, grounds).
 - **Your forecast is your own,** and the whole week is revealed only when the game is over (game).
-  The compiler checks that the page deals a week only to replay a save (app), and that no view plays
-  ahead, since only the session may replay one (package.stet). That the session and the morning's
-  picture don't give away the weather is only tested.
-- **Looking up a day tells the truth, and no secrets.** A flown day's facts are its own: the weather,
-  the gulls, the dealt forecasts, and each colony's scouts, mark, bluff, queens, ground and points.
-  They come from the same diary as its report, and the same week as "See what everyone knew". A
-  colony that stayed home has no ground, and a week without grounds has no marks, grounds or points.
-  Until the map, a day that hasn't been flown has no weather, no rival's forecast and no queens
-  (lookup, game). That the page shows those facts, and waits for the queens to land, is only tested.
-- Three or four days of every week are fine (week).
+  The compiler also checks that the code that draws the page can't deal the week again or play ahead
+  to peek (app, package.stet). That nothing else gives the weather away early is only tested.
+- **Looking up a day tells the truth, and no secrets.** A flown day gives its own weather, gulls and
+  dealt forecasts, and each colony's scouts, mark, bluff, queens, ground and points. Those come from
+  the same facts as its report and "See what everyone knew". A colony that stayed home has no ground,
+  and a week without grounds has no marks, grounds or points. Until the map, a day that hasn't been
+  flown gives no rival's forecast, no queens, and no weather unless it's certain (lookup, game).
+- **Three or four days of every week are fine** (week).
 - **Weather that's called certain is never wrong.** It's called so just when four flown days have
-  been fine, or four wet, so it gives nothing else away (game, save). That the page shows it, and
-  waits for the queens to land first, is only tested.
-- **Each settled queen gets a site of her own** on the map, under her colony's name, and each nest
-  is on the ground that its colony flew to that day (garden). That those nests add up to its points,
-  and are painted inside their ground, is only tested.
+  been fine, or four wet, so it gives nothing else away (game, save).
+- **Each settled queen gets a site of her own** on the map, under her colony's name, and on a ground
+  that her colony chose that week (garden). That it's the ground where she herself landed is only
+  tested.
 - **The winners** are just those with the most points, if they have a nest, and the standings list
-  every colony in order of points. Without grounds, that's the order of their nests (standings,
-  game). Adding a move to a save counts the week in your record just when that move ends it, and as
-  a win just when you're a winner (save). That goes by the game that the save replays as, and it's
-  only tested that this is the one that you played.
-- **No move in a game panics or hangs,** and nor does replaying any save. "Skip to the map" never
-  hangs (game, save). That leaves out one check in dealing a hint, that the weights aren't all zero,
-  which is made on every deal. It also leaves out adding to your record, which overflows at 2^56.
+  every colony in order of points, or of nests in a week without grounds (standings, game). Your
+  record counts a week just when it ends, and as a win just when you're a winner (save).
+- **No move crashes or hangs the rules,** and nor does loading any save that can be read. "Skip to
+  the map" never hangs, though it's only tested that it gets there (game, save).
 
-The other proofs are about calls that return. Placing a nest checks on every call that a site is
-left on its ground. No proof covers what the page draws, or which move a button makes.
+That last proof leaves out three things that could stop with an error: a check in dealing a forecast,
+a check that each new nest has a site left on the map, and adding to your record, which overflows at
+2^56 weeks. Nor is the rest of the page proved never to crash. The other proofs say what an answer
+is, and not that there always is one.
 
 ## What's only tested
 
