@@ -83,3 +83,15 @@ pub fn rows(tab: BrowserTab, table: Str) -> List<Text> {
 
 // The button for a day in the row, where Monday is 0.
 pub fn day_button(day: Int) -> Text { css(".forecast li:nth-child({day + 1}) button") }
+
+// A touch screen gets taller buttons.
+pub fn open_phone() -> BrowserTab {
+  tab = open_blank_tab()
+  tab.add_touch_screen()
+  tab.set_frame_rate(4)
+  tab.visit("/")
+  tab
+}
+
+// Three scouts and then all twelve queens to the Flowerbed.
+pub const opening: List<Move> = [:scout_at(3, :flowerbed), :launch_at(12, :flowerbed)]

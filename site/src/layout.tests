@@ -1,6 +1,6 @@
 // Measures the page in small windows.
 import test_tabs { BoundingBox, BrowserTab, css, open_blank_tab, wait }
-import ./driver { Progress, day_button, open_grounds, open_save, quiet_week, step }
+import ./driver { Progress, day_button, open_grounds, open_phone, open_save, quiet_week, step }
 import ./grounds { Layout }
 
 with test_tabs
@@ -121,15 +121,6 @@ fn screens(layout: Layout) -> List<Text> {
   mornings(layout)
     + Progress.all.map(it => it.save())
     + [quiet_week(306, 0, [:scout(3), :launch(12)])]
-}
-
-// A touch screen gets taller buttons.
-fn open_phone() -> BrowserTab {
-  tab = open_blank_tab()
-  tab.add_touch_screen()
-  tab.set_frame_rate(4)
-  tab.visit("/")
-  tab
 }
 
 test "every kind of morning fits an upright phone, from 360 by 640 up" {
