@@ -26,6 +26,9 @@ with Speaker = WebAudio {}
 // A Game keeps its week to itself, and no view or handler may get round that by dealing it again.
 claim never uses week.deal except [Save.replay]
 
+// The rest of a week is never skipped without a yes.
+claim before Save.finish(_) { dialog.confirm returned true }
+
 view Page() {
   var listener = shortcuts.Listener()
   var open_day: DayNumber? = none
@@ -38,7 +41,7 @@ view Page() {
     on.keydown={
       // A dialog keeps its keys to itself, but not once its focused button has been disabled.
       if @open_day is not none { return }
-      if @listener.press(event, keys.commands) is some(order) { keys.obey(order, event.repeat) }
+      if @listener.press(event, keys.commands()) is some(order) { keys.obey(order, event.repeat) }
     }
   >
     <Masthead/>

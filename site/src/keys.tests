@@ -17,7 +17,7 @@ test "holding the key that skips a flight doesn't skip its report too" {
 test "a key that's held makes no move, on any screen" {
   set_time_limit(120s)
   tab = open_at(:finished)
-  for command in commands {
+  for command in commands() {
     tab.key_down(command.keys)
     for progress in Progress.all {
       tab.store(:local, "game", progress.save())

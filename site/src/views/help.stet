@@ -18,7 +18,7 @@ table habits(colony: Colony) -> Str {
 }
 
 pub view Help(on.close) {
-  live commands = keys.commands.filter(it => session.has_grounds or it.id != :next_ground)
+  live commands = keys.commands().filter(it => session.has_grounds or it.id != :next_ground)
   live aim = if session.has_grounds { "scores the most points" } else { "founds the most nests" }
 
   <Sheet title="How to play" on.close={on.close()}>
