@@ -83,6 +83,9 @@ SPEC.md has the brief. The numbers, and the rules that it doesn't give, are this
   and the choice that's due without scrolling, and the garden shrinks to make room. With grounds,
   a short phone's plaques give the points and leave out the nests until the flight. A smaller window
   may scroll, but no button ever covers another. Down to 320 wide, a plaque's words stay inside it.
+- With an empty hand, "Skip to the map" sits out the rest of the week. It always asks first, and the
+  question opens away from that button, so that a double tap can't accept it. The game's keys do
+  nothing meanwhile. If another tab moves, the question goes, and nothing is skipped.
 - All your tabs share one game. If one has fallen behind, a move in it only brings it up to date.
 - Your record is a private tally of the weeks that you finish. So one that you replay counts again,
   and one that you abandon doesn't count. A record that's edited by hand may overflow.
@@ -93,7 +96,7 @@ SPEC.md has the brief. The numbers, and the rules that it doesn't give, are this
 
 These hold for every deal and every move. The claims are in the files that are named.
 
-They cover the rules, and not the page. So it's only tested that the page shows these facts, that it
+Unless they say so, they cover the rules, and not the page. So it's only tested that the page shows these facts, that it
 waits for the queens to land, and that each button makes the right move. The page also rebuilds the
 game from your saved moves each time, and it's only tested that this gives the game that you played.
 
@@ -139,6 +142,9 @@ game from your saved moves each time, and it's only tested that this gives the g
 - **The winners** are just those with the most points, if they have a nest, and the standings list
   every colony in order of points, or of nests in a week without grounds (standings, game). Your
   record counts a week just when it ends, and as a win just when you're a winner (save).
+- **The rest of a week is skipped only after a yes,** and only if the save is still the one that the
+  question was about. This one covers every handler of the page (app). It's only tested that this is
+  the game on show, what the question says, and that a double tap can't answer it.
 - **No move crashes or hangs the rules,** and nor does loading any save that can be read. "Skip to
   the map" never hangs, though it's only tested that it gets there (game, save).
 

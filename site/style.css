@@ -77,6 +77,16 @@ dialog.reading { width: min(900px, 100vw - 16px); max-width: none }
 dialog.reading > header { display: flex; align-items: center; justify-content: space-between }
 dialog.reading h2 { font-size: 1.6rem; color: var(--gold) }
 
+/* The question keeps away from "Skip to the map", so that no double tap can reach its answer. It's
+   beside the panel, or above the foot of the page, where the panel's buttons are on a phone. */
+@media (min-width: 960px) {
+  .asking-to-skip dialog.confirm { right: 400px; max-width: calc(100vw - 440px) }
+}
+
+@media (max-width: 959px) {
+  .asking-to-skip dialog.confirm { max-height: 50dvh; margin-top: 8px }
+}
+
 @media (max-width: 1099px) {
   .masthead { flex-wrap: wrap }
   .masthead h1 { flex: 1 }

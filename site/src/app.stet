@@ -26,8 +26,10 @@ with Speaker = WebAudio {}
 // A Game keeps its week to itself, and no view or handler may get round that by dealing it again.
 claim never uses week.deal except [Save.replay]
 
-// The rest of a week is never skipped without a yes.
-claim before Save.finish(_) { dialog.confirm returned true }
+// The rest of a week is skipped only on a yes, and only in the very game that you were asked about.
+claim before Save.finish(skipped) {
+  dialog.confirm returned true and session.agrees_to_skip(skipped) returned true
+}
 
 view Page() {
   var listener = shortcuts.Listener()
@@ -38,9 +40,10 @@ view Page() {
     class="game dark"
     class.has-grounds={session.has_grounds}
     class.morning={session.game.phase is :scouting | :launching}
+    class.asking-to-skip={session.ask_to_skip.running}
     on.keydown={
-      // A dialog keeps its keys to itself, but not once its focused button has been disabled.
-      if @open_day is not none { return }
+      // A dialog keeps its keys to itself, but only while it has the focus, which it can lose.
+      if @open_day is not none or session.ask_to_skip.running { return }
       if @listener.press(event, keys.commands()) is some(order) { keys.obey(order, event.repeat) }
     }
   >

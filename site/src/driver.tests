@@ -75,6 +75,11 @@ pub fn step(tab: BrowserTab, button: Str) {
   if tab.is_visible("Skip ahead") { tab.click("Skip ahead") }
 }
 
+pub fn skip_to_map(tab: BrowserTab) {
+  tab.click("Skip to the map")
+  step(tab, "Skip the rest")
+}
+
 // A table's rows, each with a space between its cells.
 pub fn rows(tab: BrowserTab, table: Str) -> List<Text> {
   cells = tab.texts(css("{table} tbody :is(td, th)"))

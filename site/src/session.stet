@@ -2,6 +2,7 @@
 // move has played out. A move is saved as soon as it's made, and what follows on the canvas is only
 // a replay of it.
 import storage
+import widgets/dialog
 import ./colonies { Queens, Scouts }
 import ./game { Move }
 import ./grounds { Ground, Layout }
@@ -108,10 +109,22 @@ pub fn play(move: Move) {
   if not @is_busy and @saved.change(it => it == shown and it.add(move)) { begin_replay() }
 }
 
-pub fn finish_week() {
+pub action ask_to_skip() {
+  skip if running
+
   shown = copy @saved.value
+  if not await agrees_to_skip(shown) { return }
   @saved.change(it => if it == shown { it.finish() })
   begin_replay()
+}
+
+fn agrees_to_skip(save: Save) -> Bool {
+  await dialog.confirm(
+    "Sit out week {save.week}?",
+    detail: "No more scouts will go out.",
+    accept: "Skip the rest",
+    decline: "Keep playing",
+  )
 }
 
 pub fn start_new_week() { start_week(random_week(), :three_grounds) }
@@ -135,6 +148,7 @@ pub fn wants_stillness() -> Bool { Window.matches_media("(prefers-reduced-motion
 
 // Another tab has moved.
 fn catch_up() {
+  ask_to_skip.stop()
   @picked = 0
   @changed_ground = none
   skip_replay()

@@ -79,14 +79,14 @@ test "when two tabs launch together one flight is saved, and when both end the w
 // A tab that's frozen, or in the back/forward cache, doesn't hear of another tab's moves.
 test "a tab that has fallen behind catches up, and changes nothing in a game that it hasn't shown" {
   set_time_limit(120s)
-  (moves, button) = each(
-    (`{"scout":0}`, "Stay home today"),
-    (`{"scout":0},{"launch":12}`, "Skip to the map"),
-    ("", "New week"),
+  (moves, buttons): (Text, List<Text>) = each(
+    (`{"scout":0}`, ["Stay home today"]),
+    (`{"scout":0},{"launch":12}`, ["Skip to the map", "Skip the rest"]),
+    ("", ["New week"]),
   )
   tab = open_week(306, moves)
   tab.store(:local, "game", `{"week":22,"moves":[{"scout":1}]}`, is_heard: false)
-  step(tab, button)
+  for button in buttons { step(tab, button) }
   expect tab.is_visible("Week 22") and tab.is_enabled("Stay home today")
   expect (tab.stored(:local, "game") else "").contains(`"moves":[{"scout":1}]`)
 }

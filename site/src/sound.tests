@@ -92,7 +92,7 @@ test "however you leave a report part way through its notes, the rest aren't pla
   expect 1 < Speaker.pitches.size < 1 + 53
   match each(Exit.all) {
     :next_morning => tab.click("Next morning")
-    :skip_to_map => tab.click("Skip to the map")
+    :skip_to_map => for button in ["Skip to the map", "Skip the rest"] { tab.click(button) }
     :new_week => for button in ["New week", "Abandon it"] { tab.click(button) }
     :other_tab => tab.store(:local, "game", quiet_week(194, 4, [:scout(0), :launch(12)]))
     :reload => {

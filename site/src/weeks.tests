@@ -99,7 +99,7 @@ test "a challenge with grounds gives your points, and its link starts the finish
   set_time_limit(120s)
   tab = open_grounds(4242, 0, [:scout_at(3, :flowerbed), :launch_at(12, :flowerbed)])
   tab.visit("/?week=4242&grounds=1")
-  for button in ["Skip to the map", "Challenge a friend"] { step(tab, button) }
+  for button in ["Skip to the map", "Skip the rest", "Challenge a friend"] { step(tab, button) }
   message = tab.copied() else ""
   expect message.starts_with("I scored 27 points") and message.ends_with("/?week=4242&grounds=1")
 
@@ -127,7 +127,7 @@ test "an earlier link or save has no grounds or points, and ends as it always di
   tab.visit("/?week=145&grounds=1")
   expect tab.is_visible("Play week 145 from this link?")
   for button in [
-    "Keep playing", "Send 0 scouts", "All", "Launch 12 queens", "Skip to the map",
+    "Keep playing", "Send 0 scouts", "All", "Launch 12 queens", "Skip to the map", "Skip the rest",
     "See what everyone knew", "Close", "Challenge a friend",
   ] {
     step(tab, button)

@@ -1,5 +1,5 @@
 import test_tabs { BrowserTab, css, open_tab, wait }
-import ../driver { day_button, open_grounds, open_save, quiet_week, step }
+import ../driver { day_button, open_grounds, open_save, quiet_week, skip_to_map, step }
 
 with test_tabs
 
@@ -115,7 +115,7 @@ test "a day that was certain gives the dealt forecasts, but not until its queens
 test "at the map, a day that was never reached has only its weather, gulls and forecasts" {
   set_time_limit(120s)
   tab = open_grounds(4242, 0, [:scout_at(3, :lawn), :launch(12)])
-  step(tab, "Skip to the map")
+  skip_to_map(tab)
   tab.click(day_button(5))
   expect lines(tab)[5]
     == "Sundial 90% 3 scouts marked Lawn 12 flew to Lawn 10 eaten, 0 stranded 2 nests, 4 points"

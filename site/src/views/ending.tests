@@ -1,5 +1,5 @@
 import test_tabs { css }
-import ../driver { open_at, open_grounds, open_second_swarm, rows, step }
+import ../driver { open_at, open_grounds, open_second_swarm, rows, skip_to_map, step }
 import ../week { deal }
 
 with test_tabs
@@ -45,7 +45,7 @@ test "once your hand is empty, you can skip to the map" {
   step(tab, "Send 0 scouts")
   tab.click("All")
   step(tab, "Launch 12 queens")
-  step(tab, "Skip to the map")
+  skip_to_map(tab)
   expect rows(tab, ".ledger").has("You 12 0 12 0")
   expect tab.texts(css(".record")) == ["Weeks won or shared: 0 of 1"]
 }
@@ -72,14 +72,14 @@ test "an evening's report is of that day alone, and the standings add up every d
 test "with grounds, the standings and your record go by points" {
   set_time_limit(120s)
   tab = open_grounds(4242, 0, [:scout_at(3, :lawn), :launch_at(12, :lawn)])
-  step(tab, "Skip to the map")
+  skip_to_map(tab)
   expect tab.is_visible("Drain takes the garden") and tab.count(css(".flown")) == 6
   expect tab.texts(css(".ledger tbody tr > :is(:first-child, :nth-last-child(-n+2))")).join(" ")
     == "Drain 7 20 You 9 18 Kerb 4 16 Compost 4 16 Rockery 5 15 Sundial 2 4"
   expect tab.texts(css(".record")) == ["Weeks won or shared: 0 of 1"]
 
   winner = open_grounds(4242, 0, [:scout_at(3, :flowerbed), :launch_at(12, :flowerbed)])
-  step(winner, "Skip to the map")
+  skip_to_map(winner)
   expect winner.is_visible("The garden is yours!")
   expect winner.texts(css(".record")) == ["Weeks won or shared: 1 of 1"]
 }

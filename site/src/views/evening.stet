@@ -7,6 +7,7 @@ import ../report
 import ../session
 import ../week { day_names }
 import ./ledger { Ledger, Line }
+import ./skip { SkipButton }
 
 fn lines(flight: Flight, layout: Layout) -> List<Line> {
   Colony.all.filter(colony => flight.launched[colony.seat()] > 0).map(colony => Line {
@@ -32,11 +33,7 @@ pub view Evening(entry: Entry) {
     <Ledger lines={lines(entry.flight, @layout)} layout={@layout} label="Today’s flight"/>
   }
   if report.bluffs_called(entry) is some(news) { <p class="aside">{news}</p> }
-  if session.hand == 0 and not session.game.is_last_day() {
-    <button class="quiet" disabled={session.is_busy} on.click={session.finish_week()}>
-      "Skip to the map"
-    </button>
-  }
+  if session.hand == 0 and not session.game.is_last_day() { <SkipButton/> }
   <button class="primary" disabled={session.is_busy} on.click={session.play(:sleep)}>
     if session.game.is_last_day() { "See the map" } else { "Next morning" }
   </button>

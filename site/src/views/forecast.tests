@@ -64,7 +64,10 @@ test "the days left show 100% after the fourth wet day, and the week ends as it 
 
   step(tab, "Send 0 scouts")
   expect tab.count(css(".odds dd")) == 3 and not tab.has_text(css(".panel"), "strand")
-  for button in ["All", "Launch 12 queens", "Skip to the map"] { step(tab, button) }
+  for button in ["All", "Launch 12 queens", "Skip to the map", "Skip the rest"] {
+    step(tab, button)
+  }
+
   expect tab.texts(css(".plaques .nests"))
     == ["9 nests", "4 nests", "9 nests", "4 nests", "9 nests", "4 nests"]
 }

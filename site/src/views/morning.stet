@@ -6,6 +6,7 @@ import ../session
 import ../week { appetite, day_names }
 import ./ant { Ant }
 import ./ground_choice { GroundChoice }
+import ./skip { SkipButton }
 
 pub view Morning() {
   live game = session.game
@@ -75,7 +76,7 @@ view LaunchStep() {
     </div>
     if session.hand == 0 {
       <p>"Your hand is empty, but your scouts can still mislead."</p>
-      <button class="quiet" on.click={session.finish_week()}>"Skip to the map"</button>
+      <SkipButton/>
     }
     if @is_now and session.hand > 0 {
       if session.game.certain_weather() == :rain {

@@ -1,5 +1,5 @@
 import test_tabs { css }
-import ../driver { open_at, open_week, step }
+import ../driver { open_at, open_week, skip_to_map, step }
 
 with test_tabs
 
@@ -67,6 +67,6 @@ test "with an empty hand you can still send scouts, or skip to the map" {
   expect tab.count(css(".queen")) == 0
   step(tab, "Send 3 scouts")
   expect tab.texts(css(".plaques .scouts"))[0] == "3 scouts" and tab.count(css(".odds")) == 0
-  step(tab, "Skip to the map")
+  skip_to_map(tab)
   expect tab.texts(css(".record")) == ["Weeks won or shared: 0 of 1"]
 }
