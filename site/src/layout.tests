@@ -1,6 +1,8 @@
 // Measures the page in small windows.
 import test_tabs { BoundingBox, BrowserTab, css, open_blank_tab, wait }
-import ./driver { Progress, day_button, open_grounds, open_phone, open_save, quiet_week, step }
+import ./driver {
+  Progress, day_button, open_grounds, open_phone, open_save, opening, quiet_week, step,
+}
 import ./grounds { Layout }
 
 with test_tabs
@@ -246,4 +248,40 @@ test "every day's page fits a small phone, and its buttons stay put from day to 
     expect_day_page_in_view(tab)
     expect tab.bounding_boxes(css("dialog button")) == buttons
   }
+}
+
+// Whether it can all be seen, and so hasn't been scrolled out of the window or out of its panel.
+fn shows_in_panel(tab: BrowserTab, target: Str, width: Int, height: Int) -> Bool {
+  box = tab.bounding_box(target)
+  is_inside(box, tab.bounding_box(css(".panel")))
+    and is_inside(box, BoundingBox { x: 0.0, y: 0.0, width: F64(width), height: F64(height) })
+}
+
+fn six_colonies_flown() -> Text { quiet_week(818032, 1, opening, layout: :three_grounds) }
+
+test "on a small laptop, a big flight's report shows Next morning, and the rest can be reached" {
+  set_time_limit(120s)
+  (width, height) = each((1366, 650), (1280, 720), (1024, 690))
+  (save, row_count, points) = each(
+    (quiet_week(4242, 0, opening, layout: :three_grounds), 5, 27),
+    (six_colonies_flown(), 6, 24),
+  )
+  tab = open_save(save)
+  tab.resize(width, height)
+  expect tab.has_text(css(".your-day"), "for {points} points")
+  expect tab.count(css(".ledger tbody tr")) == row_count
+
+  var unseen = List.filled_by(row_count, i => css(".ledger tbody tr:nth-child({i + 1})"))
+  unseen.extend([css(".panel .aside"), "Skip to the map"])
+  for _ in 0..8 {
+    expect shows_in_panel(tab, "Next morning", width, height)
+    button = tab.bounding_box("Next morning")
+    unseen.retain(it => {
+      not shows_in_panel(tab, it, width, height) or tab.bounding_box(it).overlaps(button)
+    })
+
+    tab.scroll_by(css(".panel"), 0.0, 40.0)
+  }
+
+  expect unseen == []
 }
