@@ -1,9 +1,12 @@
 // Measures the page in small windows.
+import json
 import test_tabs { BoundingBox, BrowserTab, css, open_blank_tab, wait }
 import ./driver {
   Progress, day_button, open_grounds, open_phone, open_save, opening, quiet_week, step,
 }
 import ./grounds { Layout }
+import ./save { Save }
+import ./week { WeekNumber }
 
 with test_tabs
 
@@ -284,4 +287,31 @@ test "on a small laptop, a big flight's report shows Next morning, and the rest 
   }
 
   expect unseen == []
+}
+
+// Every report of a week, and then its map. You launch your whole hand on the day that's given.
+fn reports_and_map(week: WeekNumber, layout: Layout, day: Int) -> List<Text> {
+  var save = json.decode<Save>(quiet_week(week, day, [:scout(3), :launch(12)], layout: layout))
+  save.finish()
+  List
+    .filled_by(save.moves.size, i => Save { ..save, moves: save.moves[..=i] })
+    .filter(it => it.replay().phase is :evening | :over)
+    .map(it => json.encode(it))
+}
+
+test "from 1024 by 650 up, every report and map shows its main button, and covers no other" {
+  set_time_limit(120s)
+  (week, layout, day) =
+    each((818032, Layout.three_grounds, 1), (4242, :three_grounds, 0), (306, :one_lawn, 2))
+  tab = open_phone()
+  for save in reports_and_map(week, layout, day) {
+    tab.store(:local, "game", save)
+    for (width, height) in [(1024, 650), (1100, 650), (1366, 650), (1280, 720), (1920, 1080)] {
+      tab.resize(width, height)
+      expect shows_in_panel(tab, css(".panel .primary"), width, height)
+      expect_no_button_covered(tab)
+    }
+  }
+
+  expect tab.is_visible("Play a new week")
 }
