@@ -83,6 +83,8 @@ SPEC.md has the brief. The numbers, and the rules that it doesn't give, are this
   and the choice that's due without scrolling, and the garden shrinks to make room. With grounds,
   a short phone's plaques give the points and leave out the nests until the flight. A smaller window
   may scroll, but no button ever covers another. Down to 320 wide, a plaque's words stay inside it.
+- In a window of 1024x650 or more, a report or the map shows its main button without scrolling. Its
+  table and its other buttons, which come after the main one, may need a scroll.
 - With an empty hand, "Skip to the map" sits out the rest of the week. It always asks first, and the
   question opens away from that button, so that a double tap can't accept it. The game's keys do
   nothing meanwhile. If another tab moves, the question goes, and nothing is skipped.

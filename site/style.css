@@ -58,6 +58,10 @@ main { display: grid; grid-template: minmax(0, 1fr) / minmax(0, 1fr) 380px; gap:
 .panel header p { margin-top: 4px }
 .panel .primary { flex: none; min-height: 44px; margin-top: auto; font-size: 1rem; font-weight: 700 }
 
+/* A report's main button sticks to the foot of the panel or the screen, where it covers whatever
+   comes before it. So its other buttons go after it, and the launch button doesn't stick at all. */
+.panel > .primary { position: sticky; bottom: 0; z-index: 2 }
+
 .panel .primary:disabled { background: var(--seam); color: var(--faint) }
 .panel .quiet { flex: none; min-height: 38px; border: 1px solid var(--seam); background: none }
 .panel .quiet:hover { background: var(--seam) }
@@ -101,10 +105,7 @@ dialog.reading h2 { font-size: 1.6rem; color: var(--gold) }
   main { grid-template: auto / minmax(0, 1fr); gap: 8px }
   .picture { aspect-ratio: 3 / 2; width: 100%; max-height: 70dvh }
   .panel { gap: 8px; overflow: visible; padding: 10px 12px 12px }
-  /* A report's main button sticks to the foot of the screen, where it covers whatever comes before
-     it. So the report's other buttons go after it, and the launch button doesn't stick at all. */
-  .panel > .primary { position: sticky; bottom: 8px; z-index: 2 }
-  .panel > .quiet { order: 1 }
+  .panel > .primary { bottom: 8px }
   .ledger :is(th, td) { padding-block: 3px }
   .panel h2 { font-size: 1.15rem }
   .panel header p { margin: 0; font-size: 0.875rem }

@@ -31,6 +31,9 @@ pub view Ending() {
   </header>
   <Ledger lines={lines(session.game)} layout={session.game.layout} label="The whole week"/>
   <p class="aside record">"Weeks won or shared: {session.record.won} of {session.record.played}"</p>
+  <button class="primary" disabled={session.is_busy} on.click={session.start_new_week()}>
+    "Play a new week"
+  </button>
   <button class="quiet" on.click={@is_revealing = true}>"See what everyone knew"</button>
   <button class="quiet" on.click={weeks.copy_challenge()}>"Challenge a friend"</button>
   if @is_revealing and session.game.revealed_week() is some(week) {
@@ -41,7 +44,4 @@ pub view Ending() {
       on.close={@is_revealing = false}
     />
   }
-  <button class="primary" disabled={session.is_busy} on.click={session.start_new_week()}>
-    "Play a new week"
-  </button>
 }

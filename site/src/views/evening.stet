@@ -33,8 +33,8 @@ pub view Evening(entry: Entry) {
     <Ledger lines={lines(entry.flight, @layout)} layout={@layout} label="Today’s flight"/>
   }
   if report.bluffs_called(entry) is some(news) { <p class="aside">{news}</p> }
-  if session.hand == 0 and not session.game.is_last_day() { <SkipButton/> }
   <button class="primary" disabled={session.is_busy} on.click={session.play(:sleep)}>
     if session.game.is_last_day() { "See the map" } else { "Next morning" }
   </button>
+  if session.hand == 0 and not session.game.is_last_day() { <SkipButton/> }
 }
