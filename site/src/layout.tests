@@ -24,9 +24,8 @@ fn expect_no_button_covered(tab: BrowserTab) {
 
 // The board cuts off whatever spills out of it.
 fn expect_morning_in_view(tab: BrowserTab, width: Int, height: Int) {
-  window = BoundingBox { x: 0.0, y: 0.0, width: F64(width), height: F64(height) }
   for box in tab.bounding_boxes(css(".forecast li, .board, .panel, button")) {
-    expect is_inside(box, window)
+    expect is_in_window(box, width, height)
   }
 
   (board, parts) = (tab.bounding_box(css(".board")), tab.bounding_boxes(css("canvas, .plaques li")))
@@ -253,11 +252,14 @@ test "every day's page fits a small phone, and its buttons stay put from day to 
   }
 }
 
+fn is_in_window(box: BoundingBox, width: Int, height: Int) -> Bool {
+  is_inside(box, BoundingBox { x: 0.0, y: 0.0, width: F64(width), height: F64(height) })
+}
+
 // Whether it can all be seen, and so hasn't been scrolled out of the window or out of its panel.
 fn shows_in_panel(tab: BrowserTab, target: Str, width: Int, height: Int) -> Bool {
   box = tab.bounding_box(target)
-  is_inside(box, tab.bounding_box(css(".panel")))
-    and is_inside(box, BoundingBox { x: 0.0, y: 0.0, width: F64(width), height: F64(height) })
+  is_inside(box, tab.bounding_box(css(".panel"))) and is_in_window(box, width, height)
 }
 
 fn six_colonies_flown() -> Text { quiet_week(818032, 1, opening, layout: :three_grounds) }
@@ -314,4 +316,37 @@ test "from 1024 by 650 up, every report and map shows its main button, and cover
   }
 
   expect tab.is_visible("Play a new week")
+}
+
+fn scroll_to_end(tab: BrowserTab) {
+  for scroller in [".panel", "html"] { tab.scroll_by(css(scroller), 0.0, 2000.0) }
+}
+
+fn expect_report_in_view(tab: BrowserTab, width: Int, height: Int) {
+  (header, button) = (css(".panel header"), css(".panel .primary"))
+  expect shows_in_panel(tab, header, width, height) and shows_in_panel(tab, button, width, height)
+  expect not tab.bounding_box(header).overlaps(tab.bounding_box(button))
+  expect_no_button_covered(tab)
+}
+
+test "on a phone on its side, you see the flight and then its report" {
+  set_time_limit(120s)
+  (width, height) = each((844, 390), (667, 375))
+  is_still = each(false, true)
+  tab = open_phone()
+  tab.set_reduced_motion(is_still)
+  tab.resize(width, height)
+  tab.store(:local, "game", quiet_week(4242, 0, opening[..1], layout: :three_grounds))
+  tab.tap("All")
+  scroll_to_end(tab)
+  tab.tap("Launch 12 queens at the Flowerbed")
+  if not is_still {
+    wait(2500ms)
+    expect tab.texts(css(".count dd"))[0] == "49"
+    expect is_in_window(tab.bounding_box(css("canvas")), width, height)
+    wait(9s)
+  }
+
+  expect tab.is_visible("It’s Flying Ant Day!") and tab.is_visible("Next morning")
+  expect_report_in_view(tab, width, height)
 }
