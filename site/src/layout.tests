@@ -350,3 +350,44 @@ test "on a phone on its side, you see the flight and then its report" {
   expect tab.is_visible("It’s Flying Ant Day!") and tab.is_visible("Next morning")
   expect_report_in_view(tab, width, height)
 }
+
+type FilmEnding = watched | skipped | reduced_motion
+
+// The sizes are on each side of where the layout changes. The second flight has the shortest
+// report.
+test "from 667 by 375 up, a flight and then its report come into view, wherever you've scrolled" {
+  set_time_limit(120s)
+  (width, height) = each(
+    (667, 375),
+    (760, 499),
+    (667, 500),
+    (959, 620),
+    (768, 1024),
+    (960, 375),
+    (1366, 375),
+    (1280, 560),
+    (1024, 650),
+  )
+  tab = open_phone()
+  tab.resize(width, height)
+  for (save, ending) in [
+    (quiet_week(818032, 1, opening[..1], layout: :three_grounds), FilmEnding.skipped),
+    (quiet_week(306, 1, [:scout(0)]), FilmEnding.watched),
+    (quiet_week(4242, 0, opening[..1], layout: :three_grounds), FilmEnding.reduced_motion),
+    (quiet_week(306, 1, [:scout(0)]), FilmEnding.reduced_motion),
+  ] {
+    tab.set_reduced_motion(ending == :reduced_motion)
+    tab.store(:local, "game", save)
+    if tab.is_visible(css(".ground")) { tab.press("a") }
+    scroll_to_end(tab)
+    tab.press("l")
+    if ending != :reduced_motion {
+      expect tab.is_visible("Skip ahead")
+      expect is_in_window(tab.bounding_box(css("canvas")), width, height)
+    }
+
+    if ending == :watched { wait(2s) }
+    if ending == :skipped { tab.tap("Skip ahead") }
+    expect_report_in_view(tab, width, height)
+  }
+}
