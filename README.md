@@ -85,6 +85,9 @@ SPEC.md has the brief. The numbers, and the rules that it doesn't give, are this
   may scroll, but no button ever covers another. Down to 320 wide, a plaque's words stay inside it.
 - In a window of 1024x650 or more, a report or the map shows its main button without scrolling. Its
   table and its other buttons, which come after the main one, may need a scroll.
+- From 667x375 up, the page scrolls to the whole garden when a flight starts, and to the report's
+  headline and main button when it ends, or at once with reduced motion. On a phone on its side, the
+  count and "Skip ahead" are beside the garden, and mornings may need a scroll.
 - With an empty hand, "Skip to the map" sits out the rest of the week. It always asks first, and the
   question opens away from that button, so that a double tap can't accept it. The game's keys do
   nothing meanwhile. If another tab moves, the question goes, and nothing is skipped.

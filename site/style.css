@@ -38,7 +38,7 @@ b { white-space: nowrap }
 main { display: grid; grid-template: minmax(0, 1fr) / minmax(0, 1fr) 380px; gap: 12px }
 
 .board { display: grid; grid-template-rows: 1fr auto; overflow: hidden; border-radius: 14px }
-.picture { position: relative }
+.picture { position: relative; scroll-margin-block: 4px }
 .picture canvas { position: absolute; inset: 0; width: 100%; height: 100% }
 
 .panel {
@@ -61,6 +61,9 @@ main { display: grid; grid-template: minmax(0, 1fr) / minmax(0, 1fr) 380px; gap:
 /* A report's main button sticks to the foot of the panel or the screen, where it covers whatever
    comes before it. So its other buttons go after it, and the launch button doesn't stick at all. */
 .panel > .primary { position: sticky; bottom: 0; z-index: 2 }
+
+/* A report is scrolled to with room under its headline for that button. */
+#headline { scroll-margin-block: 16px 68px }
 
 .panel .primary:disabled { background: var(--seam); color: var(--faint) }
 .panel .quiet { flex: none; min-height: 38px; border: 1px solid var(--seam); background: none }
@@ -126,6 +129,17 @@ dialog.reading h2 { font-size: 1.6rem; color: var(--gold) }
   main { gap: 4px }
   .morning .panel { gap: 4px; padding-block: 6px 8px }
   .morning .panel :is(h2, p) { line-height: 1.25 }
+}
+
+/* On a phone on its side, the count goes beside the garden, so that both can be seen. */
+@media (min-width: 667px) and (max-width: 959px) and (max-height: 499px) {
+  .flying main { grid-template-columns: minmax(0, 1fr) 170px }
+  #headline { scroll-margin-bottom: 50dvh }
+}
+
+/* The page scrolls in a window this short, and a report's headline and button both have to fit. */
+@media (min-width: 960px) and (max-height: 619px) {
+  .panel:has(#headline) { max-height: calc(100dvh - 8px) }
 }
 
 @media (max-width: 359px) {

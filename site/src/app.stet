@@ -40,6 +40,7 @@ view Page() {
     class="game dark"
     class.has-grounds={session.has_grounds}
     class.morning={session.game.phase is :scouting | :launching}
+    class.flying={session.is_flying}
     class.asking-to-skip={session.ask_to_skip.running}
     on.keydown={
       // A dialog keeps its keys to itself, but only while it has the focus, which it can lose.

@@ -353,8 +353,7 @@ test "on a phone on its side, you see the flight and then its report" {
 
 type FilmEnding = watched | skipped | reduced_motion
 
-// The sizes are on each side of where the layout changes. The second flight has the shortest
-// report.
+// The sizes are on each side of where the layout changes. In the second flight, nobody flies.
 test "from 667 by 375 up, a flight and then its report come into view, wherever you've scrolled" {
   set_time_limit(120s)
   (width, height) = each(
@@ -372,13 +371,13 @@ test "from 667 by 375 up, a flight and then its report come into view, wherever 
   tab.resize(width, height)
   for (save, ending) in [
     (quiet_week(818032, 1, opening[..1], layout: :three_grounds), FilmEnding.skipped),
-    (quiet_week(306, 1, [:scout(0)]), FilmEnding.watched),
+    (quiet_week(116, 0, opening + [:sleep, :scout(3)], layout: :three_grounds), FilmEnding.watched),
     (quiet_week(4242, 0, opening[..1], layout: :three_grounds), FilmEnding.reduced_motion),
     (quiet_week(306, 1, [:scout(0)]), FilmEnding.reduced_motion),
   ] {
     tab.set_reduced_motion(ending == :reduced_motion)
     tab.store(:local, "game", save)
-    if tab.is_visible(css(".ground")) { tab.press("a") }
+    tab.press("a")
     scroll_to_end(tab)
     tab.press("l")
     if ending != :reduced_motion {

@@ -24,7 +24,12 @@ fn lines(flight: Flight, layout: Layout) -> List<Line> {
 pub view Evening(entry: Entry) {
   live layout = session.game.layout
 
-  <header>
+  // A short window has been showing the garden, or the foot of the morning's panel.
+  task show_report {
+    for id in ["go-on", "headline"] { Window.scroll_into_view(id) }
+  }
+
+  <header id="headline">
     <p class="eyebrow">"{day_names[session.game.today]} evening"</p>
     <h2>{report.headline(entry.flight)}</h2>
     <p class="your-day">{report.your_day(entry.flight, @layout)}</p>
@@ -33,7 +38,7 @@ pub view Evening(entry: Entry) {
     <Ledger lines={lines(entry.flight, @layout)} layout={@layout} label="Today’s flight"/>
   }
   if report.bluffs_called(entry) is some(news) { <p class="aside">{news}</p> }
-  <button class="primary" disabled={session.is_busy} on.click={session.play(:sleep)}>
+  <button id="go-on" class="primary" disabled={session.is_busy} on.click={session.play(:sleep)}>
     if session.game.is_last_day() { "See the map" } else { "Next morning" }
   </button>
   if session.hand == 0 and not session.game.is_last_day() { <SkipButton/> }

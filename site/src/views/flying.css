@@ -9,3 +9,7 @@ dd { margin: 0; font: 700 2.8rem var(--font-heading); font-variant-numeric: lini
   .count div { padding: 8px 0 }
   dd { font-size: 1.8rem }
 }
+
+@media (min-width: 667px) and (max-width: 959px) and (max-height: 499px) {
+  .count { grid-template-columns: 1fr 1fr; gap: 4px }
+}

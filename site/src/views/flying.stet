@@ -4,6 +4,9 @@ import ../session
 pub view Flying() {
   live count = session.swarm.count(session.elapsed)
 
+  // In a short window, you've had to scroll away from the garden to launch.
+  task show_garden { Window.scroll_into_view("garden") }
+
   <header>
     <h2>
       if session.swarm.flyers.is_empty() { "The sky stays empty…" } else { "Up they go!" }

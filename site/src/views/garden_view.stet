@@ -25,7 +25,7 @@ fn animate(canvas: HTMLCanvasElement) {
 }
 
 pub view GardenView(description: Str) {
-  <div class="picture">
+  <div id="garden" class="picture">
     <canvas role="img" aria-label={description} on.mount={await animate(element)}></canvas>
   </div>
 }
