@@ -1,5 +1,5 @@
 import test_tabs { css }
-import ../driver { open_at, open_grounds }
+import ../driver { open_at, open_grounds, rows }
 
 with test_tabs
 
@@ -27,4 +27,19 @@ test "the rules say how to look up a day" {
   tab = open_at(:monday)
   tab.click("How to play")
   expect tab.has_text(css(".rules"), "Click or tap a day in the row of days to open its page.")
+}
+
+test "the rules say that Rockery can fly all twelve, as it does in week 818032" {
+  set_time_limit(120s)
+  report = open_grounds(818032, 1, [:scout_at(3, :flowerbed), :launch(0)])
+  flights = rows(report, ".ledger")
+  expect flights.any(it => it.starts_with("Rockery Lawn 12 ") and it.ends_with(" 16"))
+  expect flights.any(it => it.starts_with("Drain Flowerbed 6 ") and it.ends_with(" 12"))
+
+  tab = if each(true, false) { report } else { open_at(:monday) }
+  tab.click("How to play")
+  expect tab.texts(css(".rivals li"))[2].ends_with(
+    "Hedges its bets. On average it risks the fewest queens at a time, "
+      + "but a promising day can bring out all twelve."
+  )
 }
