@@ -1,5 +1,6 @@
 import test_tabs { css }
 import ../driver { open_at, open_grounds, rows }
+import ../helpers { Plans, finished_game }
 
 with test_tabs
 
@@ -42,4 +43,21 @@ test "the rules say that Rockery can fly all twelve, as it does in week 818032" 
     "Hedges its bets. On average it risks the fewest queens at a time, "
       + "but a promising day can bring out all twelve."
   )
+}
+
+test "what the rules say of the size of a rival's launches is true of 300 weeks" {
+  set_time_limit(120s)
+  layout = each(Layout.all)
+  games = List.filled_by(300, i => finished_game(i + 1, Plans { days: [(i % 4, 0); 7], layout }))
+
+  // On Sunday everyone launches all that they have, so it's left out.
+  flights = games.flat_map(game => game.diary[..min(6, game.diary.size)].map(it => it.flight))
+  rivals = Colony.all[1..]
+  launches =
+    rivals.map(rival => flights.map(it => Int(it.launched[rival.seat()])).filter(it => it > 0))
+  averages = launches.map(sizes => F64(sizes.sum()) / F64(sizes.size))
+  for i, rival in rivals {
+    expect habits(rival).contains("fewest") == averages.all(other => averages[i] <= other)
+    if habits(rival).contains("all twelve") { expect launches[i].has(12) }
+  }
 }
