@@ -12,7 +12,7 @@ table habits(colony: Colony) -> Str {
   :you     => ""
   :kerb    => "It needs little excuse to fly."
   :compost => "It waits for a busy pavement, and then goes in force."
-  :rockery => "It risks only a few queens at a time."
+  :rockery => "On average it risks the fewest queens at a time, but a promising day can bring out all twelve."
   :drain   => "It sends three scouts whenever it expects rain."
   :sundial => "It goes by its own forecast, and hardly heeds the scouts."
 }
