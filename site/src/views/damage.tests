@@ -33,3 +33,42 @@ test "someone with no save, or a good one, gets no notice" {
     expect not open_save(save).is_visible(words)
   }
 }
+
+fn damaged_saves() -> List<Text> {
+  [
+    cut_save(1),
+    cut_save(good_save().size),
+    good_save().replace("4242", "0"),
+    good_save().replace("flowerbed", "pond"),
+    "null",
+  ]
+}
+
+// In the last two, it's damaged while the page is open, which a frozen tab doesn't hear of.
+type Arrival = reload | link | bad_link | heard | unheard
+
+test "however you come on a save that can't be read, you're told before anything replaces it" {
+  set_time_limit(120s)
+  arrival = each(Arrival.all)
+  tab = open_save(good_save())
+  for save in damaged_saves() {
+    tab.store(:local, "game", save, is_heard: arrival == :heard)
+    match arrival {
+      :reload => tab.reload()
+      :link => tab.visit("/?week=77&grounds=1")
+      :bad_link => tab.visit("/?week=soon")
+      :heard => {}
+      :unheard => tab.press("n")
+    }
+
+    wait(1s)
+    expect tab.is_visible(words) and tab.stored(:local, "game") == save
+    if arrival == :link { expect tab.is_visible("Week 77") }
+
+    week = tab.texts(css(".masthead small"))
+    tab.press("1")
+    tab.reload()
+    expect not tab.is_visible(words) and tab.texts(css(".masthead small")) == week
+    tab.store(:local, "game", good_save())
+  }
+}
