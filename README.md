@@ -92,6 +92,10 @@ SPEC.md has the brief. The numbers, and the rules that it doesn't give, are this
   question opens away from that button, so that a double tap can't accept it. The game's keys do
   nothing meanwhile. If another tab moves, the question goes, and nothing is skipped.
 - All your tabs share one game. If one has fallen behind, a move in it only brings it up to date.
+- A save that can't be read gives a new week and a notice, which stays until you close it, move or
+  press "New week". Only those last two replace the save, and your record with it. So a link deals its
+  week without saving it, and a reload brings the notice back. A tab that was already open keeps its
+  game, and saves it at the next move.
 - Your record is a private tally of the weeks that you finish. So one that you replay counts again,
   and one that you abandon doesn't count. A record that's edited by hand may overflow.
 - There's no server. A week is dealt in the browser from its number, so a determined player can look
@@ -200,5 +204,6 @@ without an error, and nobody has listened to it.
 
 The tables, dialogs, toasts, shortcuts and icons are Stet's own parts, on its look. Tooltips are left
 out because every figure is written beside its label, and extra/zoomable because the whole map fits.
+The notice of a damaged save isn't a toast, since that would cover a phone's buttons.
 The grounds are plain buttons and not widgets/tabs, since choosing one opens no panel. Nor
 are the days tabs, since each opens a dialog.

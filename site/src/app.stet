@@ -9,6 +9,7 @@ import ./save { Save }
 import ./session
 import ./sound
 import ./speaker { Speaker, WebAudio }
+import ./views/damage { DamageNotice }
 import ./views/day_page { DayPage }
 import ./views/ending { Ending }
 import ./views/evening { Evening }
@@ -79,9 +80,14 @@ view Masthead() {
     class.opening={session.game.today == 0 and session.game.phase == :scouting}
   >
     <h1>"Flying Ant Day"</h1>
-    <p>
-      "Most {if session.has_grounds { "points" } else { "nests" }} wins. " "Fly alone and you’re eaten, so guess the day that everyone flies."
-    </p>
+    if session.shows_damage_notice {
+      <DamageNotice/>
+    } else {
+      <p>
+        "Most {if session.has_grounds { "points" } else { "nests" }} wins. "
+        "Fly alone and you’re eaten, so guess the day that everyone flies."
+      </p>
+    }
     <small>"Week {session.week_number}"</small>
     <button class="ghost" aria-label="New week" on.click={weeks.ask_for_new_week()}>
       <Icon name={icons.shuffle}/><span>"New week"</span>

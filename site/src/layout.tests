@@ -390,3 +390,20 @@ test "from 667 by 375 up, a flight and then its report come into view, wherever 
     expect_report_in_view(tab, width, height)
   }
 }
+
+test "a morning still fits with the notice of a damaged save" {
+  set_time_limit(120s)
+  tab = open_phone()
+  tab.store(:local, "game", "cut short")
+  for (width, height) in [(360, 640), (375, 667), (360, 780), (480, 640), (768, 1024)] {
+    tab.resize(width, height)
+    expect is_in_window(tab.bounding_box(css(".damage")), width, height)
+    expect_morning_in_view(tab, width, height)
+  }
+
+  for width in [1024, 1100, 1366] {
+    tab.resize(width, 650)
+    expect shows_in_panel(tab, "Send 3 scouts", width, 650)
+    expect_no_button_covered(tab)
+  }
+}

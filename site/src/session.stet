@@ -13,10 +13,15 @@ import ./week { WeekNumber, last_week_number }
 // By this many seconds, any move has played out.
 pub const long_ago = 60.0
 
-var first_week = random_week()
+// This stands in while there's no save that can be read.
+var first_week = Save(random_week(), layout: :three_grounds)
 
-live saved =
-  storage.slot("game", Save(@first_week, layout: :three_grounds), on.outside_change: catch_up())
+live saved = storage.slot("game", @first_week, on.outside_change: catch_up())
+
+// A tab that was open when the save was damaged still has the game, and saves it at the next move.
+live is_save_lost = @saved.is_unreadable and @saved.found is none
+var is_notice_closed = false
+pub live shows_damage_notice = @is_save_lost and not @is_notice_closed
 
 pub live week_number = @saved.value.week
 pub live record = @saved.value.record
@@ -129,11 +134,18 @@ fn agrees_to_skip(save: Save) -> Bool {
 
 pub fn start_new_week() { start_week(random_week(), :three_grounds) }
 
-pub fn start_week(week: WeekNumber, layout: Layout) {
+fn start_week(week: WeekNumber, layout: Layout) {
   shown = copy @saved.value
   @saved.change(it => if it == shown { it = Save(week, layout: layout, record: it.record) })
   begin_replay()
 }
+
+// A link is followed before you've been told of a damaged save, so it mustn't replace one.
+pub fn start_linked_week(week: WeekNumber, layout: Layout) {
+  if @is_save_lost { @first_week = Save(week, layout: layout) } else { start_week(week, layout) }
+}
+
+pub fn close_damage_notice() { @is_notice_closed = true }
 
 fn begin_replay() {
   @picked = 0

@@ -35,7 +35,7 @@ task follow_link {
 
   is_this_week = week == session.week_number and layout == session.game.layout
   if is_this_week and session.game.phase != :over { return }
-  if await may_leave("Play week {week} from this link?") { session.start_week(week, layout) }
+  if await may_leave("Play week {week} from this link?") { session.start_linked_week(week, layout) }
 }
 
 pub action copy_challenge() {

@@ -44,31 +44,53 @@ fn damaged_saves() -> List<Text> {
   ]
 }
 
-// In the last two, it's damaged while the page is open, which a frozen tab doesn't hear of.
-type Arrival = reload | link | bad_link | heard | unheard
-
 test "however you come on a save that can't be read, you're told before anything replaces it" {
   set_time_limit(120s)
-  arrival = each(Arrival.all)
+  address = each("/", "/?week=77", "/?week=77&grounds=1", "/?week=soon")
   tab = open_save(good_save())
   for save in damaged_saves() {
-    tab.store(:local, "game", save, is_heard: arrival == :heard)
-    match arrival {
-      :reload => tab.reload()
-      :link => tab.visit("/?week=77&grounds=1")
-      :bad_link => tab.visit("/?week=soon")
-      :heard => {}
-      :unheard => tab.press("n")
-    }
-
+    tab.store(:local, "game", save)
+    tab.visit(address)
     wait(1s)
     expect tab.is_visible(words) and tab.stored(:local, "game") == save
-    if arrival == :link { expect tab.is_visible("Week 77") }
+    expect tab.is_visible("Week 77") == address.contains("77")
+    expect tab.is_visible(css(".grounds")) == (address != "/?week=77")
 
     week = tab.texts(css(".masthead small"))
     tab.press("1")
     tab.reload()
     expect not tab.is_visible(words) and tab.texts(css(".masthead small")) == week
-    tab.store(:local, "game", good_save())
   }
+}
+
+test "a tab that's open when its save is damaged loses nothing, so it gives no notice" {
+  set_time_limit(120s)
+  tab = open_save(good_save())
+  is_heard = each(true, false)
+  for save in damaged_saves() {
+    tab.store(:local, "game", good_save())
+    tab.store(:local, "game", save, is_heard: is_heard)
+    expect not tab.is_visible(words) and tab.stored(:local, "game") == save
+    step(tab, "Next morning")
+    expect tab.stored(:local, "game")
+      == quiet_week(4242, 0, opening + [:sleep], layout: :three_grounds)
+  }
+}
+
+test "closing the notice leaves the save alone, so a reload brings it back" {
+  tab = open_save(cut_save())
+  tab.click("Close notice")
+  expect not tab.is_visible(words) and tab.stored(:local, "game") == cut_save()
+  tab.reload()
+  expect tab.is_visible(words)
+}
+
+test "playing on takes the notice away, even in another tab or when nothing can be saved" {
+  set_time_limit(120s)
+  tab = open_save(cut_save())
+  other = open_tab("/")
+  is_full = each(false, true)
+  tab.set_storage_full(is_full)
+  step(tab, each("Send 1 scout", "New week"))
+  expect not tab.is_visible(words) and other.is_visible(words) == is_full
 }

@@ -1,0 +1,14 @@
+// The notice that a save couldn't be read. A toast would cover a phone's buttons.
+import icons { Icon }
+import ../session
+
+pub view DamageNotice() {
+  <div class="damage">
+    <span role="alert">
+      "Your saved game couldn’t be read. Playing on starts a new week and a new record."
+    </span>
+    <button class="ghost icon" aria-label="Close notice" on.click={session.close_damage_notice()}>
+      <Icon name={icons.x}/>
+    </button>
+  </div>
+}
