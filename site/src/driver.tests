@@ -80,6 +80,10 @@ pub fn skip_to_map(tab: BrowserTab) {
   step(tab, "Skip the rest")
 }
 
+pub fn scroll_to_end(tab: BrowserTab) {
+  for scroller in [".panel", "html"] { tab.scroll_by(css(scroller), 0.0, 2000.0) }
+}
+
 // A table's rows, each with a space between its cells.
 pub fn rows(tab: BrowserTab, table: Str) -> List<Text> {
   cells = tab.texts(css("{table} tbody :is(td, th)"))

@@ -2,7 +2,8 @@
 import json
 import test_tabs { BoundingBox, BrowserTab, css, open_blank_tab, wait }
 import ./driver {
-  Progress, day_button, open_grounds, open_phone, open_save, opening, quiet_week, step,
+  Progress, day_button, open_grounds, open_phone, open_save, opening, quiet_week, scroll_to_end,
+  skip_to_map, step,
 }
 import ./grounds { Layout }
 import ./save { Save }
@@ -291,6 +292,16 @@ test "on a small laptop, a big flight's report shows Next morning, and the rest 
   expect unseen == []
 }
 
+test "on a small laptop, the map shows Play a new week after you've scrolled down to skip" {
+  set_time_limit(120s)
+  (width, height) = each((1366, 650), (1280, 720), (1024, 690))
+  tab = open_grounds(4242, 0, opening)
+  tab.resize(width, height)
+  skip_to_map(tab)
+  expect tab.texts(css(".plaques .points"))[0] == "27 points"
+  expect shows_in_panel(tab, "Play a new week", width, height)
+}
+
 // Every report of a week, and then its map. You launch your whole hand on the day that's given.
 fn reports_and_map(week: WeekNumber, layout: Layout, day: Int) -> List<Text> {
   var save = json.decode<Save>(quiet_week(week, day, [:scout(3), :launch(12)], layout: layout))
@@ -316,10 +327,6 @@ test "from 1024 by 650 up, every report and map shows its main button, and cover
   }
 
   expect tab.is_visible("Play a new week")
-}
-
-fn scroll_to_end(tab: BrowserTab) {
-  for scroller in [".panel", "html"] { tab.scroll_by(css(scroller), 0.0, 2000.0) }
 }
 
 fn expect_report_in_view(tab: BrowserTab, width: Int, height: Int) {

@@ -125,7 +125,7 @@ pub action ask_to_skip() {
 
 fn agrees_to_skip(save: Save) -> Bool {
   await dialog.confirm(
-    "Sit out week {save.week}?",
+    "End week {save.week} now?",
     detail: "No more scouts will go out.",
     accept: "Skip the rest",
     decline: "Keep playing",

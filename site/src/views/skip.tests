@@ -1,7 +1,7 @@
 // "Skip to the map", mostly in week 116. After the opening your hand is empty, and sitting out the
 // week loses to Kerb, while three scouts each morning win.
 import test_tabs { BoundingBox, BrowserTab, css, open_tab, wait }
-import ../driver { open_phone, open_save, opening, quiet_week, skip_to_map, step }
+import ../driver { open_phone, open_save, opening, quiet_week, scroll_to_end, skip_to_map, step }
 import ../game { Move }
 
 with test_tabs
@@ -80,7 +80,7 @@ test "skipping asks first, and only a yes ends the week" {
   tab = open_on_phone(tuesday(to_tuesday_evening))
   button = tab.bounding_box("Skip to the map")
   for _ in 0..2 { tap_at(tab, button) }
-  expect tab.has_text(css("dialog"), "No more scouts will go out.")
+  expect tab.is_visible("End week 116 now?") and tab.is_visible("No more scouts will go out.")
   for key in ["n", "escape"] { tab.press(key) }
   expect tab.is_visible("Tuesday evening") and tab.count(css("dialog")) == 0
   expect tab.stored(:local, "game") == tuesday(to_tuesday_evening)
@@ -150,7 +150,7 @@ test "in any window, the answer is well clear of the button that asks, so a doub
 
     // A phone shows one step at a time, and the button is in the second.
     if width < 960 and tab.is_visible("Send 3 scouts") { continue }
-    for scroller in [".panel", "html"] { tab.scroll_by(css(scroller), 0.0, 2000.0) }
+    scroll_to_end(tab)
     button = tab.bounding_box("Skip to the map")
     tab.double_click("Skip to the map")
     (answer, question) = (tab.bounding_box("Skip the rest"), tab.bounding_box(css("dialog")))
