@@ -69,7 +69,8 @@ SPEC.md has the brief. The numbers, and the rules that it doesn't give, are this
 - Looking up a day changes nothing, and the game's keys do nothing while its page is open. The page
   fits 360x640, doesn't step past Monday or Sunday, and is closed by a reload.
 - In the garden, each ground's sign hangs at the foot of the fence above it, clear of the gulls'
-  meals, the sites and their flags.
+  meals, the sites and their flags. It may be too small to read on a small phone, where the grounds'
+  buttons say the same.
 - Every new week has grounds, and its link is `?week=N&grounds=1`. A save from before the grounds, or
   a link without `grounds=1`, is dealt the same week on one lawn of 40 sites, where the most nests
   wins. Its page, its "How to play" and its challenge have no grounds or points.
@@ -105,9 +106,10 @@ SPEC.md has the brief. The numbers, and the rules that it doesn't give, are this
 
 These hold for every deal and every move. The claims are in the files that are named.
 
-Unless they say so, they cover the rules, and not the page. So it's only tested that the page shows these facts, that it
-waits for the queens to land, and that each button makes the right move. The page also rebuilds the
-game from your saved moves each time, and it's only tested that this gives the game that you played.
+Unless they say so, they cover the rules, and not the page. So it's only tested that the page shows
+these facts, that it waits for the queens to land, and that each button makes the right move. The
+page also rebuilds the game from your saved moves each time, and it's only tested that this gives the
+game that you played.
 
 - **Every launched queen is counted exactly once,** as eaten, stranded or settled. At every moment,
   a colony's tally is just what the week's flights did with its twelve queens. A night moves no
@@ -151,9 +153,9 @@ game from your saved moves each time, and it's only tested that this gives the g
 - **The winners** are just those with the most points, if they have a nest, and the standings list
   every colony in order of points, or of nests in a week without grounds (standings, game). Your
   record counts a week just when it ends, and as a win just when you're a winner (save).
-- **The rest of a week is skipped only after a yes,** and only if the save is still the one that the
-  question was about. This one covers every handler of the page (app). It's only tested that this is
-  the game on show, what the question says, and that a double tap can't answer it.
+- **Nothing on the page can skip to the map without a yes,** or once the save has changed from the one
+  that the question was about (app). It's only tested that this is the game on show, what the question
+  says, that a double tap can't answer it, and that a yes does skip.
 - **No move crashes or hangs the rules,** and nor does loading any save that can be read. "Skip to
   the map" never hangs, though it's only tested that it gets there (game, save).
 
@@ -174,6 +176,8 @@ is, and not that there always is one.
   could still be dealt agree on it.
 - Over 300 weeks without grounds, flying with the crowd founds more than twice the nests of any fixed
   day, reading the scouts beats trusting your forecast, and your scouts do draw rivals out.
+- Over 300 weeks of each kind, Rockery's launches before Sunday are the smallest on average, and some
+  are of all twelve, as "How to play" says.
 - How each rival behaves, how far a bluffer is trusted, and the odds under your hand.
 - Generated weeks have the marks, grounds, bluffs and points that a plain model of the rules gives.
 - A save replays as the game that was played. Two deals and the totals of 200 weeks of each kind are
@@ -182,11 +186,12 @@ is, and not that there always is one.
 - Through one week of each kind, every day's page reads the same as that evening's report and as
   "See what everyone knew". Looking leaves the save, your cards and your ground as they were.
 - A flight's film has one flyer for each queen.
-- All that the page shows and does, including saving, two tabs, links, keys and a phone's layout.
-  Its figures are compared with the game's after every move of two weeks without grounds, and with
-  worked examples in three that have them. The tests read the scouts, flags, gulls' meals, signs
-  and map back from the canvas's pixels, but not the words on it. The layout is measured in Chromium's
-  windows, with the test machine's fonts, and hasn't been tried on a real phone.
+- All that the page shows and does, including saving, a damaged save, two tabs, links, keys, and what's
+  in view on a phone or a small laptop. Its figures are compared with the game's after every move of
+  two weeks without grounds, and with worked examples in three that have them. The tests read the
+  scouts, flags, gulls' meals, signs and map back from the canvas's pixels, but not the words on it.
+  The layout is measured in Chromium's windows, with the test machine's fonts, and hasn't been tried
+  on a real phone.
 
 Tests count and time a flight's notes through a fake speaker. The real one is only tested to play
 without an error, and nobody has listened to it.
@@ -204,6 +209,6 @@ without an error, and nobody has listened to it.
 
 The tables, dialogs, toasts, shortcuts and icons are Stet's own parts, on its look. Tooltips are left
 out because every figure is written beside its label, and extra/zoomable because the whole map fits.
-The notice of a damaged save isn't a toast, since that would cover a phone's buttons.
 The grounds are plain buttons and not widgets/tabs, since choosing one opens no panel. Nor
-are the days tabs, since each opens a dialog.
+are the days tabs, since each opens a dialog. The notice of a damaged save isn't a toast, since that
+would cover a phone's buttons.
