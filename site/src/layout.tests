@@ -402,6 +402,7 @@ test "a morning still fits with the notice of a damaged save" {
   set_time_limit(120s)
   tab = open_phone()
   tab.store(:local, "game", "cut short")
+  tab.reload()
   for (width, height) in [(360, 640), (375, 667), (360, 780), (480, 640), (768, 1024)] {
     tab.resize(width, height)
     expect is_in_window(tab.bounding_box(css(".damage")), width, height)
