@@ -49,6 +49,7 @@ SPEC.md has the brief. The numbers, and the rules that it doesn't give, are this
   one bluff its scouts count for a half, after two for a third, and so on.
 - Rivals weigh their own forecast, the gulls and the scouts. In judging a scout they use only what's
   public: its colony's past bluffs, and how many queens it has left. On Sunday they launch them all.
+  A rival with no queens left sends no scouts, and that includes Drain.
 - A rival's scouts mark the Patio if its dealt forecast for today is 90%, the Flowerbed at 70%, and
   otherwise the Lawn. If that's full, they mark the roomiest. Kerb, Compost and Sundial fly where
   their scouts marked.
