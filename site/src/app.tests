@@ -1,10 +1,11 @@
 import test_tabs { css, wait }
-import ./driver { open_at, open_grounds, step }
+import ./driver { open_game, step }
+import ./positions { opening, position, week_306 }
 
 with test_tabs
 
 test "the plaques and the row of days keep the score" {
-  tab = open_at(:wednesday_evening)
+  tab = open_game(week_306(:wednesday_evening))
   expect tab.texts(css(".plaques .queens"))
     == ["0 queens", "3 queens", "0 queens", "2 queens", "1 queen", "5 queens"]
   expect tab.texts(css(".plaques .nests"))
@@ -15,7 +16,7 @@ test "the plaques and the row of days keep the score" {
 }
 
 test "a second bluff goes on your plaque" {
-  tab = open_at(:wednesday_scouted)
+  tab = open_game(week_306(:wednesday_scouted))
   step(tab, "Stay home today")
   expect tab.texts(css(".plaques .bluffs"))[0] == "2 bluffs"
 }
@@ -23,7 +24,7 @@ test "a second bluff goes on your plaque" {
 test "a number key sends that many scouts" {
   set_time_limit(120s)
   for (key, sent) in [("0", "0 scouts"), ("1", "1 scout"), ("2", "2 scouts"), ("3", "3 scouts")] {
-    tab = open_at(:monday)
+    tab = open_game(week_306(:monday))
     tab.press(key)
     expect tab.texts(css(".plaques .scouts"))[0] == sent
     tab.close()
@@ -31,7 +32,7 @@ test "a number key sends that many scouts" {
 }
 
 test "a day can be played from the keyboard, and keys that are out of turn do nothing" {
-  tab = open_at(:wednesday)
+  tab = open_game(week_306(:wednesday))
   for key in ["l", "n", "a", "2", "l"] { tab.press(key) }
   wait(1s)
   expect tab.is_visible("Stay home today")
@@ -44,7 +45,7 @@ test "a day can be played from the keyboard, and keys that are out of turn do no
 }
 
 test "the rules open and close, and keys make no moves behind them" {
-  tab = open_at(:monday)
+  tab = open_game(week_306(:monday))
   tab.click("How to play")
   expect tab.is_visible("Sites are scarce")
   tab.press("3")
@@ -54,7 +55,7 @@ test "the rules open and close, and keys make no moves behind them" {
 
 test "each step of the day is narrated" {
   set_time_limit(120s)
-  tab = open_at(:wednesday)
+  tab = open_game(week_306(:wednesday))
   var heard = tab.texts(css(".narration"))
   step(tab, "Send 2 scouts")
   tab.click("All")
@@ -74,18 +75,18 @@ test "each step of the day is narrated" {
 
 test "the marks and the points are narrated too" {
   set_time_limit(120s)
-  expect open_grounds(4242, 0, [:scout_at(3, :flowerbed)]).has_text(
+  expect open_game(position(4242, :grounds, moves: opening[..1])).has_text(
     css(".narration"),
     "Sundial 0. You, Rockery and Drain marked the Flowerbed. Kerb and Compost marked the Patio.",
   )
-  expect open_grounds(2232, 7).has_text(
+  expect open_game(position(2232, :grounds, quiet_days: 7)).has_text(
     css(".narration"),
     "Points: You 0, Kerb 20, Compost 12, Rockery 13, Drain 19, Sundial 6. Kerb takes the garden",
   )
 }
 
 test "the garden is painted, with sky above grass" {
-  tab = open_at(:monday)
+  tab = open_game(week_306(:monday))
   step(tab, "Send 0 scouts")
   box = tab.bounding_box(css("canvas"))
   sky = tab.color_at(css("canvas"), 20.0, 4.0)
@@ -95,7 +96,7 @@ test "the garden is painted, with sky above grass" {
 
 test "every screen fits a phone, and the whole hand can be reached" {
   set_time_limit(120s)
-  tab = open_at(:wednesday)
+  tab = open_game(week_306(:wednesday))
   tab.resize(360, 740)
   for button in ["Send 2 scouts", "Queen 12", "Launch 12 queens", "See the map"] {
     step(tab, button)
@@ -105,7 +106,7 @@ test "every screen fits a phone, and the whole hand can be reached" {
 }
 
 test "on a small laptop, the launch button shows without scrolling" {
-  tab = open_at(:wednesday_scouted)
+  tab = open_game(week_306(:wednesday_scouted))
   tab.resize(1366, 650)
   button = tab.bounding_box("Stay home today")
   expect button.y + button.height <= 650.0
@@ -113,7 +114,7 @@ test "on a small laptop, the launch button shows without scrolling" {
 
 test "clicking at random never breaks the page" {
   set_time_limit(120s)
-  tab = open_at(:wednesday_scouted)
+  tab = open_game(week_306(:wednesday_scouted))
   for _ in 0..6 {
     tab.run_random_steps(8)
     wait(1s)

@@ -2,10 +2,11 @@
 // the diary. In any one position two figures can happen to be equal, and hide a mix-up.
 import json
 import test_tabs { BrowserTab, css }
-import ./driver { day_button, open_week, rows }
 import ./colonies { Colony }
+import ./driver { day_button, open_game, rows }
 import ./game { Game, Move }
 import ./grounds { Layout }
+import ./positions { position }
 import ./save { Save }
 import ./week { Day, day_names, deal }
 
@@ -70,7 +71,7 @@ fn expect_challenge(tab: BrowserTab, game: Game) {
 test "every figure on the page is the game's own, all through the week" {
   set_time_limit(120s)
   week = each(3, 22)
-  tab = open_week(week, "")
+  tab = open_game(position(week, :by_seat))
   var save = Save(week)
   loop {
     game = save.replay()
@@ -116,7 +117,7 @@ fn day_cells(tab: BrowserTab) -> List<List<Text>> {
 test "a day's page agrees with that evening's report, and with what everyone knew" {
   set_time_limit(120s)
   (week, layout) = each((2232, Layout.three_grounds), (3, Layout.one_lawn))
-  tab = open_week(week, "")
+  tab = open_game(position(week, :by_seat))
   var save = Save(week, layout: layout), pages = List<List<List<Text>>>()
   for day in 0..7 {
     expect save.add(:scout(day % 4)) and save.add(:launch(day % 3))

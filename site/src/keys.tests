@@ -1,10 +1,11 @@
 import test_tabs { css, wait }
-import ./driver { Progress, day_button, open_at }
+import ./driver { day_button, open_game }
+import ./positions { Progress, week_306 }
 
 with test_tabs
 
 test "holding the key that skips a flight doesn't skip its report too" {
-  tab = open_at(:wednesday_scouted)
+  tab = open_game(week_306(:wednesday_scouted))
   tab.click("Stay home today")
   wait(1s)
   tab.key_down("n")
@@ -16,13 +17,13 @@ test "holding the key that skips a flight doesn't skip its report too" {
 // Each key goes down when the week is over, and is held while another tab goes through its screens.
 test "a key that's held makes no move, on any screen" {
   set_time_limit(120s)
-  tab = open_at(:finished)
+  tab = open_game(week_306(:finished))
   for command in commands() {
     tab.key_down(command.keys)
     for progress in Progress.all {
-      tab.store(:local, "game", progress.save())
+      tab.store(:local, "game", week_306(progress))
       tab.key_repeat(command.keys)
-      expect tab.stored(:local, "game") == progress.save()
+      expect tab.stored(:local, "game") == week_306(progress)
     }
 
     tab.key_up(command.keys)
@@ -30,7 +31,7 @@ test "a key that's held makes no move, on any screen" {
 }
 
 test "holding an arrow goes on picking up cards, or putting them down" {
-  tab = open_at(:wednesday_scouted)
+  tab = open_game(week_306(:wednesday_scouted))
   for (key, repeats, button) in [("right", 4, "Launch 5 queens"), ("left", 2, "Launch 2 queens")] {
     tab.key_down(key)
     for _ in 0..repeats { tab.key_repeat(key) }
@@ -40,7 +41,7 @@ test "holding an arrow goes on picking up cards, or putting them down" {
 }
 
 test "in a small window, the card that Tab reaches isn't hidden behind the launch button" {
-  tab = open_at(:wednesday_scouted)
+  tab = open_game(week_306(:wednesday_scouted))
   tab.resize(360, 640)
 
   // The masthead has three buttons, then come the seven days, and then "None" and "All".
@@ -53,11 +54,11 @@ test "in a small window, the card that Tab reaches isn't hidden behind the launc
 test "on every screen, Tab shows each button that it reaches" {
   set_time_limit(120s)
   (width, height) = each((360, 640), (683, 325), (375, 553))
-  tab = open_at(:monday)
+  tab = open_game(week_306(:monday))
   tab.resize(width, height)
   focused = css(".panel button:focus")
   for progress in Progress.all {
-    tab.store(:local, "game", progress.save())
+    tab.store(:local, "game", week_306(progress))
     tab.focus(day_button(6))
     for _ in tab.texts(css(".panel button:enabled")) {
       tab.press("tab")

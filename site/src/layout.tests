@@ -1,11 +1,8 @@
 // Measures the page in small windows.
 import json
 import test_tabs { BoundingBox, BrowserTab, css, open_blank_tab, wait }
-import ./driver {
-  Progress, day_button, open_grounds, open_phone, open_save, opening, quiet_week, scroll_to_end,
-  skip_to_map, step,
-}
-import ./grounds { Layout }
+import ./driver { day_button, open_game, scroll_to_end, skip_to_map, step }
+import ./positions { Progress, WeekKind, opening, position, week_306 }
 import ./save { Save }
 import ./week { WeekNumber }
 
@@ -63,14 +60,14 @@ test "a first visit on a small phone shows each choice without scrolling" {
 }
 
 test "a small phone has room for the warning of certain rain too" {
-  tab = open_save(quiet_week(194, 4, [:scout(3)]))
+  tab = open_game(position(194, :one_lawn, quiet_days: 4, moves: [:scout(3)]))
   tab.resize(360, 640)
   expect tab.has_text(css(".panel"), "will strand")
   expect_morning_in_view(tab, 360, 640)
 }
 
 test "the morning is all in view after you've scrolled down the evening's report" {
-  tab = open_save(quiet_week(194, 3, [:scout(0), :launch(0)]))
+  tab = open_game(position(194, :one_lawn, quiet_days: 3, moves: [:scout(0), :launch(0)]))
   tab.resize(360, 640)
   tab.scroll_by(css("html"), 0.0, 2000.0)
   expect tab.bounding_box(css(".forecast")).y < 0.0
@@ -79,7 +76,7 @@ test "the morning is all in view after you've scrolled down the evening's report
 }
 
 test "on a smaller phone, the launch button covers no card wherever you scroll" {
-  tab = open_save(quiet_week(4242, 0, [:scout(3)]))
+  tab = open_game(position(4242, :one_lawn, moves: [:scout(3)]))
   tab.resize(320, 568)
   for _ in 0..8 {
     button = tab.bounding_box("Stay home today")
@@ -89,7 +86,7 @@ test "on a smaller phone, the launch button covers no card wherever you scroll" 
 }
 
 test "at 320 wide, each plaque's words are inside it" {
-  tab = open_save(quiet_week(4242, 0, [:scout(3)]))
+  tab = open_game(position(4242, :one_lawn, moves: [:scout(3)]))
   tab.resize(320, 568)
   expect tab.texts(css(".plaques .queens")) == ["12 queens"; 6]
   expect_words_inside_plaques(tab)
@@ -97,46 +94,44 @@ test "at 320 wide, each plaque's words are inside it" {
 
 // Both steps of each kind of morning: the first, a later one, certain rain, certainly fine, and one
 // with an empty hand. In week 346, all six mark one ground on a day that's certainly fine.
-fn mornings(layout: Layout) -> List<Text> {
+fn mornings(kind: WeekKind) -> List<Text> {
   var saves = List<Text>()
   for (week, days) in [(4242, 0), (306, 2), (194, 4), (160, 4)] {
-    saves.push(quiet_week(week, days, layout: layout))
-    saves.push(quiet_week(week, days, [:scout(3)], layout: layout))
+    saves.push(position(week, kind, quiet_days: days))
+    saves.push(position(week, kind, quiet_days: days, moves: [:scout(3)]))
   }
 
-  saves.push(quiet_week(160, 3, [:scout(3), :launch(12), :sleep], layout: layout))
-  saves.push(quiet_week(160, 3, [:scout(3), :launch(12), :sleep, :scout(3)], layout: layout))
-  if layout == :three_grounds {
-    saves.push(quiet_week(346, 5, [:scout_at(3, :patio)], layout: layout))
+  saves.push(position(160, kind, quiet_days: 3, moves: [:scout(3), :launch(12), :sleep]))
+  saves.push(position(160, kind, quiet_days: 3, moves: [:scout(3), :launch(12), :sleep, :scout(3)]))
+  if kind == :grounds {
+    saves.push(position(346, kind, quiet_days: 5, moves: [:scout_at(3, :patio)]))
   }
 
   saves
 }
 
-fn crowded_evening() -> Text {
-  quiet_week(4242, 0, [:scout(3), :launch(12)], layout: :three_grounds)
-}
+fn crowded_evening() -> Text { position(4242, :grounds, moves: [:scout(3), :launch(12)]) }
 
 // The last is an evening with an empty hand, which has two buttons.
-fn screens(layout: Layout) -> List<Text> {
-  if layout == :three_grounds {
-    return mornings(layout) + [quiet_week(2232, 7, layout: layout), crowded_evening()]
+fn screens(kind: WeekKind) -> List<Text> {
+  if kind == :grounds {
+    return mornings(kind) + [position(2232, kind, quiet_days: 7), crowded_evening()]
   }
 
-  mornings(layout)
-    + Progress.all.map(it => it.save())
-    + [quiet_week(306, 0, [:scout(3), :launch(12)])]
+  mornings(kind)
+    + Progress.all.map(it => week_306(it))
+    + [position(306, :one_lawn, moves: [:scout(3), :launch(12)])]
 }
 
 test "every kind of morning fits an upright phone, from 360 by 640 up" {
   set_time_limit(120s)
-  layout = each(Layout.all)
-  tab = open_phone()
+  kind = each(WeekKind.one_lawn, WeekKind.grounds)
+  tab = open_game(position(4242, :grounds), has_touch: true)
   for (width, height) in [
     (360, 640), (375, 667), (360, 780), (360, 840), (430, 932), (480, 640), (768, 1024),
   ] {
     tab.resize(width, height)
-    for save in mornings(layout) {
+    for save in mornings(kind) {
       tab.store(:local, "game", save)
       expect_morning_in_view(tab, width, height)
     }
@@ -146,9 +141,9 @@ test "every kind of morning fits an upright phone, from 360 by 640 up" {
 test "on every screen, no button covers another wherever the page is scrolled to" {
   set_time_limit(120s)
   (width, height) = each((320, 568), (360, 640), (683, 325))
-  tab = open_phone()
+  tab = open_game(position(4242, :grounds), has_touch: true)
   tab.resize(width, height)
-  for save in screens(each(Layout.all)) {
+  for save in screens(each(WeekKind.one_lawn, WeekKind.grounds)) {
     tab.store(:local, "game", save)
     tab.scroll_by(css("html"), 0.0, -2000.0)
     loop {
@@ -164,12 +159,12 @@ test "on every screen, no button covers another wherever the page is scrolled to
 // These are the narrowest windows for each of the plaques' layouts.
 test "from 320 wide up, each plaque's words are inside it" {
   set_time_limit(120s)
-  tab = open_phone()
+  tab = open_game(position(4242, :grounds), has_touch: true)
   for width in [320, 360, 760, 960, 1000, 1270] {
     tab.resize(width, 800)
     for save in [
-      quiet_week(160, 4, [:scout(3)]),
-      Progress.wednesday_evening.save(),
+      position(160, :one_lawn, quiet_days: 4, moves: [:scout(3)]),
+      week_306(:wednesday_evening),
       crowded_evening(),
     ] {
       tab.store(:local, "game", save)
@@ -180,7 +175,7 @@ test "from 320 wide up, each plaque's words are inside it" {
 
 test "on a laptop, a morning with grounds fits its panel" {
   set_time_limit(120s)
-  tab = open_grounds(346, 5, [:scout_at(3, :patio)])
+  tab = open_game(position(346, :grounds, quiet_days: 5, moves: [:scout_at(3, :patio)]))
   for height in [650, 730, 780, 880] {
     tab.resize(1366, height)
     expect is_inside(tab.bounding_box("Stay home today"), tab.bounding_box(css(".panel")))
@@ -189,9 +184,9 @@ test "on a laptop, a morning with grounds fits its panel" {
 
 test "at 320 wide, the grounds and the points fit across the panel" {
   set_time_limit(120s)
-  tab = open_phone()
+  tab = open_game(position(4242, :grounds), has_touch: true)
   tab.resize(320, 568)
-  for save in screens(:three_grounds) {
+  for save in screens(:grounds) {
     tab.store(:local, "game", save)
     panel = tab.bounding_box(css(".panel"))
     expect tab.bounding_boxes(css(".ground, .panel table"))
@@ -219,27 +214,17 @@ fn expect_day_page_in_view(tab: BrowserTab) {
 // These have crowded days, bluffs, days to come and days that were never reached.
 test "every day's page fits a small phone, and its buttons stay put from day to day" {
   set_time_limit(120s)
-  tab = open_phone()
+  tab = open_game(position(4242, :grounds), has_touch: true)
   tab.resize(360, 640)
   tab.store(
     :local,
     "game",
     each(
-      quiet_week(
-        4242,
-        0,
-        [:scout_at(3, :flowerbed), :launch(12), :sleep, :scout(3)],
-        layout: :three_grounds,
-      ),
-      quiet_week(
-        1410,
-        0,
-        [:scout_at(3, :flowerbed), :launch_at(12, :lawn)],
-        layout: :three_grounds,
-      ),
-      quiet_week(145, 5, [:scout(0), :launch(12)]),
-      quiet_week(2232, 7, layout: :three_grounds),
-      Progress.finished.save(),
+      position(4242, :grounds, moves: opening + [:sleep, :scout(3)]),
+      position(1410, :grounds, moves: [:scout_at(3, :flowerbed), :launch_at(12, :lawn)]),
+      position(145, :one_lawn, quiet_days: 5, moves: [:scout(0), :launch(12)]),
+      position(2232, :grounds, quiet_days: 7),
+      week_306(:finished),
     ),
   )
   tab.tap(day_button(0))
@@ -263,16 +248,14 @@ fn shows_in_panel(tab: BrowserTab, target: Str, width: Int, height: Int) -> Bool
   is_inside(box, tab.bounding_box(css(".panel"))) and is_in_window(box, width, height)
 }
 
-fn six_colonies_flown() -> Text { quiet_week(818032, 1, opening, layout: :three_grounds) }
+fn six_colonies_flown() -> Text { position(818032, :grounds, quiet_days: 1, moves: opening) }
 
 test "on a small laptop, a big flight's report shows Next morning, and the rest can be reached" {
   set_time_limit(120s)
   (width, height) = each((1366, 650), (1280, 720), (1024, 690))
-  (save, row_count, points) = each(
-    (quiet_week(4242, 0, opening, layout: :three_grounds), 5, 27),
-    (six_colonies_flown(), 6, 24),
-  )
-  tab = open_save(save)
+  (save, row_count, points) =
+    each((position(4242, :grounds, moves: opening), 5, 27), (six_colonies_flown(), 6, 24))
+  tab = open_game(save)
   tab.resize(width, height)
   expect tab.has_text(css(".your-day"), "for {points} points")
   expect tab.count(css(".ledger tbody tr")) == row_count
@@ -295,7 +278,7 @@ test "on a small laptop, a big flight's report shows Next morning, and the rest 
 test "on a small laptop, the map shows Play a new week after you've scrolled down to skip" {
   set_time_limit(120s)
   (width, height) = each((1366, 650), (1280, 720), (1024, 690))
-  tab = open_grounds(4242, 0, opening)
+  tab = open_game(position(4242, :grounds, moves: opening))
   tab.resize(width, height)
   skip_to_map(tab)
   expect tab.texts(css(".plaques .points"))[0] == "27 points"
@@ -303,8 +286,9 @@ test "on a small laptop, the map shows Play a new week after you've scrolled dow
 }
 
 // Every report of a week, and then its map. You launch your whole hand on the day that's given.
-fn reports_and_map(week: WeekNumber, layout: Layout, day: Int) -> List<Text> {
-  var save = json.decode<Save>(quiet_week(week, day, [:scout(3), :launch(12)], layout: layout))
+fn reports_and_map(week: WeekNumber, kind: WeekKind, day: Int) -> List<Text> {
+  var save =
+    json.decode<Save>(position(week, kind, quiet_days: day, moves: [:scout(3), :launch(12)]))
   save.finish()
   List
     .filled_by(save.moves.size, i => Save { ..save, moves: save.moves[..=i] })
@@ -314,10 +298,9 @@ fn reports_and_map(week: WeekNumber, layout: Layout, day: Int) -> List<Text> {
 
 test "from 1024 by 650 up, every report and map shows its main button, and covers no other" {
   set_time_limit(120s)
-  (week, layout, day) =
-    each((818032, Layout.three_grounds, 1), (4242, :three_grounds, 0), (306, :one_lawn, 2))
-  tab = open_phone()
-  for save in reports_and_map(week, layout, day) {
+  (week, kind, day) = each((818032, WeekKind.grounds, 1), (4242, :grounds, 0), (306, :one_lawn, 2))
+  tab = open_game(position(4242, :grounds), has_touch: true)
+  for save in reports_and_map(week, kind, day) {
     tab.store(:local, "game", save)
     for (width, height) in [(1024, 650), (1100, 650), (1366, 650), (1280, 720), (1920, 1080)] {
       tab.resize(width, height)
@@ -340,10 +323,10 @@ test "on a phone on its side, you see the flight and then its report" {
   set_time_limit(120s)
   (width, height) = each((844, 390), (667, 375))
   is_still = each(false, true)
-  tab = open_phone()
+  tab = open_game(position(4242, :grounds), has_touch: true)
   tab.set_reduced_motion(is_still)
   tab.resize(width, height)
-  tab.store(:local, "game", quiet_week(4242, 0, opening[..1], layout: :three_grounds))
+  tab.store(:local, "game", position(4242, :grounds, moves: opening[..1]))
   tab.tap("All")
   scroll_to_end(tab)
   tab.tap("Launch 12 queens at the Flowerbed")
@@ -374,13 +357,13 @@ test "from 667 by 375 up, a flight and then its report come into view, wherever 
     (1280, 560),
     (1024, 650),
   )
-  tab = open_phone()
+  tab = open_game(position(4242, :grounds), has_touch: true)
   tab.resize(width, height)
   for (save, ending) in [
-    (quiet_week(818032, 1, opening[..1], layout: :three_grounds), FilmEnding.skipped),
-    (quiet_week(116, 0, opening + [:sleep, :scout(3)], layout: :three_grounds), FilmEnding.watched),
-    (quiet_week(4242, 0, opening[..1], layout: :three_grounds), FilmEnding.reduced_motion),
-    (quiet_week(306, 1, [:scout(0)]), FilmEnding.reduced_motion),
+    (position(818032, :grounds, quiet_days: 1, moves: opening[..1]), FilmEnding.skipped),
+    (position(116, :grounds, moves: opening + [:sleep, :scout(3)]), FilmEnding.watched),
+    (position(4242, :grounds, moves: opening[..1]), FilmEnding.reduced_motion),
+    (position(306, :one_lawn, quiet_days: 1, moves: [:scout(0)]), FilmEnding.reduced_motion),
   ] {
     tab.set_reduced_motion(ending == :reduced_motion)
     tab.store(:local, "game", save)
@@ -400,7 +383,7 @@ test "from 667 by 375 up, a flight and then its report come into view, wherever 
 
 test "a morning still fits with the notice of a damaged save" {
   set_time_limit(120s)
-  tab = open_phone()
+  tab = open_game(position(4242, :grounds), has_touch: true)
   tab.store(:local, "game", "cut short")
   tab.reload()
   for (width, height) in [(360, 640), (375, 667), (360, 780), (480, 640), (768, 1024)] {

@@ -1,10 +1,11 @@
 import test_tabs { BrowserTab, css, open_blank_tab, open_tab, wait }
-import ./driver { open_at, open_week, step }
+import ./driver { open_game, step }
+import ./positions { position, week_306 }
 
 with test_tabs
 
 test "a move can't be made straight after another, as by a double click" {
-  tab = open_at(:monday_evening)
+  tab = open_game(week_306(:monday_evening))
   tab.click("Next morning")
   expect tab.is_disabled("Send 3 scouts")
   wait(2s)
@@ -47,7 +48,7 @@ test "however you arrive, and after every step, another tab opens on the game th
 
 test "a second tab follows the first, and drops the cards that it had picked up" {
   set_time_limit(120s)
-  first = open_at(:wednesday_scouted)
+  first = open_game(week_306(:wednesday_scouted))
   first.click("All")
   second = open_tab("/")
   second.set_frame_rate(4)
@@ -59,7 +60,7 @@ test "a second tab follows the first, and drops the cards that it had picked up"
 
 test "when two tabs launch together one flight is saved, and when both end the week it counts once" {
   set_time_limit(120s)
-  first = open_at(:wednesday_scouted)
+  first = open_game(week_306(:wednesday_scouted))
   second = open_tab("/")
   second.set_frame_rate(4)
   first.click("All")
@@ -79,13 +80,13 @@ test "when two tabs launch together one flight is saved, and when both end the w
 // A tab that's frozen, or in the back/forward cache, doesn't hear of another tab's moves.
 test "a tab that has fallen behind catches up, and changes nothing in a game that it hasn't shown" {
   set_time_limit(120s)
-  (moves, buttons): (Text, List<Text>) = each(
-    (`{"scout":0}`, ["Stay home today"]),
-    (`{"scout":0},{"launch":12}`, ["Skip to the map", "Skip the rest"]),
-    ("", ["New week"]),
+  (moves, buttons): (List<Move>, List<Text>) = each(
+    ([:scout(0)], ["Stay home today"]),
+    ([:scout(0), :launch(12)], ["Skip to the map", "Skip the rest"]),
+    ([], ["New week"]),
   )
-  tab = open_week(306, moves)
-  tab.store(:local, "game", `{"week":22,"moves":[{"scout":1}]}`, is_heard: false)
+  tab = open_game(position(306, :by_seat, moves: moves))
+  tab.store(:local, "game", position(22, :by_seat, moves: [:scout(1)]), is_heard: false)
   for button in buttons { step(tab, button) }
   expect tab.is_visible("Week 22") and tab.is_enabled("Stay home today")
   expect (tab.stored(:local, "game") else "").contains(`"moves":[{"scout":1}]`)
@@ -93,12 +94,12 @@ test "a tab that has fallen behind catches up, and changes nothing in a game tha
 
 test "a save that's been tampered with still gives a game" {
   set_time_limit(120s)
-  unreadable = open_week(0, "")
+  unreadable = open_game(`{"week":0,"moves":[]}`)
   expect unreadable.is_visible("Monday morning")
   expect unreadable.stored(:local, "game") == `{"week":0,"moves":[]}`
   step(unreadable, "Send 1 scout")
   expect unreadable.is_enabled("Stay home today")
-  expect open_week(306, `"sleep",{"launch":3}`).count(css(".queen")) == 12
+  expect open_game(`{"week":306,"moves":["sleep",{"launch":3}]}`).count(css(".queen")) == 12
 }
 
 test "a newcomer can play even if their first week can't be saved" {
@@ -111,7 +112,7 @@ test "a newcomer can play even if their first week can't be saved" {
 }
 
 test "the game can be played when nothing can be saved" {
-  tab = open_at(:monday)
+  tab = open_game(week_306(:monday))
   tab.set_storage_full(true)
   step(tab, "Send 2 scouts")
   step(tab, "Stay home today")

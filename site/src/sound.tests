@@ -1,6 +1,7 @@
 import browser
 import test_tabs { BrowserTab, css, wait }
-import ./driver { open_save, quiet_week }
+import ./driver { open_game }
+import ./positions { position }
 
 with test_tabs, Speaker = Ear {}
 
@@ -14,11 +15,11 @@ Ear is Speaker {
 }
 
 // On week 194's Thursday, 41 queens fly. The gulls eat 15, and the rest settle.
-fn open_thursday() -> BrowserTab { open_save(quiet_week(194, 3, [:scout(0)])) }
+fn thursday() -> Text { position(194, :one_lawn, quiet_days: 3, moves: [:scout(0)]) }
 
 test "the film plays a note for each queen" {
   set_time_limit(120s)
-  tab = open_thursday()
+  tab = open_game(thursday())
   tab.click("Sound")
   expect Speaker.pitches.size == 1
   tab.click("Stay home today")
@@ -26,15 +27,10 @@ test "the film plays a note for each queen" {
   expect Speaker.pitches.size == 1 + 41 and Speaker.pitches.count(it => it == 1500.0) == 15
 }
 
-fn open_still_thursday() -> BrowserTab {
-  tab = open_thursday()
-  tab.set_reduced_motion(true)
-  tab
-}
-
 test "with less motion, the notes play over the report" {
   set_time_limit(120s)
-  tab = open_still_thursday()
+  tab = open_game(thursday())
+  tab.set_reduced_motion(true)
   tab.click("Sound")
   tab.click("Stay home today")
   wait(11s)
@@ -42,7 +38,8 @@ test "with less motion, the notes play over the report" {
 }
 
 test "with less motion, the report shows at once, and only a double click is held up" {
-  tab = open_still_thursday()
+  tab = open_game(thursday())
+  tab.set_reduced_motion(true)
   for button in ["Sound", "All", "Launch 12 queens"] { tab.click(button) }
   expect tab.is_visible("Thursday evening")
   expect tab.is_disabled("Next morning") and tab.is_disabled("Skip to the map")
@@ -53,7 +50,8 @@ test "with less motion, the report shows at once, and only a double click is hel
 
 test "with less motion and Sound off, there are no notes" {
   set_time_limit(120s)
-  tab = open_still_thursday()
+  tab = open_game(thursday())
+  tab.set_reduced_motion(true)
   tab.click("Stay home today")
   wait(11s)
   expect tab.is_visible("Thursday evening") and Speaker.pitches.is_empty()
@@ -61,7 +59,7 @@ test "with less motion and Sound off, there are no notes" {
 
 // Launches your whole hand, and gives the notes that come in each second after that.
 fn listen_to_flight(week: Int, day: Int, is_still: Bool) -> List<List<F64>> {
-  tab = open_save(quiet_week(week, day, [:scout(0)]))
+  tab = open_game(position(week, :one_lawn, quiet_days: day, moves: [:scout(0)]))
   tab.set_reduced_motion(is_still)
   for button in ["Sound", "All", "Launch 12 queens"] { tab.click(button) }
   seconds = List.filled_by(11, _ => {
@@ -86,7 +84,8 @@ type Exit = next_morning | skip_to_map | new_week | other_tab | reload | sound_o
 
 test "however you leave a report part way through its notes, the rest aren't played" {
   set_time_limit(120s)
-  tab = open_still_thursday()
+  tab = open_game(thursday())
+  tab.set_reduced_motion(true)
   for button in ["Sound", "All", "Launch 12 queens"] { tab.click(button) }
   wait(5s)
   expect 1 < Speaker.pitches.size < 1 + 53
@@ -94,7 +93,9 @@ test "however you leave a report part way through its notes, the rest aren't pla
     :next_morning => tab.click("Next morning")
     :skip_to_map => for button in ["Skip to the map", "Skip the rest"] { tab.click(button) }
     :new_week => for button in ["New week", "Abandon it"] { tab.click(button) }
-    :other_tab => tab.store(:local, "game", quiet_week(194, 4, [:scout(0), :launch(12)]))
+    :other_tab => tab.store(:local, "game", position(194, :one_lawn, quiet_days: 4, moves: [
+      :scout(0), :launch(12),
+    ]))
     :reload => {
       tab.reload()
       tab.click("Sound")

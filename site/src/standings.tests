@@ -1,7 +1,7 @@
 import ./helpers { Plans, all_on_monday, finished_game, stay_home }
 import ./week { WeekNumber, deal }
 
-// driver.tests tells the story of week 306.
+// positions.tests tells the story of week 306.
 fn week_306(wednesday: Int) -> Game {
   finished_game(306, Plans {
     days: [(2, 0), (0, 0), (2, wednesday), (0, 0), (0, 0), (0, 0), (0, 0)],

@@ -1,11 +1,12 @@
 import test_tabs { BrowserTab, css, open_tab, wait }
-import ./driver { open_at, open_grounds, open_save, step }
+import ./driver { open_game, step }
+import ./positions { opening, position, week_306 }
 
 with test_tabs
 
 test "a new week is asked about only while one is under way" {
   set_time_limit(120s)
-  tab = open_at(:monday)
+  tab = open_game(week_306(:monday))
   step(tab, "New week")
   expect not tab.is_visible("Start a new week?") and not tab.is_visible("Week 306")
 
@@ -21,7 +22,7 @@ test "a new week is asked about only while one is under way" {
 }
 
 test "a new week can be started in the middle of a flight" {
-  tab = open_at(:wednesday_scouted)
+  tab = open_game(week_306(:wednesday_scouted))
   tab.click("Stay home today")
   wait(1s)
   tab.click("New week")
@@ -30,7 +31,7 @@ test "a new week can be started in the middle of a flight" {
 }
 
 test "a challenge links to the same week" {
-  tab = open_at(:finished)
+  tab = open_game(week_306(:finished))
   tab.click("Challenge a friend")
   message = tab.copied() else ""
   expect message.starts_with("I founded 8 nests") and message.ends_with("/?week=306")
@@ -38,7 +39,7 @@ test "a challenge links to the same week" {
 
 test "a friend who follows a challenge gets that week, whatever address it was copied at" {
   set_time_limit(120s)
-  tab = open_at(:finished)
+  tab = open_game(week_306(:finished))
   tab.visit(each("/#_=_", "/?from=chat", "/?from=chat#top"))
   tab.click("Challenge a friend")
   (_, some(link)) = (tab.copied() else "").cut_text("://") else panic("the challenge has a link")
@@ -48,7 +49,7 @@ test "a friend who follows a challenge gets that week, whatever address it was c
 
 test "a link deals its week once, and then leaves the address" {
   set_time_limit(120s)
-  tab = open_at(:finished)
+  tab = open_game(week_306(:finished))
   tab.visit("/?week=77")
   expect tab.is_visible("Week 77") and tab.is_visible("Monday morning")
   wait(1s)
@@ -59,7 +60,7 @@ test "a link deals its week once, and then leaves the address" {
 
 test "a link doesn't wipe out a game without asking" {
   set_time_limit(120s)
-  tab = open_at(:wednesday)
+  tab = open_game(week_306(:wednesday))
   tab.visit("/?week=306")
   expect tab.is_enabled("Send 1 scout") and tab.count(css("dialog")) == 0
   tab.visit("/?week=77")
@@ -74,11 +75,11 @@ test "each way of beginning a week draws its lines by lot, even after a save tha
   newcomer = open_tab("/", browser: "newcomer")
   expect (newcomer.stored(:local, "game") else "").contains(`"draws_line":true`)
 
-  replayer = open_at(:finished)
+  replayer = open_game(week_306(:finished))
   step(replayer, "Play a new week")
   expect (replayer.stored(:local, "game") else "").contains(`"draws_line":true`)
 
-  friend = open_at(:finished)
+  friend = open_game(week_306(:finished))
   friend.visit("/?week=77")
   expect (friend.stored(:local, "game") else "").contains(`"draws_line":true`)
 }
@@ -89,7 +90,7 @@ test "every new week has grounds" {
   set_time_limit(120s)
   expect has_grounds(open_tab("/", browser: "newcomer"))
   for button in ["New week", "Play a new week"] {
-    tab = open_at(:finished)
+    tab = open_game(week_306(:finished))
     step(tab, button)
     expect has_grounds(tab)
   }
@@ -97,7 +98,7 @@ test "every new week has grounds" {
 
 test "a challenge with grounds gives your points, and its link starts the finished week again" {
   set_time_limit(120s)
-  tab = open_grounds(4242, 0, [:scout_at(3, :flowerbed), :launch_at(12, :flowerbed)])
+  tab = open_game(position(4242, :grounds, moves: opening))
   tab.visit("/?week=4242&grounds=1")
   for button in ["Skip to the map", "Skip the rest", "Challenge a friend"] { step(tab, button) }
   message = tab.copied() else ""
@@ -115,7 +116,7 @@ test "an earlier link or save has no grounds or points, and ends as it always di
     (open_tab("/?week=145"), 5)
   } else {
     moves = [`{"scout":0},{"launch":0},"sleep"`; 4].join(",")
-    (open_save(`{"week":145,"moves":[` + moves + `],"draws_line":true}`), 1)
+    (open_game(`{"week":145,"moves":[` + moves + `],"draws_line":true}`), 1)
   }
 
   tab.set_frame_rate(4)
@@ -143,7 +144,7 @@ test "an earlier link or save has no grounds or points, and ends as it always di
 
 test "a link that differs only in its grounds is another week" {
   set_time_limit(120s)
-  tab = open_grounds(145, 1)
+  tab = open_game(position(145, :grounds, quiet_days: 1))
   tab.visit(each("/?week=145", "/?week=145&grounds=0"))
   tab.click("Abandon it")
   expect tab.is_visible("Monday morning") and not has_grounds(tab)

@@ -1,18 +1,19 @@
 // The notice that a save couldn't be read.
 import test_tabs { BrowserTab, css, open_tab, wait }
-import ../driver { Progress, open_save, opening, quiet_week, step }
+import ../driver { open_game, step }
+import ../positions { opening, position, week_306 }
 
 with test_tabs
 
 const words = "Your saved game couldn’t be read. Playing on starts a new week and a new record."
 
-fn good_save() -> Text { quiet_week(4242, 0, opening, layout: :three_grounds) }
+fn good_save() -> Text { position(4242, :grounds, moves: opening) }
 
 fn cut_save(lost: Int = 10) -> Text { good_save().first_bytes(good_save().size - lost) }
 
 test "a save that's been cut short brings a notice, and is left alone until you move" {
   set_time_limit(120s)
-  tab = open_save(cut_save())
+  tab = open_game(cut_save())
   tab.set_frame_rate(1)
   expect tab.is_visible("Monday morning") and tab.is_visible(words)
   wait(1m)
@@ -29,9 +30,7 @@ test "a save that's been cut short brings a notice, and is left alone until you 
 test "someone with no save, or a good one, gets no notice" {
   set_time_limit(120s)
   expect not open_tab(each("/", "/?week=77"), browser: "newcomer").is_visible(words)
-  for save in [good_save(), Progress.wednesday.save()] {
-    expect not open_save(save).is_visible(words)
-  }
+  for save in [good_save(), week_306(:wednesday)] { expect not open_game(save).is_visible(words) }
 }
 
 fn damaged_saves() -> List<Text> {
@@ -47,7 +46,7 @@ fn damaged_saves() -> List<Text> {
 test "however you come on a save that can't be read, you're told before anything replaces it" {
   set_time_limit(120s)
   address = each("/", "/?week=77", "/?week=77&grounds=1", "/?week=soon")
-  tab = open_save(good_save())
+  tab = open_game(good_save())
   for save in damaged_saves() {
     tab.store(:local, "game", save)
     tab.visit(address)
@@ -65,20 +64,19 @@ test "however you come on a save that can't be read, you're told before anything
 
 test "a tab that's open when its save is damaged loses nothing, so it gives no notice" {
   set_time_limit(120s)
-  tab = open_save(good_save())
+  tab = open_game(good_save())
   is_heard = each(true, false)
   for save in damaged_saves() {
     tab.store(:local, "game", good_save())
     tab.store(:local, "game", save, is_heard: is_heard)
     expect not tab.is_visible(words) and tab.stored(:local, "game") == save
     step(tab, "Next morning")
-    expect tab.stored(:local, "game")
-      == quiet_week(4242, 0, opening + [:sleep], layout: :three_grounds)
+    expect tab.stored(:local, "game") == position(4242, :grounds, moves: opening + [:sleep])
   }
 }
 
 test "closing the notice leaves the save alone, so a reload brings it back" {
-  tab = open_save(cut_save())
+  tab = open_game(cut_save())
   tab.click("Close notice")
   expect not tab.is_visible(words) and tab.stored(:local, "game") == cut_save()
   tab.reload()
@@ -87,7 +85,7 @@ test "closing the notice leaves the save alone, so a reload brings it back" {
 
 test "playing on takes the notice away, even in another tab or when nothing can be saved" {
   set_time_limit(120s)
-  tab = open_save(cut_save())
+  tab = open_game(cut_save())
   other = open_tab("/")
   is_full = each(false, true)
   tab.set_storage_full(is_full)

@@ -1,5 +1,6 @@
 import test_tabs { BrowserTab, css, open_tab, wait }
-import ../driver { day_button, open_grounds, open_save, quiet_week, skip_to_map, step }
+import ../driver { day_button, open_game, skip_to_map, step }
+import ../positions { opening, position }
 
 with test_tabs
 
@@ -8,7 +9,7 @@ fn heading(tab: BrowserTab) -> Text { tab.texts(css("dialog :is(h2, .summary)"))
 fn lines(tab: BrowserTab) -> List<Text> { driver.rows(tab, ".day-page") }
 
 test "a flown day's page tells what each colony knew and did" {
-  tab = open_grounds(4242, 0, [:scout_at(3, :flowerbed), :launch(12), :sleep])
+  tab = open_game(position(4242, :grounds, moves: opening + [:sleep]))
   tab.click(day_button(0))
   expect heading(tab) == "Monday: Fine, with 5 gulls."
   expect lines(tab) == [
@@ -27,7 +28,7 @@ test "a flown day's page tells what each colony knew and did" {
 }
 
 test "stepping back gives each day's own points and bluffs, and not the week's" {
-  tab = open_grounds(2232, 5)
+  tab = open_game(position(2232, :grounds, quiet_days: 5))
   expect tab.texts(css(".plaques .points"))[1] == "20 points"
   tab.click(day_button(4))
   expect heading(tab) == "Friday: Rain, with 4 gulls."
@@ -54,7 +55,7 @@ test "stepping back gives each day's own points and bluffs, and not the week's" 
 
 test "looking changes nothing, the game's keys do nothing, and a reload closes the page" {
   set_time_limit(120s)
-  tab = open_grounds(2232, 2, [:scout_at(2, :patio)])
+  tab = open_game(position(2232, :grounds, quiet_days: 2, moves: [:scout_at(2, :patio)]))
   for target in [css(".flowerbed"), "Queen 5"] { tab.click(target) }
   save = tab.stored(:local, "game")
   tab.focus("How to play")
@@ -74,7 +75,7 @@ test "looking changes nothing, the game's keys do nothing, and a reload closes t
 
 test "the keys still do nothing once the focused button is disabled, and work again afterward" {
   set_time_limit(120s)
-  tab = open_grounds(2232, 2, [:scout_at(2, :patio)])
+  tab = open_game(position(2232, :grounds, quiet_days: 2, moves: [:scout_at(2, :patio)]))
   tab.resize(360, 640)
   expect tab.bounding_box(day_button(0)).height >= 44.0
   save = tab.stored(:local, "game")
@@ -91,7 +92,7 @@ test "the keys still do nothing once the focused button is disabled, and work ag
 
 test "a day that was certain gives the dealt forecasts, but not until its queens have landed" {
   set_time_limit(120s)
-  tab = open_grounds(2232, 6)
+  tab = open_game(position(2232, :grounds, quiet_days: 6))
   expect tab.texts(css(".today .chance")) == ["100% fine"]
   step(tab, "Send 0 scouts")
   tab.click("Stay home today")
@@ -114,7 +115,7 @@ test "a day that was certain gives the dealt forecasts, but not until its queens
 
 test "at the map, a day that was never reached has only its weather, gulls and forecasts" {
   set_time_limit(120s)
-  tab = open_grounds(4242, 0, [:scout_at(3, :lawn), :launch(12)])
+  tab = open_game(position(4242, :grounds, moves: [:scout_at(3, :lawn), :launch(12)]))
   skip_to_map(tab)
   tab.click(day_button(5))
   expect lines(tab)[5]
@@ -126,7 +127,7 @@ test "at the map, a day that was never reached has only its weather, gulls and f
 }
 
 test "a week without grounds has no marks, grounds or points" {
-  tab = open_save(quiet_week(145, 5, [:scout(0), :launch(12), :sleep]))
+  tab = open_game(position(145, :one_lawn, quiet_days: 5, moves: [:scout(0), :launch(12), :sleep]))
   tab.click(day_button(5))
   expect heading(tab) == "Saturday: Fine, with 5 gulls."
   expect lines(tab) == [
@@ -144,7 +145,7 @@ const secret_rivals: List<Text> = [
 ]
 
 test "a day that hasn't been flown keeps its weather and the rivals' forecasts secret" {
-  tab = open_grounds(4242, 0)
+  tab = open_game(position(4242, :grounds))
   tab.click(day_button(0))
   expect heading(tab)
     == "Monday: Weather unknown, with 5 gulls. Rivals’ forecasts are still secret."
@@ -155,19 +156,19 @@ test "a day that hasn't been flown keeps its weather and the rivals' forecasts s
 }
 
 test "a day of certain rain says so, beside the forecast that you were dealt" {
-  tab = open_save(quiet_week(194, 4))
+  tab = open_game(position(194, :one_lawn, quiet_days: 4))
   tab.click(day_button(4))
   expect heading(tab).starts_with("Friday: Certain rain,") and lines(tab)[0] == "You 50%"
 }
 
 test "an open page follows another tab's moves, and gives away nothing of its new week" {
   set_time_limit(120s)
-  tab = open_grounds(4242, 0, [:scout_at(3, :flowerbed)])
+  tab = open_game(position(4242, :grounds, moves: opening[..1]))
   tab.click(day_button(0))
   other = open_tab("/")
   other.click("Stay home today")
   wait(1s)
   expect heading(tab) == "Monday: Fine, with 5 gulls."
-  tab.store(:local, "game", quiet_week(2232, 0, layout: :three_grounds))
+  tab.store(:local, "game", position(2232, :grounds))
   expect heading(tab).starts_with("Monday: Weather unknown") and lines(tab)[1..] == secret_rivals
 }

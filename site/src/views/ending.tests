@@ -1,12 +1,13 @@
 import test_tabs { css }
-import ../driver { open_at, open_grounds, open_second_swarm, rows, skip_to_map, step }
+import ../driver { open_game, rows, skip_to_map, step }
+import ../positions { before_second_swarm, opening, position, week_306 }
 import ../week { deal }
 
 with test_tabs
 
 test "the week ends with the standings, and counts once in your record" {
   set_time_limit(120s)
-  tab = open_at(:wednesday_evening)
+  tab = open_game(week_306(:wednesday_evening))
   tab.click("See the map")
   expect tab.is_disabled("Play a new week")
   tab.reload()
@@ -24,7 +25,7 @@ test "the week ends with the standings, and counts once in your record" {
 }
 
 test "at the end, every forecast is turned face up" {
-  tab = open_at(:finished)
+  tab = open_game(week_306(:finished))
   tab.click("See what everyone knew")
   expect tab.texts(css(".reveal th"))[..4] == ["Colony", "Mon: rain", "Tue: rain", "Wed: fine"]
   cells = tab.texts(css(".reveal td"))
@@ -39,7 +40,7 @@ test "at the end, every forecast is turned face up" {
 
 test "once your hand is empty, you can skip to the map" {
   set_time_limit(120s)
-  tab = open_at(:monday_evening)
+  tab = open_game(week_306(:monday_evening))
   expect not tab.is_visible("Skip to the map")
   step(tab, "Next morning")
   step(tab, "Send 0 scouts")
@@ -52,7 +53,7 @@ test "once your hand is empty, you can skip to the map" {
 
 test "an evening's report is of that day alone, and the standings add up every day" {
   set_time_limit(120s)
-  tab = open_second_swarm()
+  tab = open_game(before_second_swarm())
   tab.click("All")
   step(tab, "Launch 7 queens")
   expect rows(tab, ".ledger") == [
@@ -71,21 +72,21 @@ test "an evening's report is of that day alone, and the standings add up every d
 
 test "with grounds, the standings and your record go by points" {
   set_time_limit(120s)
-  tab = open_grounds(4242, 0, [:scout_at(3, :lawn), :launch_at(12, :lawn)])
+  tab = open_game(position(4242, :grounds, moves: [:scout_at(3, :lawn), :launch_at(12, :lawn)]))
   skip_to_map(tab)
   expect tab.is_visible("Drain takes the garden") and tab.count(css(".flown")) == 6
   expect tab.texts(css(".ledger tbody tr > :is(:first-child, :nth-last-child(-n+2))")).join(" ")
     == "Drain 7 20 You 9 18 Kerb 4 16 Compost 4 16 Rockery 5 15 Sundial 2 4"
   expect tab.texts(css(".record")) == ["Weeks won or shared: 0 of 1"]
 
-  winner = open_grounds(4242, 0, [:scout_at(3, :flowerbed), :launch_at(12, :flowerbed)])
+  winner = open_game(position(4242, :grounds, moves: opening))
   skip_to_map(winner)
   expect winner.is_visible("The garden is yours!")
   expect winner.texts(css(".record")) == ["Weeks won or shared: 1 of 1"]
 }
 
 test "what everyone knew says what each colony marked, and where it flew" {
-  tab = open_grounds(2232, 7)
+  tab = open_game(position(2232, :grounds, quiet_days: 7))
   tab.click("See what everyone knew")
   cells = tab.texts(css(".reveal td")).chunks(8).map(row => row.list())
   expect cells[4][7].ends_with("a bluff marked Lawn 3 flew to Patio")

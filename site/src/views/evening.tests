@@ -1,10 +1,11 @@
 import test_tabs { css }
-import ../driver { open_at, open_grounds, rows }
+import ../driver { open_game, rows }
+import ../positions { opening, position, week_306 }
 
 with test_tabs
 
 test "the evening's report accounts for every queen that flew" {
-  tab = open_at(:wednesday_evening)
+  tab = open_game(week_306(:wednesday_evening))
   expect tab.is_visible("It’s Flying Ant Day!")
     and tab.is_visible("Your 12 queens founded 8 nests.")
   expect rows(tab, ".ledger") == [
@@ -14,13 +15,13 @@ test "the evening's report accounts for every queen that flew" {
 }
 
 test "a wet evening's report lists who was stranded, and who bluffed" {
-  tab = open_at(:monday_evening)
+  tab = open_game(week_306(:monday_evening))
   expect tab.is_visible("Rained off") and rows(tab, ".ledger") == ["Rockery 4 0 4 0"]
   expect tab.has_text(css(".panel"), "You and Drain were caught bluffing.")
 }
 
 test "with grounds, the report says where each colony flew, and the plaques give points" {
-  tab = open_grounds(4242, 0, [:scout_at(3, :flowerbed), :launch_at(12, :flowerbed)])
+  tab = open_game(position(4242, :grounds, moves: opening))
   expect tab.is_visible("Your 12 queens founded 9 nests on the Flowerbed, for 27 points.")
   expect rows(tab, ".ledger") == [
     "You Flowerbed 12 3 0 9 27", "Kerb Patio 11 3 4 4 16", "Compost Patio 12 4 4 4 16",
@@ -31,7 +32,7 @@ test "with grounds, the report says where each colony flew, and the plaques give
 }
 
 test "queens that leave your scouts' ground go where you sent them, and you're caught" {
-  tab = open_grounds(1410, 0, [:scout_at(3, :flowerbed)])
+  tab = open_game(position(1410, :grounds, moves: opening[..1]))
   tab.click(css(".lawn"))
   for key in ["a", "l", "n"] { tab.press(key) }
   expect tab.is_visible("Your 12 queens founded 9 nests on the Lawn, for 18 points.")

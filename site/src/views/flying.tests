@@ -1,11 +1,12 @@
 import test_tabs { css, wait }
-import ../driver { open_at }
+import ../driver { open_game }
+import ../positions { week_306 }
 
 with test_tabs
 
 test "a flight is counted as it goes, and the scores wait for it to end" {
   set_time_limit(120s)
-  tab = open_at(:wednesday_scouted)
+  tab = open_game(week_306(:wednesday_scouted))
   tab.click("All")
   tab.click("Launch 12 queens")
   wait(2500ms)
@@ -20,7 +21,7 @@ test "a flight is counted as it goes, and the scores wait for it to end" {
 
 test "a reload in the middle of a flight goes to its report" {
   set_time_limit(120s)
-  tab = open_at(:wednesday_scouted)
+  tab = open_game(week_306(:wednesday_scouted))
   tab.click("All")
   tab.click("Launch 12 queens")
   wait(1s)
@@ -29,7 +30,7 @@ test "a reload in the middle of a flight goes to its report" {
 }
 
 test "someone who wants less motion doesn't sit through the flight" {
-  tab = open_at(:wednesday_scouted)
+  tab = open_game(week_306(:wednesday_scouted))
   tab.set_reduced_motion(true)
   tab.click("Stay home today")
   wait(1s)

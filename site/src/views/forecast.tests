@@ -1,7 +1,8 @@
 import json
 import test_tabs { BrowserTab, css, role, wait }
-import ../driver { open_save, quiet_week, step }
+import ../driver { open_game, step }
 import ../game { Move }
+import ../positions { position }
 import ../save { Save }
 import ../week { deal }
 
@@ -13,7 +14,7 @@ fn chances(tab: BrowserTab) -> List<Text> { tab.texts(css(".forecast li:not(.flo
 // Week 194 is fine from Monday to Thursday.
 test "the days left show 0% from the report of the fourth fine day, and not before" {
   set_time_limit(120s)
-  tab = open_save(quiet_week(194, 3))
+  tab = open_game(position(194, :one_lawn, quiet_days: 3))
   dealt: List<Text> = ["70% fine", "50% fine", "10% fine", "30% fine"]
   expect chances(tab) == dealt
   step(tab, "Send 0 scouts")
@@ -29,7 +30,7 @@ test "the days left show 0% from the report of the fourth fine day, and not befo
 
 test "a morning of certain rain says why, and warns of stranding in place of the odds" {
   set_time_limit(120s)
-  tab = open_save(quiet_week(194, 4))
+  tab = open_game(position(194, :one_lawn, quiet_days: 4))
   expect tab.has_text(
     css(".conditions"),
     "Rain is certain, as four days have been fine and no week has more.",
@@ -45,7 +46,7 @@ test "a morning of certain rain says why, and warns of stranding in place of the
 }
 
 test "what everyone knew is what they were dealt, even on a day that was certain" {
-  tab = open_save(quiet_week(194, 7))
+  tab = open_game(position(194, :one_lawn, quiet_days: 7))
   tab.click("See what everyone knew")
   expect tab.texts(css(".reveal .hint"))[..7] == ["10%", "70%", "30%", "70%", "50%", "10%", "30%"]
 }
@@ -53,7 +54,7 @@ test "what everyone knew is what they were dealt, even on a day that was certain
 // Week 145 goes wet, fine, wet, wet, wet.
 test "the days left show 100% after the fourth wet day, and the week ends as it always did" {
   set_time_limit(120s)
-  tab = open_save(quiet_week(145, 4))
+  tab = open_game(position(145, :one_lawn, quiet_days: 4))
   expect chances(tab) == ["30% fine", "30% fine", "70% fine"]
   for button in ["Send 0 scouts", "Stay home today", "Next morning"] { step(tab, button) }
   expect chances(tab) == ["100% fine"; 2] and tab.count(role(:img, "Certainly fine")) == 2
@@ -73,7 +74,7 @@ test "the days left show 100% after the fourth wet day, and the week ends as it 
 }
 
 test "four wet days in a row make the rest certain, even after a reload" {
-  tab = open_save(quiet_week(160, 4))
+  tab = open_game(position(160, :one_lawn, quiet_days: 4))
   expect chances(tab) == ["100% fine"; 3]
   tab.reload()
   expect chances(tab) == ["100% fine"; 3]
@@ -82,14 +83,14 @@ test "four wet days in a row make the rest certain, even after a reload" {
 test "three fine days and three wet leave Sunday open" {
   set_time_limit(120s)
   (week, chance, weather) = each((1, "90% fine", "Fine"), (2, "70% fine", "Rain"))
-  tab = open_save(quiet_week(week, 6))
+  tab = open_game(position(week, :one_lawn, quiet_days: 6))
   expect chances(tab) == [chance] and not tab.has_text(css(".panel"), "certain")
   for button in ["Send 0 scouts", "Stay home today"] { step(tab, button) }
   expect tab.texts(css(".flown .chance"))[6] == weather
 }
 
 test "the rules say when the weather is certain" {
-  tab = open_save(quiet_week(1, 0))
+  tab = open_game(position(1, :one_lawn))
   tab.click("How to play")
   expect tab.has_text(css(".rules"), "once four have been fine the rest are certain rain")
 }
@@ -122,7 +123,7 @@ fn expect_true_chances(tab: BrowserTab, game: Game, week: Int) {
 
 test "on every screen, a day is called certain just when the flown days leave it no choice" {
   set_time_limit(120s)
-  tab = open_save(quiet_week(1, 0))
+  tab = open_game(position(1, :one_lawn))
   var seen = Set<(Int, Int, Text)>()
   for week in 1..=200 {
     var save = Save(week)
@@ -131,9 +132,9 @@ test "on every screen, a day is called certain just when the flown days leave it
         if not save.add(move) { continue }
         game = save.replay()
         fine = game.diary.count(entry => entry.flight.sky.weather == :fine)
-        position = (fine, game.diary.size - fine, Text(game.phase.name))
-        if seen.has(position) { continue }
-        seen.add(position)
+        situation = (fine, game.diary.size - fine, Text(game.phase.name))
+        if seen.has(situation) { continue }
+        seen.add(situation)
         tab.store(:local, "game", json.encode(save))
         expect_true_chances(tab, game, week)
       }
@@ -141,5 +142,5 @@ test "on every screen, a day is called certain just when the flown days leave it
   }
 
   // Those weeks reach the launch with every tally of fine and wet days that there can be.
-  expect seen.count(position => position.2 == "launching") == 22
+  expect seen.count(situation => situation.2 == "launching") == 22
 }

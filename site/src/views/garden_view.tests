@@ -2,9 +2,10 @@
 import math { tau }
 import test_tabs { BrowserTab, TestColor, css, wait }
 import ../colonies { Colony }
-import ../driver { Progress, open_at, open_grounds, open_second_swarm, open_week, step }
+import ../driver { open_game, step }
 import ../geometry { Point }
 import ../grounds { Ground }
+import ../positions { Progress, before_second_swarm, opening, position, week_306 }
 import ../stage {
   fence_top, ground_edges, home_spot, map_spot, pavement_top, perch_spot, site_spot,
 }
@@ -22,7 +23,7 @@ fn picture_of(tab: BrowserTab) -> Picture {
   Picture { tab, width: box.width * 600.0 / box.height, scale: box.height / 600.0 }
 }
 
-fn look(progress: Progress) -> Picture { picture_of(open_at(progress)) }
+fn look(progress: Progress) -> Picture { picture_of(open_game(week_306(progress))) }
 
 fn Picture.color(self, spot: Point) -> TestColor {
   @tab.color_at(css("canvas"), spot.x * @scale, spot.y * @scale)
@@ -76,7 +77,7 @@ test "the lawn has a flag for each nest, but not until its queen has landed" {
 
 test "Monday's flags stay up through Tuesday's flight, and the map has both days' nests" {
   set_time_limit(120s)
-  picture = picture_of(open_second_swarm())
+  picture = picture_of(open_game(before_second_swarm()))
   expect picture.flags() == [3, 5, 7, 4, 5, 0]
 
   picture.tab.set_reduced_motion(false)
@@ -131,7 +132,7 @@ test "each colony's scouts are on its slab" {
 test "the sky shows the weather in the evening, and never gives it away in the morning" {
   set_time_limit(120s)
   corner = Point { x: 30.0, y: 590.0 }
-  wet_morning = picture_of(open_week(306, `{"scout":0}`))
+  wet_morning = picture_of(open_game(position(306, :by_seat, moves: [:scout(0)])))
   sky = Point { x: wet_morning.width * 0.5, y: 120.0 }
   morning_colors = (wet_morning.color(sky), wet_morning.color(corner))
   fine_morning = look(:wednesday_scouted)
@@ -149,7 +150,7 @@ fn Picture.census_by_ground(self, spots: [Point]) -> List<List<Int>> {
 
 test "each flag stands on the ground that its queen flew to" {
   set_time_limit(120s)
-  picture = picture_of(open_grounds(4242, 0, [:scout_at(3, :flowerbed), :launch(12)]))
+  picture = picture_of(open_game(position(4242, :grounds, moves: opening)))
   flags = List.filled_by(
     40,
     site => site_spot(site, :three_grounds, picture.width) + Point { x: 6.0, y: -23.5 },
@@ -160,7 +161,7 @@ test "each flag stands on the ground that its queen flew to" {
 
 test "the map has each ground's nests, and crowns the most points" {
   set_time_limit(120s)
-  picture = picture_of(open_grounds(2232, 7))
+  picture = picture_of(open_game(position(2232, :grounds, quiet_days: 7)))
   markers =
     List.filled_by(40, site => map_spot(site, :three_grounds, picture.width) + Point { y: 12.5 })
   expect picture.census(markers) == [0, 5, 4, 4, 6, 3]
@@ -170,7 +171,7 @@ test "the map has each ground's nests, and crowns the most points" {
 
 test "each ground has a color of its own, in the garden and on the map" {
   set_time_limit(120s)
-  picture = picture_of(open_grounds(2232, each(0, 7)))
+  picture = picture_of(open_game(position(2232, :grounds, quiet_days: each(0, 7))))
   colors = Ground.all.map(ground => {
     picture.color(Point { x: ground_edges(ground, picture.width).0 + 5.0, y: 505.0 })
   })
@@ -194,7 +195,7 @@ fn Picture.sign_heights(self, ground: Ground) -> List<F64> {
 // Scouts and stranded queens keep to the pavement. Only x depends on the window's shape.
 test "each sign is above its ground, and clear of the meals, flags, sites and pavement" {
   set_time_limit(120s)
-  tab = open_grounds(4242, 0, [:scout_at(3, :flowerbed)])
+  tab = open_game(position(4242, :grounds, moves: opening[..1]))
   tab.resize(1280, 800)
   picture = picture_of(tab)
   sites = List.filled_by(40, site => site_spot(site, :three_grounds, picture.width))

@@ -1,11 +1,12 @@
 import test_tabs { BrowserTab, css }
-import ../driver { open_at, open_grounds, quiet_week, step }
+import ../driver { open_game, step }
 import ../game { Move }
+import ../positions { opening, position, week_306 }
 
 with test_tabs
 
 // This Monday of week 4242 fills the Patio.
-const monday: List<Move> = [:scout_at(3, :flowerbed), :launch_at(12, :flowerbed), :sleep]
+const monday: List<Move> = opening + [:sleep]
 
 fn chosen(tab: BrowserTab) -> Text {
   tab.texts(css(".ground[aria-pressed=true] .name")).join(", ")
@@ -17,7 +18,7 @@ fn marks(tab: BrowserTab) -> List<Text> {
 
 test "a morning gives each ground's worth and room, and then who marked it, even after a reload" {
   set_time_limit(120s)
-  tab = open_grounds(4242, 0)
+  tab = open_game(position(4242, :grounds))
   expect tab.texts(css(".ground .name")) == ["Lawn", "Flowerbed", "Patio"]
   expect tab.texts(css(".facts")) == ["2 points, 20 free", "3 points, 12 free", "4 points, 8 free"]
   expect chosen(tab) == "Lawn" and marks(tab) == ["", "", ""]
@@ -36,7 +37,7 @@ test "a morning gives each ground's worth and room, and then who marked it, even
 }
 
 test "your choice carries over, and marks nothing, if you send no scouts" {
-  tab = open_grounds(4242, 0)
+  tab = open_game(position(4242, :grounds))
   for key in ["g", "g", "0"] { tab.press(key) }
   tab.reload()
   expect chosen(tab) == "Patio" and marks(tab) == ["", "Rockery, Drain", "Kerb, Compost"]
@@ -51,19 +52,21 @@ fn three_presses(tab: BrowserTab) -> List<Text> {
 
 test "a key goes round the grounds, and a full one can't be chosen by key or by click" {
   set_time_limit(120s)
-  expect three_presses(open_grounds(4242, 0)) == ["Flowerbed", "Patio", "Lawn"]
+  expect three_presses(open_game(position(4242, :grounds))) == ["Flowerbed", "Patio", "Lawn"]
 
-  tuesday = open_grounds(4242, 0, monday)
+  tuesday = open_game(position(4242, :grounds, moves: monday))
   expect tuesday.texts(css(".ground:disabled .name")) == ["Patio"]
   expect three_presses(tuesday) == ["Flowerbed", "Lawn", "Flowerbed"]
 
-  crowded = open_grounds(1410, 0, [:scout_at(3, :flowerbed), :launch_at(12, :lawn), :sleep])
+  crowded = open_game(position(1410, :grounds, moves: [
+    :scout_at(3, :flowerbed), :launch_at(12, :lawn), :sleep,
+  ]))
   expect crowded.texts(css(".ground:disabled .name")) == ["Flowerbed", "Patio"]
   expect three_presses(crowded) == ["Lawn", "Lawn", "Lawn"]
 }
 
 test "the odds and the launch button follow the ground, and the cards stay picked up" {
-  tab = open_grounds(4242, 0, monday[..1])
+  tab = open_game(position(4242, :grounds, moves: opening[..1]))
   tab.click("All")
   expect tab.texts(css(".odds dt")) == ["alone", "with 30 others", "with 60 others"]
   for (ground, odds) in [
@@ -79,22 +82,22 @@ test "the odds and the launch button follow the ground, and the cards stay picke
 
 // Your 12 queens share the Patio's last 3 sites with a third of 12 others, or a third of 25.
 test "the odds allow for the sites that are already taken on your ground" {
-  tab = open_grounds(2232, 3, [:scout_at(0, :patio)])
+  tab = open_game(position(2232, :grounds, quiet_days: 3, moves: [:scout_at(0, :patio)]))
   expect tab.texts(css(".odds dd")) == ["0.0 points", "9.0 points", "7.1 points"]
 }
 
 test "a tab drops its choice of ground when another moves, whether or not it hears at once" {
   set_time_limit(120s)
   is_heard = each(true, false)
-  tab = open_grounds(4242, 0)
+  tab = open_game(position(4242, :grounds))
   tab.click(css(".patio"))
-  tab.store(:local, "game", quiet_week(4242, 0, monday, layout: :three_grounds), is_heard: is_heard)
+  tab.store(:local, "game", position(4242, :grounds, moves: monday), is_heard: is_heard)
   if not is_heard { step(tab, "Send 1 scout") }
   expect tab.is_visible("Tuesday morning") and chosen(tab) == "Lawn"
 }
 
 test "a week without grounds has none to choose, and saves its moves as it always did" {
-  tab = open_at(:monday)
+  tab = open_game(week_306(:monday))
   for key in ["g", "2"] { tab.press(key) }
   expect tab.count(css(".ground")) == 0
   expect (tab.stored(:local, "game") else "").contains(`"moves":[{"scout":2}]`)

@@ -1,11 +1,12 @@
 import test_tabs { css }
-import ../driver { open_at, open_grounds, rows }
+import ../driver { open_game, rows }
 import ../helpers { Plans, finished_game }
+import ../positions { position, week_306 }
 
 with test_tabs
 
 test "the rules explain the grounds, and each rival's temper, on a phone too" {
-  tab = open_grounds(4242, 0)
+  tab = open_game(position(4242, :grounds))
   for button in ["How to play", "Keys"] { tab.click(button) }
   expect tab.is_visible("Change ground")
   tab.resize(360, 640)
@@ -18,26 +19,28 @@ test "the rules explain the grounds, and each rival's temper, on a phone too" {
 }
 
 test "the rules of a week without grounds leave them out" {
-  tab = open_at(:monday)
+  tab = open_game(week_306(:monday))
   for button in ["How to play", "Keys"] { tab.click(button) }
   expect tab.has_text(css("dialog"), "The lawn has 40")
   expect not tab.has_text(css("dialog"), "ground") and not tab.has_text(css("dialog"), "point")
 }
 
 test "the rules say how to look up a day" {
-  tab = open_at(:monday)
+  tab = open_game(week_306(:monday))
   tab.click("How to play")
   expect tab.has_text(css(".rules"), "Click or tap a day in the row of days to open its page.")
 }
 
 test "the rules say that Rockery can fly all twelve, as it does in week 818032" {
   set_time_limit(120s)
-  report = open_grounds(818032, 1, [:scout_at(3, :flowerbed), :launch(0)])
+  report = open_game(position(818032, :grounds, quiet_days: 1, moves: [
+    :scout_at(3, :flowerbed), :launch(0),
+  ]))
   flights = rows(report, ".ledger")
   expect flights.any(it => it.starts_with("Rockery Lawn 12 ") and it.ends_with(" 16"))
   expect flights.any(it => it.starts_with("Drain Flowerbed 6 ") and it.ends_with(" 12"))
 
-  tab = if each(true, false) { report } else { open_at(:monday) }
+  tab = if each(true, false) { report } else { open_game(week_306(:monday)) }
   tab.click("How to play")
   expect tab.texts(css(".rivals li"))[2].ends_with(
     "Hedges its bets. On average it risks the fewest queens at a time, "

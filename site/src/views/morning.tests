@@ -1,10 +1,12 @@
 import test_tabs { css }
-import ../driver { open_at, open_week, skip_to_map, step }
+import ../driver { open_game, skip_to_map, step }
+import ../game { Move }
+import ../positions { position, quiet_day, week_306 }
 
 with test_tabs
 
 test "the first morning shows your forecast, the gulls and a full hand" {
-  tab = open_at(:monday)
+  tab = open_game(week_306(:monday))
   expect tab.texts(css(".chance"))[..3] == ["10% fine", "10% fine", "90% fine"]
   expect tab.texts(css(".detail"))[..3] == ["6 gulls", "7 gulls", "5 gulls"]
   expect tab.texts(css(".conditions"))
@@ -13,12 +15,12 @@ test "the first morning shows your forecast, the gulls and a full hand" {
 }
 
 test "a later morning shows its own forecast and gulls" {
-  expect open_at(:wednesday).texts(css(".conditions"))
+  expect open_game(week_306(:wednesday)).texts(css(".conditions"))
     == ["Your forecast is 90% fine. 5 gulls will eat up to 15 queens. The lawn has 40 free sites."]
 }
 
 test "the rivals' scouts show only once you've sent yours" {
-  tab = open_at(:monday)
+  tab = open_game(week_306(:monday))
   expect tab.texts(css(".plaques .scouts")).all(text => text == "")
   step(tab, "Send 2 scouts")
   expect tab.texts(css(".plaques .scouts"))
@@ -28,7 +30,7 @@ test "the rivals' scouts show only once you've sent yours" {
 
 test "cards are picked up and put down, and those that fly leave your hand" {
   set_time_limit(120s)
-  tab = open_at(:monday)
+  tab = open_game(week_306(:monday))
   step(tab, "Send 0 scouts")
   tab.click("All")
   expect tab.is_visible("Launch 12 queens")
@@ -45,7 +47,7 @@ test "cards are picked up and put down, and those that fly leave your hand" {
 // Wednesday's five gulls eat 15, and the rivals have 56 queens left. So with 28 others, 6 queens
 // share 19 nests among 34, and with 56 others they share all 40 among 62.
 test "the odds follow the cards that are picked up" {
-  tab = open_at(:wednesday_scouted)
+  tab = open_game(week_306(:wednesday_scouted))
   expect tab.texts(css(".odds dt")) == ["alone", "with 28 others", "with 56 others"]
   expect tab.texts(css(".odds dd")) == ["0.0 nests", "7.5 nests", "7.1 nests"]
   tab.click("Queen 6")
@@ -54,16 +56,15 @@ test "the odds follow the cards that are picked up" {
 
 // In week 3, the rivals launch 36 queens on Wednesday and settle 24. Thursday's gulls eat 15.
 test "the odds allow for the sites that are already taken" {
-  quiet_day = `{"scout":0},{"launch":0},"sleep"`
-  monday = `{"scout":2},{"launch":0},"sleep"`
-  tab = open_week(3, [monday, quiet_day, quiet_day, `{"scout":2}`].join(","))
+  monday: List<Move> = [:scout(2), :launch(0), :sleep]
+  tab = open_game(position(3, :by_seat, moves: monday + quiet_day + quiet_day + [:scout(2)]))
   expect tab.has_text(css(".conditions"), "The lawn has 16 free sites.")
   expect tab.texts(css(".odds dd")) == ["0.0 nests", "4.5 nests", "5.3 nests"]
 }
 
 test "with an empty hand you can still send scouts, or skip to the map" {
   set_time_limit(120s)
-  tab = open_week(306, `{"scout":0},{"launch":12},"sleep"`)
+  tab = open_game(position(306, :by_seat, moves: [:scout(0), :launch(12), :sleep]))
   expect tab.count(css(".queen")) == 0
   step(tab, "Send 3 scouts")
   expect tab.texts(css(".plaques .scouts"))[0] == "3 scouts" and tab.count(css(".odds")) == 0

@@ -1,22 +1,16 @@
 // "Skip to the map", mostly in week 116. After the opening your hand is empty, and sitting out the
 // week loses to Kerb, while three scouts each morning win.
 import test_tabs { BoundingBox, BrowserTab, css, open_tab, wait }
-import ../driver { open_phone, open_save, opening, quiet_week, scroll_to_end, skip_to_map, step }
+import ../driver { open_game, scroll_to_end, skip_to_map, step }
 import ../game { Move }
+import ../positions { opening, position }
 
 with test_tabs
 
 const to_tuesday_evening: List<Move> = [:scout_at(3, :lawn), :launch_at(0, :lawn)]
 
 fn tuesday(moves: [Move] = []) -> Text {
-  quiet_week(116, 0, opening + [:sleep] + moves, layout: :three_grounds)
-}
-
-fn open_on_phone(save: Str) -> BrowserTab {
-  tab = open_phone()
-  tab.resize(390, 844)
-  tab.store(:local, "game", save)
-  tab
+  position(116, :grounds, moves: opening + [:sleep] + moves)
 }
 
 // Taps whatever is now where that box was.
@@ -40,7 +34,8 @@ fn winners_and_points(tab: BrowserTab) -> Text {
 
 test "a second tap on the scouts doesn't end the week" {
   set_time_limit(120s)
-  tab = open_on_phone(tuesday())
+  tab = open_game(tuesday(), has_touch: true)
+  tab.resize(390, 844)
   button = tab.bounding_box("Send 3 scouts")
   tap_at(tab, button)
   wait(each(200ms, 600ms, 1s))
@@ -52,7 +47,8 @@ test "a second tap on the scouts doesn't end the week" {
 
 test "a late tap on Skip ahead doesn't end the week" {
   set_time_limit(120s)
-  tab = open_on_phone(tuesday([:scout_at(3, :lawn)]))
+  tab = open_game(tuesday([:scout_at(3, :lawn)]), has_touch: true)
+  tab.resize(390, 844)
   tab.tap("Stay home today")
   button = tab.bounding_box("Skip ahead")
   wait(2s)
@@ -64,7 +60,8 @@ test "a late tap on Skip ahead doesn't end the week" {
 
 test "with an empty hand, scouts alone can win the week" {
   set_time_limit(120s)
-  tab = open_on_phone(tuesday(to_tuesday_evening))
+  tab = open_game(tuesday(to_tuesday_evening), has_touch: true)
+  tab.resize(390, 844)
   while tab.is_visible("Next morning") {
     step(tab, "Next morning")
     tab.click(css(".lawn"))
@@ -77,7 +74,8 @@ test "with an empty hand, scouts alone can win the week" {
 
 test "skipping asks first, and only a yes ends the week" {
   set_time_limit(120s)
-  tab = open_on_phone(tuesday(to_tuesday_evening))
+  tab = open_game(tuesday(to_tuesday_evening), has_touch: true)
+  tab.resize(390, 844)
   button = tab.bounding_box("Skip to the map")
   for _ in 0..2 { tap_at(tab, button) }
   expect tab.is_visible("End week 116 now?") and tab.is_visible("No more scouts will go out.")
@@ -96,16 +94,16 @@ fn skippable() -> List<Text> {
     tuesday(),
     tuesday([:scout(3)]),
     tuesday(to_tuesday_evening),
-    quiet_week(306, 0, [:scout(0), :launch(12), :sleep]),
-    quiet_week(306, 0, [:scout(0), :launch(12), :sleep, :scout(0)]),
-    quiet_week(306, 0, [:scout(0), :launch(12), :sleep, :scout(0), :launch(0)]),
-    quiet_week(4242, 0, opening, layout: :three_grounds),
+    position(306, :one_lawn, moves: [:scout(0), :launch(12), :sleep]),
+    position(306, :one_lawn, moves: [:scout(0), :launch(12), :sleep, :scout(0)]),
+    position(306, :one_lawn, moves: [:scout(0), :launch(12), :sleep, :scout(0), :launch(0)]),
+    position(4242, :grounds, moves: opening),
   ]
 }
 
 test "on any screen, neither the game's keys nor declining the question change anything" {
   set_time_limit(120s)
-  tab = open_save(tuesday())
+  tab = open_game(tuesday())
   is_clicked_outside = each(false, true)
   for save in skippable() {
     tab.store(:local, "game", save)
@@ -120,7 +118,7 @@ test "on any screen, neither the game's keys nor declining the question change a
 }
 
 test "the game's keys do nothing wherever Tab takes the focus from the question" {
-  tab = open_save(tuesday(to_tuesday_evening))
+  tab = open_game(tuesday(to_tuesday_evening))
   tab.click("Skip to the map")
   for _ in 0..4 {
     for key in ["tab", "n"] { tab.press(key) }
@@ -131,7 +129,7 @@ test "the game's keys do nothing wherever Tab takes the focus from the question"
 }
 
 test "pressing Enter twice doesn't accept the question" {
-  tab = open_save(tuesday())
+  tab = open_game(tuesday())
   tab.press_in("Skip to the map", "enter")
   expect tab.is_focused("Keep playing")
   tab.press("enter")
@@ -141,7 +139,7 @@ test "pressing Enter twice doesn't accept the question" {
 // Scrolling to the end brings the button as high as it can go.
 test "in any window, the answer is well clear of the button that asks, so a double tap misses it" {
   set_time_limit(120s)
-  tab = open_phone()
+  tab = open_game(tuesday(), has_touch: true)
   (width, height) =
     each((320, 256), (360, 640), (667, 375), (768, 1024), (960, 375), (1024, 650), (1920, 1080))
   tab.resize(width, height)
@@ -165,7 +163,7 @@ test "in any window, the answer is well clear of the button that asks, so a doub
 
 test "the question goes when another tab moves or starts a new week" {
   set_time_limit(120s)
-  tab = open_save(tuesday(to_tuesday_evening))
+  tab = open_game(tuesday(to_tuesday_evening))
   other = open_tab("/")
   other.set_frame_rate(4)
   tab.click("Skip to the map")
@@ -182,7 +180,7 @@ test "the question goes when another tab moves or starts a new week" {
 }
 
 test "a yes skips nothing if another tab has moved unheard since the question" {
-  tab = open_save(tuesday(to_tuesday_evening))
+  tab = open_game(tuesday(to_tuesday_evening))
   tab.click("Skip to the map")
   wednesday = tuesday(to_tuesday_evening + [:sleep])
   tab.store(:local, "game", wednesday, is_heard: false)
