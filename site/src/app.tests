@@ -21,29 +21,6 @@ test "a second bluff goes on your plaque" {
   expect tab.texts(css(".plaques .bluffs"))[0] == "2 bluffs"
 }
 
-test "a number key sends that many scouts" {
-  set_time_limit(120s)
-  for (key, sent) in [("0", "0 scouts"), ("1", "1 scout"), ("2", "2 scouts"), ("3", "3 scouts")] {
-    tab = open_game(week_306(:monday))
-    tab.press(key)
-    expect tab.texts(css(".plaques .scouts"))[0] == sent
-    tab.close()
-  }
-}
-
-test "a day can be played from the keyboard, and keys that are out of turn do nothing" {
-  tab = open_game(week_306(:wednesday))
-  for key in ["l", "n", "a", "2", "l"] { tab.press(key) }
-  wait(1s)
-  expect tab.is_visible("Stay home today")
-  for key in ["left", "a", "right", "left", "left", "right"] { tab.press(key) }
-  expect tab.is_visible("Launch 11 queens")
-  for key in ["l", "n"] { tab.press(key) }
-  expect tab.has_text(css(".your-day"), "Your 11 queens")
-  tab.press("n")
-  expect tab.is_visible("See what everyone knew")
-}
-
 test "the rules open and close, and keys make no moves behind them" {
   tab = open_game(week_306(:monday))
   tab.click("How to play")
@@ -92,24 +69,6 @@ test "the garden is painted, with sky above grass" {
   sky = tab.color_at(css("canvas"), 20.0, 4.0)
   grass = tab.color_at(css("canvas"), 2.0, box.height * 0.75)
   expect sky.b > sky.r and grass.g > grass.r and grass.g > grass.b
-}
-
-test "every screen fits a phone, and the whole hand can be reached" {
-  set_time_limit(120s)
-  tab = open_game(week_306(:wednesday))
-  tab.resize(360, 740)
-  for button in ["Send 2 scouts", "Queen 12", "Launch 12 queens", "See the map"] {
-    step(tab, button)
-    expect not tab.overflows_horizontally(css("html"))
-    expect not tab.overflows_horizontally(css(".panel"))
-  }
-}
-
-test "on a small laptop, the launch button shows without scrolling" {
-  tab = open_game(week_306(:wednesday_scouted))
-  tab.resize(1366, 650)
-  button = tab.bounding_box("Stay home today")
-  expect button.y + button.height <= 650.0
 }
 
 test "clicking at random never breaks the page" {

@@ -4,6 +4,29 @@ import ./positions { Progress, week_306 }
 
 with test_tabs
 
+test "a number key sends that many scouts" {
+  set_time_limit(120s)
+  for (key, sent) in [("0", "0 scouts"), ("1", "1 scout"), ("2", "2 scouts"), ("3", "3 scouts")] {
+    tab = open_game(week_306(:monday))
+    tab.press(key)
+    expect tab.texts(css(".plaques .scouts"))[0] == sent
+    tab.close()
+  }
+}
+
+test "a day can be played from the keyboard, and keys that are out of turn do nothing" {
+  tab = open_game(week_306(:wednesday))
+  for key in ["l", "n", "a", "2", "l"] { tab.press(key) }
+  wait(1s)
+  expect tab.is_visible("Stay home today")
+  for key in ["left", "a", "right", "left", "left", "right"] { tab.press(key) }
+  expect tab.is_visible("Launch 11 queens")
+  for key in ["l", "n"] { tab.press(key) }
+  expect tab.has_text(css(".your-day"), "Your 11 queens")
+  tab.press("n")
+  expect tab.is_visible("See what everyone knew")
+}
+
 test "holding the key that skips a flight doesn't skip its report too" {
   tab = open_game(week_306(:wednesday_scouted))
   tab.click("Stay home today")
