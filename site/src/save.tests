@@ -62,6 +62,27 @@ test "sitting out the week sends nobody, keeps what's been played, and counts on
   expect save == finished
 }
 
+test "in a week without grounds, a saved move to another ground is passed over" {
+  text = `{"week":4242,"moves":[{"scout_at":[3,"patio"]},{"scout_at":[2,"lawn"]}]}`
+  game = json.decode<Save>(text).replay()
+  expect game.today == 0 and game.phase == :launching and game.scouts == [2, 2, 2, 1, 1, 0]
+}
+
+test "a save is written back just as it was read, with each move in its own shape" {
+  text = `{"week":54,"moves":[{"scout_at":[3,"patio"]},{"launch":5},"sleep",`
+    + `{"scout":1},{"launch_at":[2,"lawn"]}],`
+    + `"record":{"played":9,"won":4},"draws_line":true,"layout":"three_grounds"}`
+  expect json.encode(json.decode<Save>(text)) == text
+}
+
+test "a saved move that names no ground goes where your choice stands" {
+  var save = Save(4242, layout: :three_grounds)
+  expect save.add(:scout_at(0, :patio)) and save.add(:launch(5)) and save.add(:sleep)
+  expect save.add(:scout(1))
+  game = save.replay()
+  expect game.diary[0].flight.grounds[0] == :patio and game.marks[0] == game.room.roomiest()
+}
+
 // A save or a link holds only a week's number and your moves. So any change to the deal, the rivals
 // or the rules changes the games that people have saved or sent, and these tests say when.
 test "a week's number deals what it always has" {

@@ -151,3 +151,32 @@ test "a link that differs only in its grounds is another week" {
   tab.visit("/?week=145&grounds=1")
   expect has_grounds(tab)
 }
+
+test "a link can name any week up to 999999, and one out of range changes nothing" {
+  set_time_limit(120s)
+  tab = open_tab("/?week=999999&grounds=1")
+  expect tab.is_visible("Week 999999") and tab.has_text(css(".conditions"), "is 30% fine. 6 gulls")
+  for link in ["/?week=1000000&grounds=1", "/?week=0"] {
+    tab.visit(link)
+    expect tab.is_visible("That link doesn’t name a week.") and tab.is_visible("Week 999999")
+  }
+}
+
+test "a week can still be abandoned if another tab moves while you're asked, and isn't counted" {
+  set_time_limit(120s)
+  record = `"record":{"played":9,"won":4}`
+  first = open_game(
+    position(4242, :grounds, moves: opening).replace(`"record":{"played":0,"won":0}`, record)
+  )
+  first.click("New week")
+  second = open_tab("/")
+  second.set_frame_rate(4)
+  step(second, "Next morning")
+  expect first.is_visible("Start a new week?")
+
+  step(first, "Abandon it")
+  week = first.texts(css(".masthead small"))
+  expect week != ["Week 4242"] and second.texts(css(".masthead small")) == week
+  expect first.is_visible("Monday morning") and second.is_visible("Monday morning")
+  expect (first.stored(:local, "game") else "").contains(record)
+}

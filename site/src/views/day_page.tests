@@ -172,3 +172,15 @@ test "an open page follows another tab's moves, and gives away nothing of its ne
   tab.store(:local, "game", position(2232, :grounds))
   expect heading(tab).starts_with("Monday: Weather unknown") and lines(tab)[1..] == secret_rivals
 }
+
+test "Drain sends three scouts when it expects rain, but none once it has no queens" {
+  tab = open_game(position(2, :grounds, quiet_days: 5))
+  expect tab.is_visible("Saturday morning")
+  tab.click(day_button(1))
+  expect lines(tab)[4].starts_with("Drain 10% 3 scouts")
+  tab.click("Day after")
+  expect lines(tab)[4].contains("12 flew to Patio")
+  expect lines(tab)[4].ends_with(" 8 nests, 32 points")
+  for _ in 0..2 { tab.click("Day after") }
+  expect lines(tab)[4] == "Drain 30% 0 scouts stayed home"
+}

@@ -1,4 +1,4 @@
-import test_tabs { css }
+import test_tabs { BrowserTab, css }
 import ../driver { open_game, rows, skip_to_map, step }
 import ../positions { before_second_swarm, opening, position, week_306 }
 import ../week { deal }
@@ -92,4 +92,43 @@ test "what everyone knew says what each colony marked, and where it flew" {
   expect cells[4][7].ends_with("a bluff marked Lawn 3 flew to Patio")
   expect cells[2][3].ends_with("% 9 flew to Flowerbed")
   expect cells[0][1..].all(cell => cell.ends_with("%"))
+}
+
+// Each colony in the standings, with its points.
+fn scores(tab: BrowserTab) -> Text {
+  tab.texts(css(".ledger tbody tr > :is(:first-child, :last-child)")).join(" ")
+}
+
+test "nobody wins a week without a nest" {
+  tab = open_game(position(35, :grounds, quiet_days: 6, moves: [:scout(0), :launch(0)]))
+  step(tab, "See the map")
+  expect tab.is_visible("The week is over.") and tab.is_visible("Nobody founded a nest")
+  expect rows(tab, ".ledger") == [
+    "You 0 0 0 0 0", "Kerb 12 0 12 0 0", "Compost 12 0 12 0 0", "Rockery 12 0 12 0 0",
+    "Drain 12 0 12 0 0", "Sundial 12 0 12 0 0",
+  ]
+  expect tab.texts(css(".record")) == ["Weeks won or shared: 0 of 1"]
+}
+
+test "a Monday that fills every site leads to the map, with nothing to skip" {
+  tab = open_game(position(249, :grounds, moves: opening))
+  expect not tab.is_visible("Skip to the map")
+  step(tab, "See the map")
+  expect tab.is_visible("Every site is taken.") and tab.is_visible("Kerb takes the garden")
+  expect scores(tab) == "Kerb 32 You 24 Drain 18 Compost 16 Sundial 12 Rockery 6"
+}
+
+test "a tie on points is shared whatever the nests, and skipped days are saved without a ground" {
+  set_time_limit(120s)
+  tab = open_game(position(54, :grounds))
+  for button in ["Send 3 scouts", "All", "Launch 12 queens at the Lawn"] { step(tab, button) }
+  skip_to_map(tab)
+  expect tab.is_visible("You and Compost share the garden")
+  expect scores(tab).starts_with("You 18 Compost 18 ")
+  expect tab.texts(css(".ledger tbody tr > :nth-last-child(2)"))[..2] == ["9", "6"]
+  expect tab.texts(css(".record")) == ["Weeks won or shared: 1 of 1"]
+
+  monday = `{"scout_at":[3,"lawn"]},{"launch_at":[12,"lawn"]},"sleep"`
+  skipped = `,{"scout":0},{"launch":0},"sleep"`.repeat(6)
+  expect (tab.stored(:local, "game") else "").contains(`"moves":[` + monday + skipped + "]")
 }

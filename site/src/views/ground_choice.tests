@@ -102,3 +102,11 @@ test "a week without grounds has none to choose, and saves its moves as it alway
   expect tab.count(css(".ground")) == 0
   expect (tab.stored(:local, "game") else "").contains(`"moves":[{"scout":2}]`)
 }
+
+test "a reload drops the ground and the cards that you'd picked since your scouts went out" {
+  tab = open_game(position(4242, :grounds, moves: opening[..1]))
+  for target in [css(".patio"), "Queen 5"] { tab.click(target) }
+  expect tab.is_visible("Launch 5 queens at the Patio")
+  tab.reload()
+  expect chosen(tab) == "Flowerbed" and tab.is_visible("Stay home today")
+}
