@@ -10,9 +10,9 @@ type Plan = stay_home | on_day(Int) | on_good_forecast | on_busy_pavement
 fn play_week(number: Int, plan: Plan) -> Game {
   var game = Game(deal(number))
   while game.phase != :over {
-    expect game.play(:scout(0))
+    expect game.play(:scout(0, :lawn))
     queens = if is_time(plan, game) { game.tally(:you).at_home } else { 0 }
-    expect game.play(:launch(queens)) and game.play(:sleep)
+    expect game.play(:launch(queens, :lawn)) and game.play(:sleep)
   }
 
   game
@@ -58,7 +58,7 @@ test "your scouts draw rivals into the air" {
     List
       .filled_by(weeks, i => {
         var game = Game(deal(i + 1))
-        expect game.play(:scout(scouts)) and game.play(:launch(0))
+        expect game.play(:scout(scouts, :lawn)) and game.play(:launch(0, :lawn))
         game.diary[0].flight.launched.sum()
       })
       .sum()

@@ -4,10 +4,11 @@ import json
 import test_tabs { BrowserTab, css }
 import ./colonies { Colony }
 import ./driver { day_button, open_game, rows }
-import ./game { Game, Move }
+import ./game { Game }
 import ./grounds { Layout }
 import ./positions { position }
 import ./save { Save }
+import ./saved_move { SavedMove }
 import ./week { Day, day_names, deal }
 
 with test_tabs
@@ -77,7 +78,7 @@ test "every figure on the page is the game's own, all through the week" {
     game = save.replay()
     day = deal(week).days[game.today]
     expect_plaques(tab, game)
-    move: Move = match game.phase {
+    move: SavedMove = match game.phase {
       :scouting => {
         expect_dawn(tab, game, day)
         :scout(3 - game.today % 4)

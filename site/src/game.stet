@@ -1,5 +1,4 @@
 // A week in play. Each day the scouts go out together, then the queens do, and then night falls.
-import json { Json }
 import ./colonies { Colony, Queens, Scouts, colony_count, hand_size, site_count }
 import ./flight { Flight, Sky, Weather, fly, is_drawn_by, total_on }
 import ./grounds { Ground, Layout, Sites }
@@ -10,16 +9,8 @@ import ./week { Day, DayNumber, Gulls, Hint, Week, appetite, day_count }
 
 pub type Phase = scouting | launching | evening | over
 
-// What you do. The rivals move at the same moment. A move that names no ground, as in a save from
-// before there were any, leaves your choice where it stands.
-pub type Move =
-  | scout(Scouts)
-  | launch(Queens)
-  | sleep
-  | scout_at(Scouts, Ground)
-  | launch_at(Queens, Ground)
-
-pub Move is Json
+// What you do. The rivals move at the same moment.
+pub type Move = scout(Scouts, Ground) | launch(Queens, Ground) | sleep
 
 // Where a colony's queens are now, and what its nests are worth.
 pub data Tally {
@@ -149,23 +140,12 @@ pub fn Game.new(take week: Week, layout: Layout = :one_lawn) -> Game {
 
 // Returns false if the move isn't allowed now.
 pub fn Game.play(edit self, move: Move) -> Bool {
-  spec chosen = if move is :scout_at(_, named) | :launch_at(_, named) {
-    named
-  } else {
-    old @your_ground
-  }
-
-  claim if move is :scout(_) { result == (old @phase == :scouting) }
-  claim if move is :launch(count) {
-    result == (old @phase == :launching and count <= (old @tallies)[0].at_home)
-  }
-
-  // A full ground can't be chosen.
-  claim if move is :scout_at(_, ground) {
+  // A move has to be in turn and within your hand, and a full ground can't be chosen.
+  claim if move is :scout(_, ground) {
     result == (old @phase == :scouting and (old @room).on(ground) > 0)
   }
 
-  claim if move is :launch_at(count, ground) {
+  claim if move is :launch(count, ground) {
     result
       == (old @phase == :launching
         and count <= (old @tallies)[0].at_home
@@ -178,7 +158,7 @@ pub fn Game.play(edit self, move: Move) -> Bool {
   claim terminates
 
   // You send the scouts that you chose, and the rivals choose from how things stood before that.
-  claim if result and move is :scout(yours) | :scout_at(yours, _) {
+  claim if result and move is :scout(yours, chosen) {
     identical(self, Game {
       ..old self,
       phase: :launching,
@@ -192,7 +172,7 @@ pub fn Game.play(edit self, move: Move) -> Bool {
       }
   }
 
-  claim if result and move is :scout(_) | :scout_at(_, _) {
+  claim if result and move is :scout(_, chosen) {
     every colony: Colony {
       @scouts[colony.seat()] == 0
         or @marks[colony.seat()]
@@ -201,7 +181,7 @@ pub fn Game.play(edit self, move: Move) -> Bool {
   }
 
   // The same goes for the queens, whose flight goes into the diary with the morning's scouts.
-  claim if result and move is :launch(yours) | :launch_at(yours, _) {
+  claim if result and move is :launch(yours, _) {
     @phase == :evening
       and @today == old @today
       and @scouts == old @scouts
@@ -213,7 +193,7 @@ pub fn Game.play(edit self, move: Move) -> Bool {
   }
 
   // So a rival's ground owes nothing to where you launch, or how many. And nobody's is full.
-  claim if result and move is :launch(_) | :launch_at(_, _) {
+  claim if result and move is :launch(_, chosen) {
     @diary[@today].marks == old @marks and every colony: Colony {
       @diary[@today].flight.grounds[colony.seat()]
         == if colony == :you {
@@ -224,12 +204,12 @@ pub fn Game.play(edit self, move: Move) -> Bool {
     }
   }
 
-  claim if result and move is :launch(_) | :launch_at(_, _) {
+  claim if result and move is :launch(_, _) {
     every ground in @diary[@today].flight.grounds { (old @room).on(ground) > 0 }
   }
 
   // They fly into the gulls and the free sites that you were shown.
-  claim if result and move is :launch(_) | :launch_at(_, _) {
+  claim if result and move is :launch(_, _) {
     @diary[@today].flight.sky.appetite == 3 * (old self).gulls()
       and @diary[@today].flight.sky.free_sites == old @room
   }
@@ -247,8 +227,8 @@ pub fn Game.play(edit self, move: Move) -> Bool {
 
   if not @allows(move) { return false }
   match move {
-    :scout(count) | :scout_at(count, _) => @send_scouts(count, @ground_of(move))
-    :launch(count) | :launch_at(count, _) => @launch(count, @ground_of(move))
+    :scout(count, ground) => @send_scouts(count, ground)
+    :launch(count, ground) => @launch(count, ground)
     :sleep => @sleep()
   }
 
@@ -262,16 +242,11 @@ spec fn is_spent(game: Game) -> Bool {
     or every tally in game.tallies { tally.at_home == 0 }
 }
 
-fn Game.ground_of(self, move: Move) -> Ground {
-  if move is :scout_at(_, ground) | :launch_at(_, ground) { ground } else { @your_ground }
-}
-
 fn Game.allows(self, move: Move) -> Bool {
-  has_room = @room.on(@ground_of(move)) > 0
   match move {
-    :scout(_) | :scout_at(_, _) => @phase == :scouting and has_room
-    :launch(count) | :launch_at(count, _) =>
-      @phase == :launching and count <= @tally(:you).at_home and has_room
+    :scout(_, ground) => @phase == :scouting and @room.on(ground) > 0
+    :launch(count, ground) =>
+      @phase == :launching and count <= @tally(:you).at_home and @room.on(ground) > 0
     :sleep => @phase == :evening
   }
 }

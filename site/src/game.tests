@@ -9,7 +9,9 @@ fn steady_week(weather: Weather, hint: Hint) -> Week {
 }
 
 fn play_day(edit game: Game, scouts: Scouts, queens: Queens) {
-  expect game.play(:scout(scouts)) and game.play(:launch(queens)) and game.play(:sleep)
+  expect game.play(:scout(scouts, :lawn))
+    and game.play(:launch(queens, :lawn))
+    and game.play(:sleep)
 }
 
 test "when everyone flies, the gulls take their twelve and the garden fills" {
@@ -34,10 +36,10 @@ test "a week that nobody trusts runs to Sunday" {
 
 test "moves out of turn, and queens that you don't have, are refused" {
   var game = Game(steady_week(:rain, :stormy))
-  expect not game.play(:launch(1)) and not game.play(:sleep)
+  expect not game.play(:launch(1, :lawn)) and not game.play(:sleep)
   play_day(edit game, 0, 5)
-  expect game.play(:scout(0)) and not game.play(:scout(3))
-  expect not game.play(:launch(8)) and game.play(:launch(7))
+  expect game.play(:scout(0, :lawn)) and not game.play(:scout(3, :lawn))
+  expect not game.play(:launch(8, :lawn)) and game.play(:launch(7, :lawn))
 }
 
 test "scouts are a bluff only if others fly and too few queens follow them" {
@@ -50,9 +52,9 @@ test "scouts are a bluff only if others fly and too few queens follow them" {
 
 test "what you launch changes nothing that the rivals launch" (number: WeekNumber, yours: Queens) {
   var game = Game(deal(number))
-  expect game.play(:scout(2))
+  expect game.play(:scout(2, :lawn))
   var other = copy game
-  expect game.play(:launch(0)) and other.play(:launch(yours))
+  expect game.play(:launch(0, :lawn)) and other.play(:launch(yours, :lawn))
   expect game.diary[0].flight.launched[1..] == other.diary[0].flight.launched[1..]
 }
 
@@ -126,9 +128,9 @@ test "in week 2232, the rivals choose their grounds while you stay home" {
 test "a full ground is refused, and your choice starts on the roomiest and carries over" {
   var game = copy evenings(4242, all_on_monday(:flowerbed, :flowerbed))[0]
   expect game.play(:sleep) and game.your_ground == :lawn
-  expect not game.play(:scout_at(1, :patio)) and game.play(:scout_at(0, :flowerbed))
-  expect game.marks[0] is none
-  expect not game.play(:launch_at(0, :patio)) and game.play(:launch(0))
+  expect not game.play(:scout(1, :patio)) and game.play(:scout(0, :flowerbed))
+  expect game.marks[0] is none and game.your_ground == :flowerbed
+  expect not game.play(:launch(0, :patio)) and game.play(:launch(0, game.your_ground))
   expect game.diary[1].flight.grounds[0] == :flowerbed
 }
 
@@ -140,7 +142,7 @@ test "leaving your scouts' ground is a bluff only if others fly, and never a sec
     (Hint.stormy, 3, 12, 0),
   ] {
     var game = Game(steady_week(:rain, hint), layout: :three_grounds)
-    expect game.play(:scout_at(scouts, :patio)) and game.play(:launch_at(queens, :lawn))
+    expect game.play(:scout(scouts, :patio)) and game.play(:launch(queens, :lawn))
     expect game.neighbor(:you).bluffs == bluffs
   }
 }
@@ -153,7 +155,7 @@ test "rivals' grounds owe nothing to your launch, or to a choice that you sent n
 ) {
   var game = Game(deal(number), layout: :three_grounds)
   var other = copy game
-  expect game.play(:scout(0)) and game.play(:launch(0))
-  expect other.play(:scout_at(0, first)) and other.play(:launch_at(yours, second))
+  expect game.play(:scout(0, :lawn)) and game.play(:launch(0, :lawn))
+  expect other.play(:scout(0, first)) and other.play(:launch(yours, second))
   expect game.diary[0].flight.grounds[1..] == other.diary[0].flight.grounds[1..]
 }

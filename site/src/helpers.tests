@@ -18,8 +18,8 @@ pub fn evenings(number: WeekNumber, plans: Plans) -> List<Game> {
     if game.phase == :over { break }
     (mark, ground) = plans.grounds[day]
     queens = min(wanted, game.tally(:you).at_home)
-    expect game.play(:scout_at(scouts, mark)) or game.play(:scout(scouts))
-    expect game.play(:launch_at(queens, ground)) or game.play(:launch(queens))
+    expect game.play(:scout(scouts, mark)) or game.play(:scout(scouts, game.your_ground))
+    expect game.play(:launch(queens, ground)) or game.play(:launch(queens, game.your_ground))
     seen.push(game)
     expect game.play(:sleep)
   }

@@ -29,7 +29,7 @@ test "the pages of the days after Monday don't change with their secrets" (
   // Rivals look ahead, so Monday's own page may differ, by what they did.
   var game = Game(deal(number), layout: :three_grounds)
   var other = Game(other_week, layout: :three_grounds)
-  for move in [Move.scout(2), :launch(5), :sleep] {
+  for move in [Move.scout(2, :lawn), :launch(5, :lawn), :sleep] {
     expect game.play(move) and other.play(move)
     if game.phase == :over or other.phase == :over { return }
     for day in 1..7 { expect look_up(game, day) == look_up(other, day) }

@@ -1,8 +1,8 @@
 // The saves that the page's tests start from. game.tests tells the stories of weeks 4242, 1410 and
 // 2232, which are played with grounds.
 import json
-import ./game { Move }
 import ./save { Save }
+import ./saved_move { SavedMove }
 import ./week { WeekNumber }
 
 // The kinds of week that a save can hold.
@@ -12,8 +12,13 @@ pub type WeekKind =
   | by_seat  // The oldest. It has one lawn, and lines up by seat, so shares can be checked by hand.
 
 // The text of a save in which you've sent nobody for `quiet_days`, and then made these moves.
-pub fn position(week: WeekNumber, kind: WeekKind, quiet_days: Int = 0, moves: [Move] = []) -> Text {
-  var played = List<Move>()
+pub fn position(
+  week: WeekNumber,
+  kind: WeekKind,
+  quiet_days: Int = 0,
+  moves: [SavedMove] = [],
+) -> Text {
+  var played = List<SavedMove>()
   for _ in 0..quiet_days { played.extend(quiet_day) }
   played.extend(moves)
   match kind {
@@ -23,10 +28,10 @@ pub fn position(week: WeekNumber, kind: WeekKind, quiet_days: Int = 0, moves: [M
   }
 }
 
-pub const quiet_day: List<Move> = [:scout(0), :launch(0), :sleep]
+pub const quiet_day: List<SavedMove> = [:scout(0), :launch(0), :sleep]
 
 // Three scouts and then all twelve queens to the Flowerbed.
-pub const opening: List<Move> = [:scout_at(3, :flowerbed), :launch_at(12, :flowerbed)]
+pub const opening: List<SavedMove> = [:scout_at(3, :flowerbed), :launch_at(12, :flowerbed)]
 
 // By seat, week 306 goes like this if you make these moves.
 //
@@ -34,7 +39,7 @@ pub const opening: List<Move> = [:scout_at(3, :flowerbed), :launch_at(12, :flowe
 //   Monday      rain     6      2 0 0 1 3 0   0 0 0 4 0 0
 //   Tuesday     rain     7      0 2 0 0 3 0
 //   Wednesday   fine     5      2 2 1 2 1 2   12 9 12 6 11 7    3 2 4 1 3 2   8 7 8 4 8 5
-const moves_of_week_306: List<Move> = [
+const moves_of_week_306: List<SavedMove> = [
   :scout(2), :launch(0), :sleep, :scout(0), :launch(0), :sleep, :scout(2), :launch(12), :sleep,
 ]
 

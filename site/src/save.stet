@@ -1,7 +1,8 @@
 // A game is saved as its week's number and your moves, and everything else is worked out again.
 import json { Json }
-import ./game { Game, Move }
+import ./game { Game }
 import ./grounds { Layout }
+import ./saved_move { SavedMove, skipped_day }
 import ./standings { winners }
 import ./week { WeekNumber, day_count, deal }
 
@@ -13,7 +14,7 @@ pub data Record { played: Size = 0, won: Size = 0 }
 // no `layout`, and keeps its one lawn.
 pub data Save {
   week: WeekNumber,
-  moves: List<Move> = [],
+  moves: List<SavedMove> = [],
   record: Record = Record {},
   draws_line: Bool = false,
   layout: Layout = :one_lawn,
@@ -37,7 +38,7 @@ pub fn Save.replay(self) -> Game {
   }
 
   var game = Game(week, layout: @layout)
-  for move in @moves { _ = game.play(move) }
+  for move in @moves { _ = game.play(move.to_move(game.your_ground)) }
   game
 }
 
@@ -47,7 +48,7 @@ pub fn Save.replay_all_but_last(self) -> Game {
 }
 
 // Returns false if the move isn't allowed now.
-pub fn Save.add(edit self, move: Move) -> Bool {
+pub fn Save.add(edit self, move: SavedMove) -> Bool {
   spec before = (old self).replay()
   claim result == match move {
     :scout(_) => before.phase == :scouting
@@ -71,7 +72,7 @@ pub fn Save.add(edit self, move: Move) -> Bool {
   claim @record.won == old @record.won + if ends_week and winners(before).has(:you) { 1 } else { 0 }
 
   var game = @replay()
-  if not game.play(move) { return false }
+  if not game.play(move.to_move(game.your_ground)) { return false }
   @moves.push(move)
   if game.phase == :over {
     @record.played += 1
@@ -86,6 +87,6 @@ pub fn Save.finish(edit self) {
   claim terminates
 
   for _ in 0..day_count {
-    for move in [Move.scout(0), :launch(0), :sleep] { _ = @add(move) }
+    for move in skipped_day { _ = @add(move) }
   }
 }

@@ -5,15 +5,15 @@ import ./grounds { Ground }
 import ./week { Day }
 
 // A day's three moves in order, or else any move at all, which is usually out of turn.
-type Step = whole_day(Scouts, Queens) | day_at(Scouts, Ground, Queens, Ground) | stray(Move)
+type Step = whole_day(Scouts, Queens) | day_at(Scouts, Ground, Queens, Ground) | stray(SavedMove)
 
-fn moves_of(steps: [Step]) -> List<Move> {
+fn moves_of(steps: [Step]) -> List<SavedMove> {
   steps.flat_map(step => match step {
     :whole_day(scouts, queens) =>
-      List<Move>() + [:scout(scouts), :launch(queens), :launch(0), :sleep]
-    :day_at(scouts, mark, queens, ground) => List<Move>()
+      List<SavedMove>() + [:scout(scouts), :launch(queens), :launch(0), :sleep]
+    :day_at(scouts, mark, queens, ground) => List<SavedMove>()
       + [:scout_at(scouts, mark), :scout(0), :launch_at(queens, ground), :launch(0), :sleep]
-    :stray(move) => List<Move>() + [move]
+    :stray(move) => List<SavedMove>() + [move]
   })
 }
 
@@ -27,7 +27,7 @@ test "a save that's written and read after each move gives the game that was pla
   var game = Game(deal(week), layout: layout)
   for move in moves_of(steps) {
     before = copy game
-    is_allowed = game.play(move)
+    is_allowed = game.play(move.to_move(game.your_ground))
     expect save.add(move) == is_allowed
     save = json.decode<Save>(json.encode(save))
     expect save.replay() == game

@@ -7,6 +7,7 @@ import ./colonies { Queens, Scouts }
 import ./game { Move }
 import ./grounds { Ground, Layout }
 import ./save { Save }
+import ./saved_move { SavedMove }
 import ./swarm { Swarm }
 import ./week { WeekNumber, last_week_number }
 
@@ -99,19 +100,17 @@ pub fn choose_next_ground() {
   choose(open.first_where(it => Int(it) > Int(@ground)) else first)
 }
 
-pub fn send_scouts(count: Scouts) {
-  play(if @has_grounds { :scout_at(count, @ground) } else { :scout(count) })
-}
+pub fn send_scouts(count: Scouts) { play(:scout(count, @ground)) }
 
-pub fn launch() {
-  play(if @has_grounds { :launch_at(@picked, @ground) } else { :launch(@picked) })
-}
+pub fn launch() { play(:launch(@picked, @ground)) }
 
 // A change goes to the newest save, which this tab may not have heard of. You chose it for the game
 // on show, so each of those below is dropped if that's out of date, and the tab just catches up.
 pub fn play(move: Move) {
   shown = copy @saved.value
-  if not @is_busy and @saved.change(it => it == shown and it.add(move)) { begin_replay() }
+  if not @is_busy and @saved.change(it => it == shown and it.add(SavedMove(move, it.layout))) {
+    begin_replay()
+  }
 }
 
 pub action ask_to_skip() {

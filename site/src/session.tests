@@ -80,7 +80,7 @@ test "when two tabs launch together one flight is saved, and when both end the w
 // A tab that's frozen, or in the back/forward cache, doesn't hear of another tab's moves.
 test "a tab that has fallen behind catches up, and changes nothing in a game that it hasn't shown" {
   set_time_limit(120s)
-  (moves, buttons): (List<Move>, List<Text>) = each(
+  (moves, buttons): (List<SavedMove>, List<Text>) = each(
     ([:scout(0)], ["Stay home today"]),
     ([:scout(0), :launch(12)], ["Skip to the map", "Skip the rest"]),
     ([], ["New week"]),

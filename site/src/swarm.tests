@@ -65,8 +65,8 @@ test "the fence has the day's own gulls, and nobody flies before the evening" (n
   var game = Game(week)
   while game.phase != :over {
     gulls = week.days[game.today].gulls
-    expect Swarm(game) == Swarm { gulls, layout: :one_lawn } and game.play(:scout(1))
-    expect Swarm(game) == Swarm { gulls, layout: :one_lawn } and game.play(:launch(1))
+    expect Swarm(game) == Swarm { gulls, layout: :one_lawn } and game.play(:scout(1, :lawn))
+    expect Swarm(game) == Swarm { gulls, layout: :one_lawn } and game.play(:launch(1, :lawn))
     expect Swarm(game).gulls == gulls and game.play(:sleep)
   }
 }

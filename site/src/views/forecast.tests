@@ -1,9 +1,9 @@
 import json
 import test_tabs { BrowserTab, css, role, wait }
 import ../driver { open_game, step }
-import ../game { Move }
 import ../positions { position }
 import ../save { Save }
+import ../saved_move { SavedMove }
 import ../week { deal }
 
 with test_tabs
@@ -128,7 +128,7 @@ test "on every screen, a day is called certain just when the flown days leave it
   for week in 1..=200 {
     var save = Save(week)
     for _ in 0..7 {
-      for move in [Move.scout(0), :launch(0), :sleep] {
+      for move in [SavedMove.scout(0), :launch(0), :sleep] {
         if not save.add(move) { continue }
         game = save.replay()
         fine = game.diary.count(entry => entry.flight.sky.weather == :fine)

@@ -1,12 +1,12 @@
 import test_tabs { BrowserTab, css }
 import ../driver { open_game, step }
-import ../game { Move }
 import ../positions { opening, position, week_306 }
+import ../saved_move { SavedMove }
 
 with test_tabs
 
 // This Monday of week 4242 fills the Patio.
-const monday: List<Move> = opening + [:sleep]
+const monday: List<SavedMove> = opening + [:sleep]
 
 fn chosen(tab: BrowserTab) -> Text {
   tab.texts(css(".ground[aria-pressed=true] .name")).join(", ")

@@ -1,7 +1,7 @@
 import test_tabs { css }
 import ../driver { open_game, skip_to_map, step }
-import ../game { Move }
 import ../positions { position, quiet_day, week_306 }
+import ../saved_move { SavedMove }
 
 with test_tabs
 
@@ -56,7 +56,7 @@ test "the odds follow the cards that are picked up" {
 
 // In week 3, the rivals launch 36 queens on Wednesday and settle 24. Thursday's gulls eat 15.
 test "the odds allow for the sites that are already taken" {
-  monday: List<Move> = [:scout(2), :launch(0), :sleep]
+  monday: List<SavedMove> = [:scout(2), :launch(0), :sleep]
   tab = open_game(position(3, :by_seat, moves: monday + quiet_day + quiet_day + [:scout(2)]))
   expect tab.has_text(css(".conditions"), "The lawn has 16 free sites.")
   expect tab.texts(css(".odds dd")) == ["0.0 nests", "4.5 nests", "5.3 nests"]

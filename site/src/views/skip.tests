@@ -2,14 +2,14 @@
 // week loses to Kerb, while three scouts each morning win.
 import test_tabs { BoundingBox, BrowserTab, css, open_tab, wait }
 import ../driver { open_game, scroll_to_end, skip_to_map, step }
-import ../game { Move }
 import ../positions { opening, position }
+import ../saved_move { SavedMove }
 
 with test_tabs
 
-const to_tuesday_evening: List<Move> = [:scout_at(3, :lawn), :launch_at(0, :lawn)]
+const to_tuesday_evening: List<SavedMove> = [:scout_at(3, :lawn), :launch_at(0, :lawn)]
 
-fn tuesday(moves: [Move] = []) -> Text {
+fn tuesday(moves: [SavedMove] = []) -> Text {
   position(116, :grounds, moves: opening + [:sleep] + moves)
 }
 
