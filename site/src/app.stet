@@ -39,7 +39,7 @@ view Page() {
 
   <div
     class="game dark"
-    class.has-grounds={session.has_grounds}
+    class.has-grounds={session.layout.has_grounds}
     class.morning={session.game.phase is :scouting | :launching}
     class.flying={session.is_flying}
     class.asking-to-skip={session.ask_to_skip.running}
@@ -84,7 +84,7 @@ view Masthead() {
       <DamageNotice/>
     } else {
       <p>
-        "Most {if session.has_grounds { "points" } else { "nests" }} wins. "
+        "Most {if session.layout.has_grounds { "points" } else { "nests" }} wins. "
         "Fly alone and you’re eaten, so guess the day that everyone flies."
       </p>
     }

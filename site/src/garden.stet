@@ -11,10 +11,10 @@ pub data Nest { site: Int, colony: Colony, day: Int }
 // Sites are numbered from the back of the garden, and shaken out of their rows a little. Where
 // there are grounds they stay nearer the middle of their columns, to keep clear of the borders.
 pub fn site_position(site: Int, layout: Layout) -> Point {
-  (columns, least_stagger, shake) = if layout == :one_lawn {
-    (8, 0.1, 0.35)
-  } else {
+  (columns, least_stagger, shake) = if layout.has_grounds {
     (10, 0.35, 0.1)
+  } else {
+    (8, 0.1, 0.35)
   }
 
   (row, column) = (site / columns, site % columns)
@@ -27,7 +27,7 @@ pub fn site_position(site: Int, layout: Layout) -> Point {
 
 // The grounds lie side by side, and have five, three and two of the ten columns.
 pub fn ground_of(site: Int, layout: Layout) -> Ground {
-  if layout == :one_lawn or site % 10 < 5 { return :lawn }
+  if not layout.has_grounds or site % 10 < 5 { return :lawn }
   if site % 10 < 8 { :flowerbed } else { :patio }
 }
 

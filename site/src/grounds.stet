@@ -11,10 +11,11 @@ pub table Ground | title: Str {
 pub data Sites { lawn: Size = 0, flowerbed: Size = 0, patio: Size = 0 }
 
 // A week from before there were grounds is played by the same rules. All its sites are on the lawn,
-// so nobody can choose anything else, and each nest counts as one.
-pub table Layout | sites: Sites {
-  one_lawn       | Sites { lawn: 40 }
-  three_grounds  | Sites { lawn: 20, flowerbed: 12, patio: 8 }
+// so nobody can choose anything else, and each nest counts as one. So `has_grounds` only decides
+// what's shown and how it's saved. Claims name the layout instead, so that they check that column.
+pub table Layout | has_grounds: Bool | sites: Sites {
+  one_lawn       | false             | Sites { lawn: 40 }
+  three_grounds  | true              | Sites { lawn: 20, flowerbed: 12, patio: 8 }
 }
 
 pub fn Sites.on(self, ground: Ground) -> Size {

@@ -114,21 +114,25 @@ fn stage_of(game: Game, day: DayNumber) -> Stage {
 }
 
 fn scouting(scouts: Scouts, mark: Ground?, layout: Layout) -> Deeds {
-  Deeds { scouts, mark: if layout == :three_grounds { mark } else { none } }
+  Deeds { scouts, mark: if layout.has_grounds { mark } else { none } }
 }
 
 fn deeds_in(entry: Entry, colony: Colony, layout: Layout) -> Deeds {
-  (seat, flight, has_grounds) = (colony.seat(), entry.flight, layout == :three_grounds)
+  (seat, flight) = (colony.seat(), entry.flight)
   Deeds {
     ..scouting(entry.scouts[seat], entry.marks[seat], layout),
     is_bluff: entry.is_bluff(colony),
     flew: flight.launched[seat],
 
     // The diary has a ground even for a colony that stayed home, but nobody saw that choice.
-    ground: if has_grounds and flight.launched[seat] > 0 { flight.grounds[seat] } else { none },
+    ground: if layout.has_grounds and flight.launched[seat] > 0 {
+      flight.grounds[seat]
+    } else {
+      none
+    },
     eaten: flight.eaten[seat],
     stranded: flight.stranded[seat],
     nests: flight.settled[seat],
-    points: if has_grounds { flight.points(seat, layout) } else { none },
+    points: if layout.has_grounds { flight.points(seat, layout) } else { none },
   }
 }

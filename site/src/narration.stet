@@ -25,7 +25,7 @@ pub fn narrate(game: Game) -> Text {
 }
 
 fn marks(game: Game) -> Text {
-  if game.layout == :one_lawn { return "" }
+  if not game.layout.has_grounds { return "" }
   var words = ""
   for ground in Ground.all {
     markers = Colony.all.filter(colony => game.neighbor(colony).mark == ground)
@@ -38,7 +38,7 @@ fn marks(game: Game) -> Text {
 }
 
 fn scores(game: Game) -> Text {
-  if game.layout == :one_lawn { return "" }
+  if not game.layout.has_grounds { return "" }
   " Points: {listed(game.tallies.map(tally => Int(tally.points)))}."
 }
 

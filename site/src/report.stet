@@ -28,7 +28,7 @@ pub fn your_day(flight: Flight, layout: Layout) -> Text {
   launched = flight.launched[seat].with_noun("queen", "queens")
   if flight.sky.weather == :rain { return "The rain stranded your {launched}." }
   founded = "Your {launched} founded {flight.settled[seat].with_noun("nest", "nests")}"
-  if layout == :one_lawn { return "{founded}." }
+  if not layout.has_grounds { return "{founded}." }
   "{founded} on the {flight.grounds[seat].title}, for {flight.points(seat, layout)} points."
 }
 

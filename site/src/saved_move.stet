@@ -19,10 +19,11 @@ pub SavedMove is Json
 pub const skipped_day = [SavedMove.scout(0), :launch(0), :sleep]
 
 pub fn SavedMove.new(move: Move, layout: Layout) -> SavedMove {
-  has_grounds = layout == :three_grounds
   match move {
-    :scout(count, ground) => if has_grounds { :scout_at(count, ground) } else { :scout(count) }
-    :launch(count, ground) => if has_grounds { :launch_at(count, ground) } else { :launch(count) }
+    :scout(count, ground) if layout.has_grounds => :scout_at(count, ground)
+    :launch(count, ground) if layout.has_grounds => :launch_at(count, ground)
+    :scout(count, _) => :scout(count)
+    :launch(count, _) => :launch(count)
     :sleep => :sleep
   }
 }

@@ -29,7 +29,7 @@ pub live record = @saved.value.record
 pub live game = @saved.value.replay()
 pub live is_under_way = not @saved.value.moves.is_empty() and @game.phase != :over
 pub live hand = @game.tally(:you).at_home
-pub live has_grounds = @game.layout == :three_grounds
+pub live layout = @game.layout
 
 // How many queens you're about to launch.
 pub var picked: Queens = 0
@@ -133,15 +133,19 @@ fn agrees_to_skip(save: Save) -> Bool {
 
 pub fn start_new_week() { start_week(random_week(), :three_grounds) }
 
-fn start_week(week: WeekNumber, layout: Layout) {
+fn start_week(week: WeekNumber, new_layout: Layout) {
   shown = copy @saved.value
-  @saved.change(it => if it == shown { it = Save(week, layout: layout, record: it.record) })
+  @saved.change(it => if it == shown { it = Save(week, layout: new_layout, record: it.record) })
   begin_replay()
 }
 
 // A link is followed before you've been told of a damaged save, so it mustn't replace one.
-pub fn start_linked_week(week: WeekNumber, layout: Layout) {
-  if @is_save_lost { @first_week = Save(week, layout: layout) } else { start_week(week, layout) }
+pub fn start_linked_week(week: WeekNumber, new_layout: Layout) {
+  if @is_save_lost {
+    @first_week = Save(week, layout: new_layout)
+  } else {
+    start_week(week, new_layout)
+  }
 }
 
 pub fn close_damage_notice() { @is_notice_closed = true }

@@ -19,7 +19,7 @@ pub fn site_spot(site: Int, layout: Layout, width: F64) -> Point {
   place = site_position(site, layout)
 
   // Where there are grounds, the rows stand further forward, to leave room for the signs.
-  (behind, ahead) = if layout == :one_lawn { (14.0, 6.0) } else { (27.0, 3.0) }
+  (behind, ahead) = if layout.has_grounds { (27.0, 3.0) } else { (14.0, 6.0) }
   Point {
     x: mix(0.02, 0.98, place.x) * width,
     y: mix(lawn_top + behind, pavement_top - ahead, place.y),

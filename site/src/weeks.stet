@@ -33,7 +33,7 @@ task follow_link {
     return
   }
 
-  is_this_week = week == session.week_number and layout == session.game.layout
+  is_this_week = week == session.week_number and layout == session.layout
   if is_this_week and session.game.phase != :over { return }
   if await may_leave("Play week {week} from this link?") { session.start_linked_week(week, layout) }
 }
@@ -43,7 +43,7 @@ pub action copy_challenge() {
 
   address = "{window.location.origin}{window.location.pathname}?week={session.week_number}"
   tally = session.game.tally(:you)
-  (feat, link) = if session.has_grounds {
+  (feat, link) = if session.layout.has_grounds {
     ("scored {tally.points} points", "{address}&grounds=1")
   } else {
     ("founded {tally.nests.with_noun("nest", "nests")}", address)

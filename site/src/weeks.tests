@@ -84,15 +84,15 @@ test "each way of beginning a week draws its lines by lot, even after a save tha
   expect (friend.stored(:local, "game") else "").contains(`"draws_line":true`)
 }
 
-fn has_grounds(tab: BrowserTab) -> Bool { tab.count(css(".ground")) == 3 }
+fn shows_grounds(tab: BrowserTab) -> Bool { tab.count(css(".ground")) == 3 }
 
 test "every new week has grounds" {
   set_time_limit(120s)
-  expect has_grounds(open_tab("/", browser: "newcomer"))
+  expect shows_grounds(open_tab("/", browser: "newcomer"))
   for button in ["New week", "Play a new week"] {
     tab = open_game(week_306(:finished))
     step(tab, button)
-    expect has_grounds(tab)
+    expect shows_grounds(tab)
   }
 }
 
@@ -105,7 +105,7 @@ test "a challenge with grounds gives your points, and its link starts the finish
   expect message.starts_with("I scored 27 points") and message.ends_with("/?week=4242&grounds=1")
 
   tab.visit("/?week=4242&grounds=1")
-  expect tab.is_visible("Week 4242") and tab.is_visible("Monday morning") and has_grounds(tab)
+  expect tab.is_visible("Week 4242") and tab.is_visible("Monday morning") and shows_grounds(tab)
   expect (tab.stored(:local, "game") else "").contains(`"record":{"played":1,"won":1}`)
 }
 
@@ -139,7 +139,7 @@ test "an earlier link or save has no grounds or points, and ends as it always di
   expect tab.texts(css(".plaques .nests")) == [9, 4, 9, 4, 9, 4].map(it => "{it} nests")
   expect (tab.copied() else "").ends_with("/?week=145")
   tab.visit("/?week=145")
-  expect tab.is_visible("Week 145") and tab.is_visible("Monday morning") and not has_grounds(tab)
+  expect tab.is_visible("Week 145") and tab.is_visible("Monday morning") and not shows_grounds(tab)
 }
 
 test "a link that differs only in its grounds is another week" {
@@ -147,9 +147,9 @@ test "a link that differs only in its grounds is another week" {
   tab = open_game(position(145, :grounds, quiet_days: 1))
   tab.visit(each("/?week=145", "/?week=145&grounds=0"))
   tab.click("Abandon it")
-  expect tab.is_visible("Monday morning") and not has_grounds(tab)
+  expect tab.is_visible("Monday morning") and not shows_grounds(tab)
   tab.visit("/?week=145&grounds=1")
-  expect has_grounds(tab)
+  expect shows_grounds(tab)
 }
 
 test "a link can name any week up to 999999, and one out of range changes nothing" {

@@ -17,10 +17,10 @@ const paper = "#f3e7c9"
 pub fn paint_map(brush: Brush, game: Game, nests: [Nest], elapsed: F64) {
   (layout, crowned) = (game.layout, winners(game))
   paint_paper(brush, nests.size)
-  if layout == :three_grounds { paint_grounds(brush) }
+  if layout.has_grounds { paint_grounds(brush) }
 
   // Full-size washes would hide the grounds.
-  reach = if layout == :three_grounds { 0.55 } else { 1.0 }
+  reach = if layout.has_grounds { 0.55 } else { 1.0 }
   for colony in Colony.all {
     paint_territory(
       brush,
@@ -33,7 +33,7 @@ pub fn paint_map(brush: Brush, game: Game, nests: [Nest], elapsed: F64) {
 
   for nest in nests { paint_route(brush, layout, nest, ease(elapsed, 0.0, 1.0)) }
   for site in 0..site_count { paint_empty_site(brush, map_spot(site, layout, brush.width)) }
-  if layout == :three_grounds { paint_signs(brush, 78.0, 24.0) }
+  if layout.has_grounds { paint_signs(brush, 78.0, 24.0) }
   for i, nest in nests {
     appears_at = 0.5 + 0.015 * F64(i)
     size = ease(elapsed, appears_at, appears_at + 0.3)

@@ -76,7 +76,7 @@ fn paint_backdrop(brush: Brush, light: Light, layout: Layout, clock: F64) {
   street.paint_fence(brush, light)
   street.paint_lawn(brush, light)
   street.paint_pavement(brush, light)
-  if layout == :three_grounds {
+  if layout.has_grounds {
     plots.paint_flowerbed(brush, light)
     plots.paint_patio(brush, light)
     plots.paint_signs(brush, sign_top, 17.0)

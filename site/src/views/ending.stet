@@ -29,7 +29,7 @@ pub view Ending() {
     <p class="eyebrow">{standings.reason_for_ending(session.game)}</p>
     <h2>{standings.verdict(session.game)}</h2>
   </header>
-  <Ledger lines={lines(session.game)} layout={session.game.layout} label="The whole week"/>
+  <Ledger lines={lines(session.game)} layout={session.layout} label="The whole week"/>
   <p class="aside record">"Weeks won or shared: {session.record.won} of {session.record.played}"</p>
   <button class="primary" disabled={session.is_busy} on.click={session.start_new_week()}>
     "Play a new week"
@@ -40,7 +40,7 @@ pub view Ending() {
     <Reveal
       week={week}
       diary={session.game.diary}
-      layout={session.game.layout}
+      layout={session.layout}
       on.close={@is_revealing = false}
     />
   }

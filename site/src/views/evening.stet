@@ -22,7 +22,7 @@ fn lines(flight: Flight, layout: Layout) -> List<Line> {
 }
 
 pub view Evening(entry: Entry) {
-  live layout = session.game.layout
+  live layout = session.layout
 
   // A short window has been showing the garden, or the foot of the morning's panel.
   task show_report {

@@ -7,7 +7,7 @@ import ../session
 
 live scene = Scene {
   game: session.game,
-  nests: place_nests(session.game.diary, session.game.layout),
+  nests: place_nests(session.game.diary, session.layout),
   swarm: session.swarm,
 }
 

@@ -18,8 +18,12 @@ table habits(colony: Colony) -> Str {
 }
 
 pub view Help(on.close) {
-  live commands = keys.commands().filter(it => session.has_grounds or it.id != :next_ground)
-  live aim = if session.has_grounds { "scores the most points" } else { "founds the most nests" }
+  live commands = keys.commands().filter(it => session.layout.has_grounds or it.id != :next_ground)
+  live aim = if session.layout.has_grounds {
+    "scores the most points"
+  } else {
+    "founds the most nests"
+  }
 
   <Sheet title="How to play" on.close={on.close()}>
     <p class="goal">
@@ -37,7 +41,7 @@ pub view Help(on.close) {
         "finish any colony that flies alone."
       </Rule>
       <Rule icon={icons.flag} title="Sites are scarce">
-        if session.has_grounds {
+        if session.layout.has_grounds {
           "The gulls eat from the whole sky first. Then survivors that find no site on their own "
           "ground are stranded, even if another has room. "
         } else {
@@ -49,7 +53,7 @@ pub view Help(on.close) {
         "Each morning everyone sends up to {most_scouts} at once. A busy pavement draws rivals out. "
         "If others fly and you launch fewer queens than you sent scouts, yours are trusted less."
       </Rule>
-      if session.has_grounds { <GroundRules/> }
+      if session.layout.has_grounds { <GroundRules/> }
       <Rule icon={icons.calendar_search} title="Look up a day">
         "Click or tap a day in the row of days to open its page. Once a day has been flown, that "
         "shows every colony’s forecast, its scouts and bluffs, and what became of its queens."

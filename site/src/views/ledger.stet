@@ -28,8 +28,7 @@ const columns = [
 const points_column = data_table.column("points", "Points", sortable: false, numeric: true)
 
 pub view Ledger(lines: List<Line>, layout: Layout, label: Str) {
-  live has_grounds = layout == :three_grounds
-  live shown = if @has_grounds { columns.list() + [points_column] } else { columns.list() }
+  live shown = if layout.has_grounds { columns.list() + [points_column] } else { columns.list() }
   live table = data_table.table(lines, line => Text(line.colony.name), @shown)
 
   <data_table.Table
@@ -37,15 +36,15 @@ pub view Ledger(lines: List<Line>, layout: Layout, label: Str) {
     label={label}
     cards={false}
     class="ledger"
-    class.scored={@has_grounds}
+    class.scored={layout.has_grounds}
   >
     view cell(line, field) {
       match field {
         "colony" => {
           <b style.color={line.colony.color}>{line.colony.title}</b>
-          if @has_grounds and line.ground is some(ground) { <small>{ground.title}</small> }
+          if layout.has_grounds and line.ground is some(ground) { <small>{ground.title}</small> }
         }
-        "nests" if not @has_grounds => <b>"{line.nests}"</b>
+        "nests" if not layout.has_grounds => <b>"{line.nests}"</b>
         "points" => <b>"{line.points}"</b>
         else => "{@table.cell_text(line, field)}"
       }

@@ -26,12 +26,12 @@ pub view Morning() {
         none => { "Your forecast is " <b>"{@chance}% fine"</b> ". " }
       }
       "{@gulls} gulls will eat up to " <b>"{appetite(@gulls)} queens"</b> "."
-      if not session.has_grounds {
+      if not session.layout.has_grounds {
         " The lawn has " <b>{@game.free_sites().with_noun("free site", "free sites")}</b> "."
       }
     </p>
   </header>
-  if session.has_grounds { <GroundChoice/> }
+  if session.layout.has_grounds { <GroundChoice/> }
   <ScoutStep/>
   <LaunchStep/>
 }
@@ -41,7 +41,8 @@ view ScoutStep() {
 
   <section class="step" class.now={@is_now}>
     <h3>
-      "1. Send scouts" if @is_now and session.has_grounds { " to the {session.ground.title}" }
+      "1. Send scouts"
+      if @is_now and session.layout.has_grounds { " to the {session.ground.title}" }
     </h3>
     <p>"Everyone sees them, and takes them to mean that you’ll fly. You don’t have to."</p>
     <div class="scout-choices">
@@ -90,7 +91,7 @@ view LaunchStep() {
         "Stay home today"
       } else {
         "Launch {session.picked.with_noun("queen", "queens")}"
-        if session.has_grounds { " at the {session.ground.title}" }
+        if session.layout.has_grounds { " at the {session.ground.title}" }
       }
     </button>
   </section>
@@ -119,7 +120,7 @@ view Odds() {
 
   fn winnings(others: Size) -> Text {
     (eaten, free) = (appetite(@game.gulls()), @game.room.on(session.ground))
-    if not session.has_grounds {
+    if not session.layout.has_grounds {
       return "{expected_nests(@yours, others, eaten, free).to_fixed(1)} nests"
     }
 
@@ -129,7 +130,7 @@ view Odds() {
 
   <div class="odds">
     queens = @yours.with_noun("queen", "queens")
-    if session.has_grounds {
+    if session.layout.has_grounds {
       <p>"If it’s fine, and ⅓ of the others land with your {queens}"</p>
     } else {
       <p>"If it’s fine, {queens} would found on average"</p>

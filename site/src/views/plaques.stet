@@ -12,7 +12,7 @@ pub view Plaques(game: Game) {
         <p class="character">{colony.character}</p>
         <p class="queens">{tally.at_home.with_noun("queen", "queens")}</p>
         <p class="nests">{tally.nests.with_noun("nest", "nests")}</p>
-        if game.layout == :three_grounds {
+        if game.layout.has_grounds {
           <p class="points">{tally.points.with_noun("point", "points")}</p>
         }
         <p class="scouts">

@@ -39,7 +39,7 @@ pub view Reveal(week: Week, diary: List<Entry>, layout: Layout, on.close) {
           hint = week.days[day].hints[row.colony.seat()]
           <div class="hint"><HintIcon hint={hint}/>"{hint.percent_fine}%"</div>
           if diary.get(day) is some(entry) {
-            <Deeds entry={entry} colony={row.colony} has_grounds={layout == :three_grounds}/>
+            <Deeds entry={entry} colony={row.colony} layout={layout}/>
           }
         } else {
           <b style.color={row.colony.color}>{row.colony.title}</b>
@@ -49,7 +49,7 @@ pub view Reveal(week: Week, diary: List<Entry>, layout: Layout, on.close) {
   </Sheet>
 }
 
-view Deeds(entry: Entry, colony: Colony, has_grounds: Bool) {
+view Deeds(entry: Entry, colony: Colony, layout: Layout) {
   scouts = entry.scouts[colony.seat()]
   queens = entry.flight.launched[colony.seat()]
 
@@ -58,12 +58,12 @@ view Deeds(entry: Entry, colony: Colony, has_grounds: Bool) {
       {scouts.with_noun("scout", "scouts")} if entry.is_bluff(colony) { ", a bluff" }
     </small>
   }
-  if has_grounds and entry.marks[colony.seat()] is some(mark) {
+  if layout.has_grounds and entry.marks[colony.seat()] is some(mark) {
     <small>"marked {mark.title}"</small>
   }
   if queens > 0 {
     <small style.color={colony.color}><b>"{queens} flew"</b></small>
-    if has_grounds {
+    if layout.has_grounds {
       <small style.color={colony.color}>"to {entry.flight.grounds[colony.seat()].title}"</small>
     }
   }
