@@ -6,7 +6,7 @@ import ./grounds { Ground, Layout }
 import ./week { DayNumber, Gulls, Hint }
 
 // `scouted` is today, from when the scouts are out until the queens are.
-pub type Stage = to_come | scouted | flown | never_reached
+pub type DayStatus = to_come | scouted | flown | never_reached
 
 // What a colony has done on a day. A week without grounds has no mark, ground or points.
 pub data Deeds {
@@ -23,7 +23,7 @@ pub data Deeds {
 
 // The lists go by seat. The weather or a forecast is none while it's secret.
 pub data Facts {
-  stage: Stage,
+  status: DayStatus,
   weather: Weather?,
   gulls: Gulls,
   forecasts: List<Hint?>,
@@ -33,9 +33,9 @@ pub data Facts {
 pub fn look_up(game: Game, day: DayNumber) -> Facts {
   spec is_flown = day < game.diary.size
   spec is_secret = not is_flown and game.phase != :over
-  claim (result.stage == :flown) == is_flown
-  claim (result.stage == :never_reached) == (not is_flown and game.phase == :over)
-  claim (result.stage == :scouted) == (day == game.today and game.phase == :launching)
+  claim (result.status == :flown) == is_flown
+  claim (result.status == :never_reached) == (not is_flown and game.phase == :over)
+  claim (result.status == :scouted) == (day == game.today and game.phase == :launching)
 
   // Nobody learns the weather or a rival's forecast while it could still help them.
   claim (result.weather is none) == is_secret
@@ -63,7 +63,7 @@ pub fn look_up(game: Game, day: DayNumber) -> Facts {
   // Until a day is flown, all that it can tell of is the scouts that everyone sees.
   claim is_flown or every seat, deeds in result.deeds {
     deeds
-      == if result.stage == :scouted {
+      == if result.status == :scouted {
         Deeds {
           scouts: game.scouts[seat],
           mark: if game.layout == :one_lawn { none } else { game.marks[seat] },
@@ -73,15 +73,15 @@ pub fn look_up(game: Game, day: DayNumber) -> Facts {
       }
   }
 
-  (dealt, yours, stage) = (game.revealed_day(day), game.your_forecast()[day], stage_of(game, day))
+  (dealt, yours, status) = (game.revealed_day(day), game.your_forecast()[day], status_of(game, day))
   Facts {
-    stage,
+    status,
     weather: dealt?.weather,
     gulls: yours.gulls,
     forecasts: Colony.all.map(colony => {
       if colony == :you { some(yours.hint) } else { dealt.map(it => it.hints[colony.seat()]) }
     }),
-    deeds: Colony.all.map(colony => match stage {
+    deeds: Colony.all.map(colony => match status {
       :flown => deeds_in(game.diary[day], colony, game.layout)
       :scouted => scouting(game.scouts[colony.seat()], game.marks[colony.seat()], game.layout)
       :to_come | :never_reached => Deeds {}
@@ -107,7 +107,7 @@ spec fn tells_of(deeds: Deeds, entry: Entry, colony: Colony, layout: Layout) -> 
     }
 }
 
-fn stage_of(game: Game, day: DayNumber) -> Stage {
+fn status_of(game: Game, day: DayNumber) -> DayStatus {
   if day < game.diary.size { return :flown }
   if game.phase == :over { return :never_reached }
   if day == game.today and game.phase == :launching { :scouted } else { :to_come }

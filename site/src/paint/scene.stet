@@ -8,9 +8,9 @@ import ../stage { sign_top }
 import ../swarm { Swarm }
 import ./brush { Brush }
 import ./flyers { paint_flyer, paint_gulls }
-import ./ground
 import ./light { Light, dawn, downpour, night, sunset, sunshine }
 import ./map { paint_map }
+import ./mounds
 import ./plots
 import ./sky
 import ./street
@@ -31,12 +31,12 @@ fn Scene.paint_garden(self, brush: Brush, elapsed: F64, clock: F64) {
   light = @light(elapsed)
   paint_backdrop(brush, light, @game.layout, clock)
   for nest in @nests.sorted_by(nest => nest.site) {
-    ground.paint_nest(brush, light, @game.layout, nest, @growth(nest, elapsed))
+    mounds.paint_nest(brush, light, @game.layout, nest, @growth(nest, elapsed))
   }
 
   march = @march(elapsed)
   for colony in Colony.all {
-    ground.paint_home(brush, light, colony, @game.neighbor(colony).scouts, march, clock)
+    mounds.paint_home(brush, light, colony, @game.neighbor(colony).scouts, march, clock)
   }
 
   for flyer in @swarm.flyers { paint_flyer(brush, flyer, elapsed) }
@@ -82,5 +82,5 @@ fn paint_backdrop(brush: Brush, light: Light, layout: Layout, clock: F64) {
     plots.paint_signs(brush, sign_top, 17.0)
   }
 
-  ground.paint_sites(brush, light, layout)
+  mounds.paint_sites(brush, light, layout)
 }

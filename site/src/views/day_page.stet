@@ -5,7 +5,7 @@ import extra/data_table { Column }
 import ../colonies { Colony }
 import ../flight { Weather }
 import ../game { Game }
-import ../lookup { Deeds, Facts, Stage, look_up }
+import ../lookup { Deeds, Facts, DayStatus, look_up }
 import ../week { DayNumber, Hint, day_names }
 import ./forecast { HintIcon }
 import ./sheet { Sheet }
@@ -15,13 +15,13 @@ Row is fields.Fields
 
 const rows = Colony.all.map(colony => Row { colony })
 
-fn columns(stage: Stage) -> List<Column> {
+fn columns(status: DayStatus) -> List<Column> {
   var all: List<Column> = [data_table.column("colony", "Forecast", sortable: false)]
-  if stage is :scouted | :flown {
+  if status is :scouted | :flown {
     all.push(data_table.column("scouts", "Scouts", sortable: false, has_data: false))
   }
 
-  if stage == :flown {
+  if status == :flown {
     all.push(data_table.column("queens", "Queens", sortable: false, has_data: false))
   }
 
@@ -38,13 +38,13 @@ table sky(weather: Weather?, certain: Weather?) -> Str {
 
 pub view DayPage(game: Game, day: DayNumber, on.turn: DayNumber, on.close) {
   live facts = look_up(game, day)
-  live table = data_table.table(rows, row => Text(row.colony.name), columns(@facts.stage))
+  live table = data_table.table(rows, row => Text(row.colony.name), columns(@facts.status))
 
   <Sheet title={day_names[day]} on.close={on.close()}>
     <div class="day-page">
       <p class="summary" role="status">
         <b>{sky(@facts.weather, game.certain_weather())}</b> ", with {@facts.gulls} gulls. "
-        match @facts.stage {
+        match @facts.status {
           :to_come | :scouted => "Rivals’ forecasts are still secret."
           :never_reached => "The week was already over."
           :flown => ""

@@ -4,14 +4,14 @@ import ../game { Game }
 import ../session
 import ../standings
 import ../weeks
-import ./ledger { Ledger, Line }
+import ./ledger { Ledger, LedgerRow }
 import ./reveal { Reveal }
 
-fn lines(game: Game) -> List<Line> {
+fn ledger_rows(game: Game) -> List<LedgerRow> {
   standings.ranked(game).map(colony => {
     tally = game.tally(colony)
     flew = hand_size - tally.at_home
-    Line {
+    LedgerRow {
       colony,
       flew,
       eaten: tally.eaten,
@@ -29,7 +29,7 @@ pub view Ending() {
     <p class="eyebrow">{standings.reason_for_ending(session.game)}</p>
     <h2>{standings.verdict(session.game)}</h2>
   </header>
-  <Ledger lines={lines(session.game)} layout={session.layout} label="The whole week"/>
+  <Ledger rows={ledger_rows(session.game)} layout={session.layout} label="The whole week"/>
   <p class="aside record">"Weeks won or shared: {session.record.won} of {session.record.played}"</p>
   <button class="primary" disabled={session.is_busy} on.click={session.start_new_week()}>
     "Play a new week"

@@ -6,11 +6,11 @@ import ../grounds { Layout }
 import ../report
 import ../session
 import ../week { day_names }
-import ./ledger { Ledger, Line }
+import ./ledger { Ledger, LedgerRow }
 import ./skip { SkipButton }
 
-fn lines(flight: Flight, layout: Layout) -> List<Line> {
-  Colony.all.filter(colony => flight.launched[colony.seat()] > 0).map(colony => Line {
+fn ledger_rows(flight: Flight, layout: Layout) -> List<LedgerRow> {
+  Colony.all.filter(colony => flight.launched[colony.seat()] > 0).map(colony => LedgerRow {
     colony,
     ground: flight.grounds[colony.seat()],
     flew: flight.launched[colony.seat()],
@@ -35,7 +35,7 @@ pub view Evening(entry: Entry) {
     <p class="your-day">{report.your_day(entry.flight, @layout)}</p>
   </header>
   if entry.flight.launched.sum() > 0 {
-    <Ledger lines={lines(entry.flight, @layout)} layout={@layout} label="Today’s flight"/>
+    <Ledger rows={ledger_rows(entry.flight, @layout)} layout={@layout} label="Today’s flight"/>
   }
   if report.bluffs_called(entry) is some(news) { <p class="aside">{news}</p> }
   <button id="go-on" class="primary" disabled={session.is_busy} on.click={session.play(:sleep)}>

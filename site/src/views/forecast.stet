@@ -16,9 +16,9 @@ pub view Forecast(game: Game, on.open: DayNumber) {
             {day_names[day][..3]}<span class="roomy">{day_names[day][3..]}</span>
           </span>
           if game.diary.get(day) is some(entry) {
-            <Outcome flight={entry.flight}/>
+            <FlownDay flight={entry.flight}/>
           } else {
-            <Outlook prospect={prospect} certain={game.certain_weather()}/>
+            <DayToCome prospect={prospect} certain={game.certain_weather()}/>
           }
         </button>
       </li>
@@ -26,7 +26,7 @@ pub view Forecast(game: Game, on.open: DayNumber) {
   </ol>
 }
 
-view Outlook(prospect: Prospect, certain: Weather?) {
+view DayToCome(prospect: Prospect, certain: Weather?) {
   percent = match certain {
     some(:fine) => 100
     some(:rain) => 0
@@ -43,7 +43,7 @@ view Outlook(prospect: Prospect, certain: Weather?) {
   <span class="detail">"{prospect.gulls} gulls"</span>
 }
 
-view Outcome(flight: Flight) {
+view FlownDay(flight: Flight) {
   <WeatherIcon weather={flight.sky.weather}/>
   <span class="chance">
     if flight.sky.weather == :fine { "Fine" } else { "Rain" }

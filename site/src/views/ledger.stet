@@ -4,8 +4,8 @@ import extra/data_table
 import ../colonies { Colony }
 import ../grounds { Ground, Layout }
 
-// A line for the whole week has no ground.
-pub data Line {
+// A row for the whole week has no ground.
+pub data LedgerRow {
   colony: Colony,
   ground: Ground? = none,
   flew: Int,
@@ -15,7 +15,7 @@ pub data Line {
   points: Int,
 }
 
-pub Line is fields.Fields
+pub LedgerRow is fields.Fields
 
 const columns = [
   data_table.column("colony", "Colony", sortable: false),
@@ -27,9 +27,9 @@ const columns = [
 
 const points_column = data_table.column("points", "Points", sortable: false, numeric: true)
 
-pub view Ledger(lines: List<Line>, layout: Layout, label: Str) {
+pub view Ledger(rows: List<LedgerRow>, layout: Layout, label: Str) {
   live shown = if layout.has_grounds { columns.list() + [points_column] } else { columns.list() }
-  live table = data_table.table(lines, line => Text(line.colony.name), @shown)
+  live table = data_table.table(rows, row => Text(row.colony.name), @shown)
 
   <data_table.Table
     table={@table}
@@ -38,15 +38,15 @@ pub view Ledger(lines: List<Line>, layout: Layout, label: Str) {
     class="ledger"
     class.scored={layout.has_grounds}
   >
-    view cell(line, field) {
+    view cell(row, field) {
       match field {
         "colony" => {
-          <b style.color={line.colony.color}>{line.colony.title}</b>
-          if layout.has_grounds and line.ground is some(ground) { <small>{ground.title}</small> }
+          <b style.color={row.colony.color}>{row.colony.title}</b>
+          if layout.has_grounds and row.ground is some(ground) { <small>{ground.title}</small> }
         }
-        "nests" if not layout.has_grounds => <b>"{line.nests}"</b>
-        "points" => <b>"{line.points}"</b>
-        else => "{@table.cell_text(line, field)}"
+        "nests" if not layout.has_grounds => <b>"{row.nests}"</b>
+        "points" => <b>"{row.points}"</b>
+        else => "{@table.cell_text(row, field)}"
       }
     }
   </data_table.Table>

@@ -39,7 +39,7 @@ pub view Reveal(week: Week, diary: List<Entry>, layout: Layout, on.close) {
           hint = week.days[day].hints[row.colony.seat()]
           <div class="hint"><HintIcon hint={hint}/>"{hint.percent_fine}%"</div>
           if diary.get(day) is some(entry) {
-            <Deeds entry={entry} colony={row.colony} layout={layout}/>
+            <DeedsInBrief entry={entry} colony={row.colony} layout={layout}/>
           }
         } else {
           <b style.color={row.colony.color}>{row.colony.title}</b>
@@ -49,7 +49,7 @@ pub view Reveal(week: Week, diary: List<Entry>, layout: Layout, on.close) {
   </Sheet>
 }
 
-view Deeds(entry: Entry, colony: Colony, layout: Layout) {
+view DeedsInBrief(entry: Entry, colony: Colony, layout: Layout) {
   scouts = entry.scouts[colony.seat()]
   queens = entry.flight.launched[colony.seat()]
 

@@ -1,4 +1,4 @@
-// What the colonies leave on the ground: their homes, their scouts and their nests.
+// The colonies' homes with their scouts, and the sites with their new nests.
 import math { pi, tau }
 import ../colonies { Colony, site_count }
 import ../garden { Nest }
