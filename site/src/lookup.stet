@@ -1,4 +1,6 @@
-// What you may know about one day of the week, for its page.
+// What you may know about one day of the week. Its page, its evening's report and "See what
+// everyone knew" all take each colony's deeds from here, so only this decides when those have a
+// ground.
 import ./colonies { Colony, Scouts, colony_count }
 import ./flight { Weather }
 import ./game { Entry, Game, points_for }

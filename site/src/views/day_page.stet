@@ -1,5 +1,4 @@
 // The page for one day of the week, which opens over the game.
-import fields
 import icons { Icon }
 import extra/data_table { Column }
 import ../colonies { Colony }
@@ -7,13 +6,9 @@ import ../flight { Weather }
 import ../game { Game }
 import ../lookup { Deeds, Facts, DayStatus, look_up }
 import ../week { DayNumber, Hint, day_names }
+import ./colony_rows { colony_rows }
 import ./forecast { HintIcon }
 import ./sheet { Sheet }
-
-data Row { colony: Colony }
-Row is fields.Fields
-
-const rows = Colony.all.map(colony => Row { colony })
 
 fn columns(status: DayStatus) -> List<Column> {
   var all: List<Column> = [data_table.column("colony", "Forecast", sortable: false)]
@@ -38,7 +33,7 @@ table sky(weather: Weather?, certain: Weather?) -> Str {
 
 pub view DayPage(game: Game, day: DayNumber, on.turn: DayNumber, on.close) {
   live facts = look_up(game, day)
-  live table = data_table.table(rows, row => Text(row.colony.name), columns(@facts.status))
+  live table = data_table.table(colony_rows, row => Text(row.colony.name), columns(@facts.status))
 
   <Sheet title={day_names[day]} on.close={on.close()}>
     <div class="day-page">

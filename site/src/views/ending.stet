@@ -37,11 +37,6 @@ pub view Ending() {
   <button class="quiet" on.click={@is_revealing = true}>"See what everyone knew"</button>
   <button class="quiet" on.click={weeks.copy_challenge()}>"Challenge a friend"</button>
   if @is_revealing and session.game.revealed_week() is some(week) {
-    <Reveal
-      week={week}
-      diary={session.game.diary}
-      layout={session.layout}
-      on.close={@is_revealing = false}
-    />
+    <Reveal game={session.game} week={week} on.close={@is_revealing = false}/>
   }
 }

@@ -4,7 +4,7 @@ import extra/data_table
 import ../colonies { Colony }
 import ../grounds { Ground, Layout }
 
-// A row for the whole week has no ground.
+// A row for the whole week has no ground. Points are shown only in a week with grounds.
 pub data LedgerRow {
   colony: Colony,
   ground: Ground? = none,
@@ -12,7 +12,7 @@ pub data LedgerRow {
   eaten: Int,
   stranded: Int,
   nests: Int,
-  points: Int,
+  points: Size?,
 }
 
 pub LedgerRow is fields.Fields
@@ -42,10 +42,10 @@ pub view Ledger(rows: List<LedgerRow>, layout: Layout, label: Str) {
       match field {
         "colony" => {
           <b style.color={row.colony.color}>{row.colony.title}</b>
-          if layout.has_grounds and row.ground is some(ground) { <small>{ground.title}</small> }
+          if row.ground is some(ground) { <small>{ground.title}</small> }
         }
         "nests" if not layout.has_grounds => <b>"{row.nests}"</b>
-        "points" => <b>"{row.points}"</b>
+        "points" => if row.points is some(points) { <b>"{points}"</b> }
         else => "{@table.cell_text(row, field)}"
       }
     }

@@ -1,17 +1,12 @@
 // Once the game is over, everyone's forecasts are shown beside what they did about them.
-import fields
 import extra/data_table { Column }
 import ../colonies { Colony }
-import ../game { Entry }
-import ../grounds { Layout }
-import ../week { Week, day_names }
+import ../game { Game }
+import ../lookup { Deeds, look_up }
+import ../week { Week, day_count, day_names }
+import ./colony_rows { colony_rows }
 import ./forecast { HintIcon }
 import ./sheet { Sheet }
-
-data Row { colony: Colony }
-Row is fields.Fields
-
-const rows = Colony.all.map(colony => Row { colony })
 
 fn columns(week: Week) -> List<Column> {
   var all: List<Column> = [data_table.column("colony", "Colony", sortable: false)]
@@ -23,8 +18,9 @@ fn columns(week: Week) -> List<Column> {
   all
 }
 
-pub view Reveal(week: Week, diary: List<Entry>, layout: Layout, on.close) {
-  live table = data_table.table(rows, row => Text(row.colony.name), columns(week))
+pub view Reveal(game: Game, week: Week, on.close) {
+  live deeds = List.filled_by(day_count, day => look_up(game, day).deeds)
+  live table = data_table.table(colony_rows, row => Text(row.colony.name), columns(week))
 
   <Sheet title="What everyone knew" on.close={on.close()}>
     <p>"Each colony’s private chance of a fine day, and what it did about it."</p>
@@ -38,9 +34,7 @@ pub view Reveal(week: Week, diary: List<Entry>, layout: Layout, on.close) {
         if day_names.find_where(name => name == field) is some(day) {
           hint = week.days[day].hints[row.colony.seat()]
           <div class="hint"><HintIcon hint={hint}/>"{hint.percent_fine}%"</div>
-          if diary.get(day) is some(entry) {
-            <DeedsInBrief entry={entry} colony={row.colony} layout={layout}/>
-          }
+          <DeedsInBrief deeds={@deeds[day][row.colony.seat()]} colony={row.colony}/>
         } else {
           <b style.color={row.colony.color}>{row.colony.title}</b>
         }
@@ -49,22 +43,17 @@ pub view Reveal(week: Week, diary: List<Entry>, layout: Layout, on.close) {
   </Sheet>
 }
 
-view DeedsInBrief(entry: Entry, colony: Colony, layout: Layout) {
-  scouts = entry.scouts[colony.seat()]
-  queens = entry.flight.launched[colony.seat()]
-
-  if scouts > 0 {
+view DeedsInBrief(deeds: Deeds, colony: Colony) {
+  if deeds.scouts > 0 {
     <small>
-      {scouts.with_noun("scout", "scouts")} if entry.is_bluff(colony) { ", a bluff" }
+      {deeds.scouts.with_noun("scout", "scouts")} if deeds.is_bluff { ", a bluff" }
     </small>
   }
-  if layout.has_grounds and entry.marks[colony.seat()] is some(mark) {
-    <small>"marked {mark.title}"</small>
+  if deeds.mark is some(mark) { <small>"marked {mark.title}"</small> }
+  if deeds.flew > 0 {
+    <small style.color={colony.color}><b>"{deeds.flew} flew"</b></small>
   }
-  if queens > 0 {
-    <small style.color={colony.color}><b>"{queens} flew"</b></small>
-    if layout.has_grounds {
-      <small style.color={colony.color}>"to {entry.flight.grounds[colony.seat()].title}"</small>
-    }
+  if deeds.ground is some(ground) {
+    <small style.color={colony.color}>"to {ground.title}"</small>
   }
 }
