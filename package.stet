@@ -6,6 +6,6 @@ limits site
 
   // Playing ahead in a copy of the game would show the weather, so no view gets to.
   only site/src/save may use site/src/game.Game.play
-  only site/src/session may use site/src/save.stet
+  only site/src/session/current may use site/src/save.stet
 
 ui site/

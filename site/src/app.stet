@@ -6,7 +6,9 @@ import widgets/toasts
 import ./keys
 import ./narration { narrate }
 import ./save { Save }
-import ./session
+import ./session/current
+import ./session/film
+import ./session/skipping
 import ./sound
 import ./speaker { Speaker, WebAudio }
 import ./views/damage { DamageNotice }
@@ -29,31 +31,31 @@ claim never uses week.deal except [Save.replay]
 
 // The rest of a week is skipped only on a yes, and only in the very game that you were asked about.
 claim before Save.finish(skipped) {
-  dialog.confirm returned true and session.agrees_to_skip(skipped) returned true
+  dialog.confirm returned true and skipping.agrees_to_skip(skipped) returned true
 }
 
 view Page() {
   var listener = shortcuts.Listener()
   var open_day: DayNumber? = none
-  live narration = narrate(session.shown_game)
+  live narration = narrate(film.shown_game)
 
   <div
     class="game dark"
-    class.has-grounds={session.layout.has_grounds}
-    class.morning={session.game.phase is :scouting | :launching}
-    class.flying={session.is_flying}
-    class.asking-to-skip={session.ask_to_skip.running}
+    class.has-grounds={current.layout.has_grounds}
+    class.morning={current.game.phase is :scouting | :launching}
+    class.flying={film.is_flying}
+    class.asking-to-skip={skipping.ask.running}
     on.keydown={
       // A dialog keeps its keys to itself, but only while it has the focus, which it can lose.
-      if @open_day is not none or session.ask_to_skip.running { return }
+      if @open_day is not none or skipping.ask.running { return }
       if @listener.press(event, keys.commands()) is some(order) { keys.obey(order, event.repeat) }
     }
   >
     <Masthead/>
-    <Forecast game={session.shown_game} on.open={@open_day = value}/>
+    <Forecast game={film.shown_game} on.open={@open_day = value}/>
     if @open_day is some(day) {
       <DayPage
-        game={session.shown_game}
+        game={film.shown_game}
         day={day}
         on.turn={@open_day = value}
         on.close={@open_day = none}
@@ -62,7 +64,7 @@ view Page() {
     <main>
       <div class="board">
         <GardenView description={@narration}/>
-        <Plaques game={session.shown_game}/>
+        <Plaques game={film.shown_game}/>
       </div>
       <Panel/>
     </main>
@@ -77,18 +79,18 @@ view Masthead() {
 
   <header
     class="masthead"
-    class.opening={session.game.today == 0 and session.game.phase == :scouting}
+    class.opening={current.game.today == 0 and current.game.phase == :scouting}
   >
     <h1>"Flying Ant Day"</h1>
-    if session.shows_damage_notice {
+    if damage.shows_notice {
       <DamageNotice/>
     } else {
       <p>
-        "Most {if session.layout.has_grounds { "points" } else { "nests" }} wins. "
+        "Most {if current.layout.has_grounds { "points" } else { "nests" }} wins. "
         "Fly alone and you’re eaten, so guess the day that everyone flies."
       </p>
     }
-    <small>"Week {session.week_number}"</small>
+    <small>"Week {current.week_number}"</small>
     <button class="ghost" aria-label="New week" on.click={weeks.ask_for_new_week()}>
       <Icon name={icons.shuffle}/><span>"New week"</span>
     </button>
@@ -105,10 +107,10 @@ view Masthead() {
 // The panel takes the focus when the button that had it goes, so that Tab carries on from there.
 view Panel() {
   <section class="panel" aria-label="Your turn" tabindex="-1">
-    match session.game.phase {
+    match current.game.phase {
       :scouting | :launching => <Morning/>
-      :evening if session.is_flying => <Flying/>
-      :evening => <Evening entry={session.game.diary[session.game.today]}/>
+      :evening if film.is_flying => <Flying/>
+      :evening => <Evening entry={current.game.diary[current.game.today]}/>
       :over => <Ending/>
     }
   </section>

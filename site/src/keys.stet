@@ -1,7 +1,9 @@
 // Playing from the keyboard.
 import widgets/shortcuts { Command }
 import ./colonies { Scouts, hand_size }
-import ./session
+import ./session/film
+import ./session/picks
+import ./session/turns
 
 pub type Order = next_ground | scout(Scouts) | more | fewer | all_in | launch | go_on
 
@@ -26,12 +28,12 @@ pub fn commands() -> List<Command<Order>> {
 pub fn obey(order: Order, is_repeat: Bool) {
   if is_repeat and order is not :more | :fewer { return }
   match order {
-    :next_ground => session.choose_next_ground()
-    :scout(count) => session.send_scouts(count)
-    :more => session.pick(session.picked + 1)
-    :fewer => session.pick(session.picked - 1)
-    :all_in => session.pick(hand_size)
-    :launch => session.launch()
-    :go_on => if session.is_flying { session.skip_replay() } else { session.play(:sleep) }
+    :next_ground => picks.go_to_next_ground()
+    :scout(count) => turns.send_scouts(count)
+    :more => picks.set_queens(picks.queens + 1)
+    :fewer => picks.set_queens(picks.queens - 1)
+    :all_in => picks.set_queens(hand_size)
+    :launch => turns.launch()
+    :go_on => if film.is_flying { film.skip_ahead() } else { turns.end_day() }
   }
 }

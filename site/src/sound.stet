@@ -1,5 +1,5 @@
 // A note for each queen as she meets her fate. It's silent until someone turns it on.
-import ./session
+import ./session/film
 import ./speaker { Speaker }
 import ./swarm { Flyer }
 
@@ -16,16 +16,16 @@ pub fn toggle() {
 // This stops as soon as a flight is skipped or another move is made, so the rest of its notes don't
 // all come at once.
 task follow_flight {
-  run while @is_on and session.is_flight_audible
+  run while @is_on and film.is_flight_audible
 
-  var heard_until = session.elapsed
+  var heard_until = film.elapsed
   loop {
     _ = await Window.next_frame()
-    for flyer in session.swarm.flyers {
-      if heard_until < flyer.ends_at <= session.elapsed { announce(flyer) }
+    for flyer in film.swarm.flyers {
+      if heard_until < flyer.ends_at <= film.elapsed { announce(flyer) }
     }
 
-    heard_until = session.elapsed
+    heard_until = film.elapsed
   }
 }
 

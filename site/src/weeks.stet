@@ -4,11 +4,12 @@ import router
 import widgets/dialog
 import widgets/toasts
 import ./grounds { Layout }
-import ./session
+import ./session/current { Deal }
+import ./session/turns
 import ./week { WeekNumber }
 
 fn may_leave(question: Str) -> Bool {
-  if not session.is_under_way { return true }
+  if not current.is_under_way { return true }
   await dialog.confirm(
     question,
     detail: "The week that you’re playing will be lost.",
@@ -20,7 +21,7 @@ fn may_leave(question: Str) -> Bool {
 pub action ask_for_new_week() {
   skip if running
 
-  if await may_leave("Start a new week?") { session.start_new_week() }
+  if await may_leave("Start a new week?") { turns.start_new_week() }
 }
 
 // The number is taken out of the address, or a reload would bring that week back.
@@ -33,17 +34,19 @@ task follow_link {
     return
   }
 
-  is_this_week = week == session.week_number and layout == session.layout
-  if is_this_week and session.game.phase != :over { return }
-  if await may_leave("Play week {week} from this link?") { session.start_linked_week(week, layout) }
+  is_this_week = week == current.week_number and layout == current.layout
+  if is_this_week and current.game.phase != :over { return }
+  if await may_leave("Play week {week} from this link?") {
+    turns.start_linked_week(Deal { week, layout })
+  }
 }
 
 pub action copy_challenge() {
   skip if running
 
-  address = "{window.location.origin}{window.location.pathname}?week={session.week_number}"
-  tally = session.game.tally(:you)
-  (feat, link) = if session.layout.has_grounds {
+  address = "{window.location.origin}{window.location.pathname}?week={current.week_number}"
+  tally = current.game.tally(:you)
+  (feat, link) = if current.layout.has_grounds {
     ("scored {tally.points} points", "{address}&grounds=1")
   } else {
     ("founded {tally.nests.with_noun("nest", "nests")}", address)

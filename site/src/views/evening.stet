@@ -3,7 +3,9 @@ import ../colonies { Colony }
 import ../game { Entry, Game }
 import ../lookup { Deeds, look_up }
 import ../report
-import ../session
+import ../session/current
+import ../session/film
+import ../session/turns
 import ../week { day_names }
 import ./ledger { Ledger, LedgerRow }
 import ./skip { SkipButton }
@@ -25,16 +27,16 @@ pub view Evening(entry: Entry) {
   }
 
   <header id="headline">
-    <p class="eyebrow">"{day_names[session.game.today]} evening"</p>
+    <p class="eyebrow">"{day_names[current.game.today]} evening"</p>
     <h2>{report.headline(entry.flight)}</h2>
-    <p class="your-day">{report.your_day(entry.flight, session.layout)}</p>
+    <p class="your-day">{report.your_day(entry.flight, current.layout)}</p>
   </header>
   if entry.flight.launched.sum() > 0 {
-    <Ledger rows={ledger_rows(session.game)} layout={session.layout} label="Today’s flight"/>
+    <Ledger rows={ledger_rows(current.game)} layout={current.layout} label="Today’s flight"/>
   }
   if report.bluffs_called(entry) is some(news) { <p class="aside">{news}</p> }
-  <button id="go-on" class="primary" disabled={session.is_busy} on.click={session.play(:sleep)}>
-    if session.game.is_last_day() { "See the map" } else { "Next morning" }
+  <button id="go-on" class="primary" disabled={film.is_busy} on.click={turns.end_day()}>
+    if current.game.is_last_day() { "See the map" } else { "Next morning" }
   </button>
-  if session.hand == 0 and not session.game.is_last_day() { <SkipButton/> }
+  if current.hand == 0 and not current.game.is_last_day() { <SkipButton/> }
 }

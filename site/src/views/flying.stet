@@ -1,15 +1,15 @@
 // A running count while the queens are in the air.
-import ../session
+import ../session/film
 
 pub view Flying() {
-  live count = session.swarm.count(session.elapsed)
+  live count = film.swarm.count(film.elapsed)
 
   // In a short window, you've had to scroll away from the garden to launch.
   task show_garden { Window.scroll_into_view("garden") }
 
   <header>
     <h2>
-      if session.swarm.flyers.is_empty() { "The sky stays empty…" } else { "Up they go!" }
+      if film.swarm.flyers.is_empty() { "The sky stays empty…" } else { "Up they go!" }
     </h2>
   </header>
   <dl class="count">
@@ -18,5 +18,5 @@ pub view Flying() {
     <div><dt>"Stranded"</dt><dd>"{@count.stranded}"</dd></div>
     <div><dt>"Settled"</dt><dd>"{@count.settled}"</dd></div>
   </dl>
-  <button class="quiet" on.click={session.skip_replay()}>"Skip ahead"</button>
+  <button class="quiet" on.click={film.skip_ahead()}>"Skip ahead"</button>
 }

@@ -3,21 +3,22 @@ import browser
 import ../garden { place_nests }
 import ../paint/brush
 import ../paint/scene { Scene }
-import ../session
+import ../session/current
+import ../session/film
 
 live scene = Scene {
-  game: session.game,
-  nests: place_nests(session.game.diary, session.layout),
-  swarm: session.swarm,
+  game: current.game,
+  nests: place_nests(current.game.diary, current.layout),
+  swarm: film.swarm,
 }
 
 fn animate(canvas: HTMLCanvasElement) {
   loop {
     now = await Window.next_frame()
-    (elapsed, clock) = if session.wants_stillness() {
-      (session.long_ago, 0.0)
+    (elapsed, clock) = if film.wants_stillness() {
+      (film.long_ago, 0.0)
     } else {
-      (session.elapsed, now / 1000.0)
+      (film.elapsed, now / 1000.0)
     }
 
     @scene.paint(brush.fit(canvas) else return, elapsed, clock)

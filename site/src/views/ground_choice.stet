@@ -1,7 +1,8 @@
 // The three grounds to choose from, with all that's public about each.
 import ../colonies { Colony }
 import ../grounds { Ground, worth }
-import ../session
+import ../session/current
+import ../session/picks
 
 pub view GroundChoice() {
   <div class="grounds" role="group" aria-label="Your ground">
@@ -10,15 +11,15 @@ pub view GroundChoice() {
 }
 
 view GroundButton(ground: Ground) {
-  live game = session.game
+  live game = current.game
   live free = @game.room.on(ground)
   live markers = Colony.all.filter(colony => @game.neighbor(colony).mark == ground)
 
   <button
     class="plain ground {ground.name}"
-    aria-pressed={ground == session.ground}
+    aria-pressed={ground == picks.ground}
     disabled={@free == 0}
-    on.click={session.choose(ground)}
+    on.click={picks.set_ground(ground)}
   >
     <b class="name">{ground.title}</b>
     <span class="facts">

@@ -4,7 +4,7 @@ import widgets/shortcuts
 import ../colonies { Colony, hand_size, most_scouts, site_count }
 import ../grounds { Ground, Layout, worth }
 import ../keys
-import ../session
+import ../session/current
 import ../week { queens_per_gull }
 import ./sheet { Sheet }
 
@@ -18,8 +18,8 @@ table habits(colony: Colony) -> Str {
 }
 
 pub view Help(on.close) {
-  live commands = keys.commands().filter(it => session.layout.has_grounds or it.id != :next_ground)
-  live aim = if session.layout.has_grounds {
+  live commands = keys.commands().filter(it => current.layout.has_grounds or it.id != :next_ground)
+  live aim = if current.layout.has_grounds {
     "scores the most points"
   } else {
     "founds the most nests"
@@ -41,7 +41,7 @@ pub view Help(on.close) {
         "finish any colony that flies alone."
       </Rule>
       <Rule icon={icons.flag} title="Sites are scarce">
-        if session.layout.has_grounds {
+        if current.layout.has_grounds {
           "The gulls eat from the whole sky first. Then survivors that find no site on their own "
           "ground are stranded, even if another has room. "
         } else {
@@ -53,7 +53,7 @@ pub view Help(on.close) {
         "Each morning everyone sends up to {most_scouts} at once. A busy pavement draws rivals out. "
         "If others fly and you launch fewer queens than you sent scouts, yours are trusted less."
       </Rule>
-      if session.layout.has_grounds { <GroundRules/> }
+      if current.layout.has_grounds { <GroundRules/> }
       <Rule icon={icons.calendar_search} title="Look up a day">
         "Click or tap a day in the row of days to open its page. Once a day has been flown, that "
         "shows every colony’s forecast, its scouts and bluffs, and what became of its queens."

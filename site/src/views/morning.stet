@@ -2,14 +2,17 @@
 import ../colonies { most_scouts }
 import ../grounds { worth }
 import ../odds { expected_nests, expected_points }
-import ../session
+import ../session/current
+import ../session/film
+import ../session/picks
+import ../session/turns
 import ../week { appetite, day_names }
 import ./ant { Ant }
 import ./ground_choice { GroundChoice }
 import ./skip { SkipButton }
 
 pub view Morning() {
-  live game = session.game
+  live game = current.game
   live gulls = @game.gulls()
   live chance = @game.your_forecast()[@game.today].hint.percent_fine
 
@@ -26,32 +29,32 @@ pub view Morning() {
         none => { "Your forecast is " <b>"{@chance}% fine"</b> ". " }
       }
       "{@gulls} gulls will eat up to " <b>"{appetite(@gulls)} queens"</b> "."
-      if not session.layout.has_grounds {
+      if not current.layout.has_grounds {
         " The lawn has " <b>{@game.free_sites().with_noun("free site", "free sites")}</b> "."
       }
     </p>
   </header>
-  if session.layout.has_grounds { <GroundChoice/> }
+  if current.layout.has_grounds { <GroundChoice/> }
   <ScoutStep/>
   <LaunchStep/>
 }
 
 view ScoutStep() {
-  live is_now = session.game.phase == :scouting
+  live is_now = current.game.phase == :scouting
 
   <section class="step" class.now={@is_now}>
     <h3>
       "1. Send scouts"
-      if @is_now and session.layout.has_grounds { " to the {session.ground.title}" }
+      if @is_now and current.layout.has_grounds { " to the {picks.ground.title}" }
     </h3>
     <p>"Everyone sees them, and takes them to mean that you’ll fly. You don’t have to."</p>
     <div class="scout-choices">
       for count in 0..=most_scouts {
         <button
           aria-label="Send {count.with_noun("scout", "scouts")}"
-          class.sent={not @is_now and session.game.neighbor(:you).scouts == count}
-          disabled={not @is_now or session.is_busy}
-          on.click={session.send_scouts(count)}
+          class.sent={not @is_now and current.game.neighbor(:you).scouts == count}
+          disabled={not @is_now or film.is_busy}
+          on.click={turns.send_scouts(count)}
         >
           if count == 0 { "None" }
           for _ in 0..count { <Ant/> }
@@ -62,36 +65,38 @@ view ScoutStep() {
 }
 
 view LaunchStep() {
-  live is_now = session.game.phase == :launching
+  live is_now = current.game.phase == :launching
 
   <section class="step" class.now={@is_now}>
     <div class="title">
       <h3>"2. Launch queens in secret"</h3>
-      <button class="ghost small" disabled={not @is_now} on.click={session.pick(0)}>"None"</button>
-      <button class="ghost small" disabled={not @is_now} on.click={session.pick(session.hand)}>
+      <button class="ghost small" disabled={not @is_now} on.click={picks.set_queens(0)}>
+        "None"
+      </button>
+      <button class="ghost small" disabled={not @is_now} on.click={picks.set_queens(current.hand)}>
         "All"
       </button>
     </div>
     <div class="hand" role="group" aria-label="Your hand">
-      for number in 1..=session.hand { <Card number={number} is_enabled={@is_now}/> }
+      for number in 1..=current.hand { <Card number={number} is_enabled={@is_now}/> }
     </div>
-    if session.hand == 0 {
+    if current.hand == 0 {
       <p>"Your hand is empty, but your scouts can still mislead."</p>
       <SkipButton/>
     }
-    if @is_now and session.hand > 0 {
-      if session.game.certain_weather() == :rain {
+    if @is_now and current.hand > 0 {
+      if current.game.certain_weather() == :rain {
         <p class="alert">"The rain will strand every queen you launch."</p>
       } else {
         <Odds/>
       }
     }
-    <button class="primary" disabled={not @is_now or session.is_busy} on.click={session.launch()}>
-      if session.picked == 0 {
+    <button class="primary" disabled={not @is_now or film.is_busy} on.click={turns.launch()}>
+      if picks.queens == 0 {
         "Stay home today"
       } else {
-        "Launch {session.picked.with_noun("queen", "queens")}"
-        if session.layout.has_grounds { " at the {session.ground.title}" }
+        "Launch {picks.queens.with_noun("queen", "queens")}"
+        if current.layout.has_grounds { " at the {picks.ground.title}" }
       }
     </button>
   </section>
@@ -102,9 +107,9 @@ view Card(number: Int, is_enabled: Bool) {
   <button
     class="plain queen"
     aria-label="Queen {number}"
-    aria-pressed={number <= session.picked}
+    aria-pressed={number <= picks.queens}
     disabled={not is_enabled}
-    on.click={session.pick(if number == session.picked { number - 1 } else { number })}
+    on.click={picks.set_queens(if number == picks.queens { number - 1 } else { number })}
   >
     <span class="rank">{number}</span>
     <Ant has_wings={true}/>
@@ -114,23 +119,23 @@ view Card(number: Int, is_enabled: Bool) {
 // What the cards that you've picked up would win if none, half or all of the rivals' queens flew
 // too. Until you pick any, it's what your whole hand would win.
 view Odds() {
-  live game = session.game
-  live yours = if session.picked == 0 { session.hand } else { session.picked }
-  live rival_queens = @game.tallies.sum(tally => tally.at_home) - session.hand
+  live game = current.game
+  live yours = if picks.queens == 0 { current.hand } else { picks.queens }
+  live rival_queens = @game.tallies.sum(tally => tally.at_home) - current.hand
 
   fn winnings(others: Size) -> Text {
-    (eaten, free) = (appetite(@game.gulls()), @game.room.on(session.ground))
-    if not session.layout.has_grounds {
+    (eaten, free) = (appetite(@game.gulls()), @game.room.on(picks.ground))
+    if not current.layout.has_grounds {
       return "{expected_nests(@yours, others, eaten, free).to_fixed(1)} nests"
     }
 
-    points = expected_points(@yours, others, eaten, free, worth(@game.layout, session.ground))
+    points = expected_points(@yours, others, eaten, free, worth(@game.layout, picks.ground))
     "{points.to_fixed(1)} points"
   }
 
   <div class="odds">
     queens = @yours.with_noun("queen", "queens")
-    if session.layout.has_grounds {
+    if current.layout.has_grounds {
       <p>"If it’s fine, and ⅓ of the others land with your {queens}"</p>
     } else {
       <p>"If it’s fine, {queens} would found on average"</p>

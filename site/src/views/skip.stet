@@ -1,8 +1,7 @@
 // The way to sit out the rest of the week, once your hand is empty.
-import ../session
+import ../session/film
+import ../session/skipping
 
 pub view SkipButton() {
-  <button class="quiet" disabled={session.is_busy} on.click={session.ask_to_skip()}>
-    "Skip to the map"
-  </button>
+  <button class="quiet" disabled={film.is_busy} on.click={skipping.ask()}>"Skip to the map"</button>
 }

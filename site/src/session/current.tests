@@ -1,6 +1,6 @@
 import test_tabs { BrowserTab, css, open_blank_tab, open_tab, wait }
-import ./driver { open_game, step }
-import ./positions { position, week_306 }
+import ../driver { open_game, step }
+import ../positions { position, week_306 }
 
 with test_tabs
 
