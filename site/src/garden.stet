@@ -41,8 +41,9 @@ pub fn place_nests(diary: [Entry], layout: Layout) -> List<Nest> {
   claim have_own_sites(result)
   claim every colony: Colony { nests_of(colony, result) == settled_by(colony, diary) }
 
-  // Every nest is on the ground that its queen flew to.
-  claim every nest in result { is_where_she_flew(nest, diary, layout) }
+  // Every nest is on the ground that its colony chose on the nest's `day`. It's only tested that
+  // this is the day when its queen flew.
+  claim every nest in result { is_on_chosen_ground(nest, diary, layout) }
 
   var garden = Garden { free: List.filled_by(site_count, site => site), nests: [] }
   for day, entry in diary {
@@ -50,7 +51,7 @@ pub fn place_nests(diary: [Entry], layout: Layout) -> List<Nest> {
       nests_of(colony, garden.nests) == settled_by(colony, diary[..day])
     }
 
-    invariant every nest in garden.nests { is_where_she_flew(nest, diary, layout) }
+    invariant every nest in garden.nests { is_on_chosen_ground(nest, diary, layout) }
 
     settled = entry.flight.settled
     for turn in 0..(settled.max() else 0) {
@@ -59,7 +60,7 @@ pub fn place_nests(diary: [Entry], layout: Layout) -> List<Nest> {
           == settled_by(colony, diary[..day]) + min(turn, settled[colony.seat()])
       }
 
-      invariant every nest in garden.nests { is_where_she_flew(nest, diary, layout) }
+      invariant every nest in garden.nests { is_on_chosen_ground(nest, diary, layout) }
 
       garden.take_turns(entry.flight, turn, day, layout)
     }
@@ -74,7 +75,7 @@ spec fn have_own_sites(nests: [Nest]) -> Bool {
   }
 }
 
-spec fn is_where_she_flew(nest: Nest, diary: [Entry], layout: Layout) -> Bool {
+spec fn is_on_chosen_ground(nest: Nest, diary: [Entry], layout: Layout) -> Bool {
   0 <= nest.day < diary.size
     and ground_of(nest.site, layout) == diary[nest.day].flight.grounds[nest.colony.seat()]
 }
