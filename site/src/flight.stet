@@ -142,6 +142,7 @@ fn land(survivors: [Size], grounds: [Ground], sites: Sites, line: Line, lot: Siz
     :patio => patio[seat]
   })
 
+  // Each ground's nests add up to its part of the total.
   proof part_adds_up(lawn, :lawn, grounds, settled, settled.size)
   proof part_adds_up(flowerbed, :flowerbed, grounds, settled, settled.size)
   proof part_adds_up(patio, :patio, grounds, settled, settled.size)
@@ -155,8 +156,6 @@ fn only_on(ground: Ground, grounds: [Ground], counts: [Size]) -> List<Size> {
   claim result.sum() == total_on(ground, grounds, counts) and result.sum() <= counts.sum()
 
   part = List.filled_by(counts.size, seat => if grounds[seat] == ground { counts[seat] } else { 0 })
-  proof part_adds_up(part, ground, grounds, counts, counts.size)
-  proof grounds_add_up(grounds, counts, counts.size)
   part
 }
 

@@ -55,15 +55,8 @@ pub proof fn nests_favor_no_seat(
   prove every lot in 0..flights.size { flights[lot].eaten == eaten }
   survivors = subtract(launched, eaten)
   totals_subtract(grounds, launched, eaten, survivors, launched.size)
-  prove every lot, flight in flights {
-    flight.settled == land(survivors, grounds, sites, line, lot)
-  }
 
   (limit, crowd) = (sites.on(grounds[seat]), only_on(grounds[seat], grounds, survivors))
-  prove every lot, flight in flights {
-    flight.settled[seat] == take_up_to(limit, crowd, line, lot)[seat]
-  }
-
   prove total_on(grounds[seat], grounds, flights[0].settled) == min(limit, crowd.sum())
   prove crowd[seat] == launched[seat] - flights[0].eaten[seat]
   takings_average_out(flights.map(flight => flight.settled[seat]), limit, crowd, line, seat)
@@ -98,10 +91,6 @@ pub proof fn seats_make_no_difference(
 
   // First the same colonies lose the same queens, and then each ground goes the same way.
   is_fine = sky.weather == :fine
-  prove every place in 0..launched.size {
-    line.in_order(launched)[place] == new_line.in_order(reseated)[place]
-  }
-
   takings_match(
     if is_fine { sky.appetite } else { 0 },
     launched,

@@ -70,15 +70,6 @@ proof fn landings_match(
 
   prove every ground: Ground {
     are_alike(
-      only_on(ground, grounds, survivors),
-      line,
-      only_on(ground, new_grounds, others),
-      new_line,
-    )
-  }
-
-  prove every ground: Ground {
-    are_alike(
       take_up_to(sites.on(ground), only_on(ground, grounds, survivors), line, lot),
       line,
       take_up_to(sites.on(ground), only_on(ground, new_grounds, others), new_line, lot),
