@@ -1,5 +1,4 @@
 // The page's frame. README.md has a guide to the other files.
-import icons { Icon }
 import widgets/dialog
 import widgets/shortcuts
 import widgets/toasts
@@ -9,17 +8,12 @@ import ./save { Save }
 import ./session/current
 import ./session/film
 import ./session/skipping
-import ./sound
 import ./speaker { Speaker, WebAudio }
-import ./views/damage { DamageNotice }
 import ./views/day_page { DayPage }
-import ./views/ending { Ending }
-import ./views/evening { Evening }
-import ./views/flying { Flying }
 import ./views/forecast { Forecast }
 import ./views/garden_view { GardenView }
-import ./views/help { Help }
-import ./views/morning { Morning }
+import ./views/masthead { Masthead }
+import ./views/panel { Panel }
 import ./views/plaques { Plaques }
 import ./week { DayNumber }
 import ./weeks
@@ -72,46 +66,4 @@ view Page() {
     <dialog.ConfirmDialog/>
     <toasts.ToastList/>
   </div>
-}
-
-view Masthead() {
-  var shows_help = false
-
-  <header
-    class="masthead"
-    class.opening={current.game.today == 0 and current.game.phase == :scouting}
-  >
-    <h1>"Flying Ant Day"</h1>
-    if damage.shows_notice {
-      <DamageNotice/>
-    } else {
-      <p>
-        "Most {if current.layout.has_grounds { "points" } else { "nests" }} wins. "
-        "Fly alone and you’re eaten, so guess the day that everyone flies."
-      </p>
-    }
-    <small>"Week {current.week_number}"</small>
-    <button class="ghost" aria-label="New week" on.click={weeks.ask_for_new_week()}>
-      <Icon name={icons.shuffle}/><span>"New week"</span>
-    </button>
-    <button class="ghost" aria-label="Sound" aria-pressed={sound.is_on} on.click={sound.toggle()}>
-      <Icon name={if sound.is_on { icons.volume_2 } else { icons.volume_x }}/><span>"Sound"</span>
-    </button>
-    <button class="ghost" aria-label="How to play" on.click={@shows_help = true}>
-      <Icon name={icons.circle_question_mark}/><span>"How to play"</span>
-    </button>
-  </header>
-  if @shows_help { <Help on.close={@shows_help = false}/> }
-}
-
-// The panel takes the focus when the button that had it goes, so that Tab carries on from there.
-view Panel() {
-  <section class="panel" aria-label="Your turn" tabindex="-1">
-    match current.game.phase {
-      :scouting | :launching => <Morning/>
-      :evening if film.is_flying => <Flying/>
-      :evening => <Evening entry={current.game.diary[current.game.today]}/>
-      :over => <Ending/>
-    }
-  </section>
 }

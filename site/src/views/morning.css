@@ -105,7 +105,7 @@
 @media (max-width: 959px) and (max-height: 839px) {
   :global(.has-grounds) header { line-height: 1 }
   :global(.has-grounds) header h2 { display: inline; margin-right: 6px; font-size: 1rem }
-  :global(.has-grounds) header p { display: inline; font-size: 0.8rem }
+  :global(.has-grounds) header .conditions { display: inline; font-size: 0.8rem }
   :global(.has-grounds) .title button { height: 28px; min-height: 0; padding-block: 0 }
   :global(.has-grounds) .queen { height: 40px }
   :global(.has-grounds) .queen :global(.ant) { height: 26px }
