@@ -12,6 +12,7 @@
 span { flex: 1 }
 button { flex: none }
 
+/* The notice goes under the title, like the line that it replaces. */
 @media (max-width: 1099px) {
   .damage { order: 1; flex: 100%; margin: 0; font-size: 0.85rem }
 }

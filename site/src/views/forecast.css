@@ -50,6 +50,7 @@ li .weather { grid-area: 1 / 1 / 4; font-size: 36px }
 /* A certain day's icon is solid, unlike a hint's or a flown day's. */
 .certain :global(svg) { fill: currentColor }
 
+/* A day's icon goes among its words, and those are cut short. */
 @media (max-width: 1099px) {
   .forecast { gap: 4px }
   button { grid-template-columns: 1fr; justify-items: center; padding: 4px 0; border-radius: 9px }
@@ -59,6 +60,7 @@ li .weather { grid-area: 1 / 1 / 4; font-size: 36px }
   .name, .detail { font-size: 0.72rem }
 }
 
+/* Narrow and short. */
 @media (max-width: 959px) and (max-height: 779px) {
   button { padding: 1px 0; line-height: 1.15 }
   li .weather { font-size: 18px }

@@ -31,6 +31,7 @@
 .facts { white-space: nowrap }
 .marks { white-space: normal; color: var(--faint) }
 
+/* Narrow. */
 @media (max-width: 959px) {
   .grounds { gap: 3px }
   .ground { justify-content: center; padding: 1px; line-height: 1.15 }

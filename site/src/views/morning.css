@@ -20,37 +20,6 @@
 .scout-choices button.sent { border-color: var(--gold); color: var(--gold); opacity: 1 }
 .scout-choices :global(.ant) { width: 24px; height: 30px; margin-inline: -2px }
 
-.hand { display: grid; grid-template-columns: repeat(6, 1fr); gap: 8px 6px; padding-top: 4px }
-
-.queen {
-  position: relative;
-  display: grid;
-  place-items: center;
-  aspect-ratio: 5 / 7;
-  padding: 8px 2px 0;
-  border-radius: 7px;
-  background: var(--cream);
-  box-shadow: 0 2px 3px #0008;
-  color: #33231a;
-  transition: translate 0.15s, background 0.15s, rotate 0.15s;
-}
-
-.queen:disabled { opacity: 0.55 }
-.queen:enabled:hover, .queen:has(~ .queen:enabled:hover) { translate: 0 -2px }
-.queen[aria-pressed="true"] { background: var(--gold); translate: 0 -4px; rotate: -2deg }
-.rank { position: absolute; top: 2px; left: 5px; font: 700 0.75rem var(--font-heading) }
-.queen :global(.ant) { width: 100%; height: auto }
-
-.queen :global(.wing) {
-  fill: #ffffffb0;
-  stroke: #8a7a66;
-  stroke-width: 0.6;
-  rotate: -20deg;
-  transition: rotate 0.25s;
-}
-
-.queen[aria-pressed="true"] :global(.wing) { rotate: -52deg }
-
 .odds { font-size: 0.8rem; color: var(--faint) }
 .odds dl { display: grid; grid-template-columns: repeat(3, 1fr); gap: 6px; margin: 4px 0 0 }
 
@@ -68,51 +37,42 @@
 
 .alert { border: 1px solid var(--gold); background: var(--soil); font-weight: 700; color: var(--gold) }
 
-/* A phone has room for one step at a time, and for the hand in one row. */
-@media (max-width: 959px) {
-  .step:not(.now) { display: none }
-  .step { padding-top: 6px }
-  .hand { grid-template-columns: repeat(12, minmax(0, 1fr)); gap: 2px }
-  .queen :global(.ant) { height: 40px }
-  .queen { max-width: 60px; height: 56px; padding: 12px 0 0; aspect-ratio: auto; border-radius: 5px }
-}
-
-@media (max-width: 959px) and (max-height: 779px) {
-  .step { gap: 4px; padding-top: 0; border-top: 0 }
-  .odds dl { margin-top: 2px }
-  .odds dl div { padding: 2px 0; line-height: 1.15 }
-  .alert { padding: 8px }
-}
-
-/* A short window has no room for the controls that aren't in use. */
+/* Short, at any width. There's no room for the controls that aren't in use. */
 @media (max-height: 779px) {
   .step:has(+ .now), .step:not(.now) .primary { display: none }
 }
 
-/* The choice of ground takes some height, which the rest gives up. */
+/* Wide and snug. The choice of ground takes some height, which the steps give up. */
 @media (min-width: 960px) and (max-height: 879px) {
   :global(.has-grounds) .step { gap: 4px; padding-top: 0; border-top: 0 }
   :global(.has-grounds) .step:has(+ .now) p { display: none }
-  :global(.has-grounds) .queen { height: 56px; padding-top: 4px; aspect-ratio: auto }
-  :global(.has-grounds) .queen :global(.ant) { height: 48px }
 }
 
-@media (min-width: 960px) and (max-height: 729px) {
-  :global(.has-grounds) .queen { height: 38px }
-  :global(.has-grounds) .queen :global(.ant) { height: 32px }
+/* Narrow. There's room for one step at a time. */
+@media (max-width: 959px) {
+  .step:not(.now) { display: none }
+  .step { padding-top: 6px }
+
+  /* Snug. */
+  @media (max-height: 839px) {
+    :global(.has-grounds) header { line-height: 1 }
+    :global(.has-grounds) header h2 { display: inline; margin-right: 6px; font-size: 1rem }
+    :global(.has-grounds) header .conditions { display: inline; font-size: 0.8rem }
+    :global(.has-grounds) .title button { height: 28px; min-height: 0; padding-block: 0 }
+    :global(.has-grounds) .odds dl div { padding: 0 }
+    :global(.has-grounds) .step .primary { min-height: 40px }
+  }
+
+  /* Short. */
+  @media (max-height: 779px) {
+    .step { gap: 4px; padding-top: 0; border-top: 0 }
+    .odds dl { margin-top: 2px }
+    .odds dl div { padding: 2px 0; line-height: 1.15 }
+    .alert { padding: 8px }
+  }
 }
 
-@media (max-width: 959px) and (max-height: 839px) {
-  :global(.has-grounds) header { line-height: 1 }
-  :global(.has-grounds) header h2 { display: inline; margin-right: 6px; font-size: 1rem }
-  :global(.has-grounds) header .conditions { display: inline; font-size: 0.8rem }
-  :global(.has-grounds) .title button { height: 28px; min-height: 0; padding-block: 0 }
-  :global(.has-grounds) .queen { height: 40px }
-  :global(.has-grounds) .queen :global(.ant) { height: 26px }
-  :global(.has-grounds) .odds dl div { padding: 0 }
-  :global(.has-grounds) .step .primary { min-height: 40px }
-}
-
+/* With grounds, the odds and the launch button have more words to fit on a line. */
 @media (max-width: 379px) {
   :global(.has-grounds) .odds { font-size: 0.75rem }
   :global(.has-grounds) .primary { padding-inline: 0 }

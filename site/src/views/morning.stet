@@ -9,6 +9,7 @@ import ../session/turns
 import ../week { appetite, day_names }
 import ./ant { Ant }
 import ./ground_choice { GroundChoice }
+import ./hand { Hand }
 import ./skip { SkipButton }
 
 pub view Morning() {
@@ -77,9 +78,7 @@ view LaunchStep() {
         "All"
       </button>
     </div>
-    <div class="hand" role="group" aria-label="Your hand">
-      for number in 1..=current.hand { <Card number={number} is_enabled={@is_now}/> }
-    </div>
+    <Hand is_enabled={@is_now}/>
     if current.hand == 0 {
       <p>"Your hand is empty, but your scouts can still mislead."</p>
       <SkipButton/>
@@ -100,20 +99,6 @@ view LaunchStep() {
       }
     </button>
   </section>
-}
-
-// A card picks up itself and all those before it. The last one that's up can be put down again.
-view Card(number: Int, is_enabled: Bool) {
-  <button
-    class="plain queen"
-    aria-label="Queen {number}"
-    aria-pressed={number <= picks.queens}
-    disabled={not is_enabled}
-    on.click={picks.set_queens(if number == picks.queens { number - 1 } else { number })}
-  >
-    <span class="rank">{number}</span>
-    <Ant has_wings={true}/>
-  </button>
 }
 
 // What the cards that you've picked up would win if none, half or all of the rivals' queens flew

@@ -25,6 +25,7 @@ p { min-height: 1lh; margin: 0; font-size: 0.85rem; white-space: nowrap; color: 
 .scouts { font-weight: 700; color: inherit }
 .bluffs { font-style: italic; color: var(--faint) }
 
+/* A plaque's figures go in one column. */
 @media (max-width: 1269px) {
   li { grid-template-columns: 1fr; justify-items: center; padding: 4px 0 }
 }
@@ -44,7 +45,7 @@ p { min-height: 1lh; margin: 0; font-size: 0.85rem; white-space: nowrap; color: 
   .queens { width: min-content; white-space: normal; text-align: center }
 }
 
-/* A short phone's morning has room for the points or the nests, but not both. */
+/* Narrow and snug. A morning has room for the points or the nests, but not both. */
 @media (max-width: 959px) and (max-height: 839px) {
   :global(.morning) .nests:has(+ .points) { display: none }
 }
