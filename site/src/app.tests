@@ -1,8 +1,25 @@
-import test_tabs { css, wait }
-import ./driver { open_game, step }
+import test_tabs { css, open_tab, wait }
+import ./driver { open_game, rows, step }
 import ./positions { opening, position, week_306 }
 
 with test_tabs
+
+test "the example in README.md goes as it says" {
+  set_time_limit(120s)
+  tab = open_tab("/?week=4242&grounds=1")
+  tab.set_frame_rate(4)
+  expect tab.has_text(css(".conditions"), "90% fine")
+  for button in [css(".flowerbed"), "Send 3 scouts", "All", "Launch 12 queens at the Flowerbed"] {
+    step(tab, button)
+  }
+
+  expect tab.is_visible("Your 12 queens founded 9 nests on the Flowerbed, for 27 points.")
+  expect tab.has_text(css(".panel"), "Rockery and Drain were caught bluffing.")
+  expect rows(tab, ".ledger") == [
+    "You Flowerbed 12 3 0 9 27", "Kerb Patio 11 3 4 4 16", "Compost Patio 12 4 4 4 16",
+    "Rockery Lawn 5 2 0 3 6", "Drain Lawn 9 3 0 6 12",
+  ]
+}
 
 test "the plaques and the row of days keep the score" {
   tab = open_game(week_306(:wednesday_evening))
