@@ -161,69 +161,52 @@ These come from the brief in SPEC.md. The other rules are this game's own.
 These hold for every deal and every move, and their claims are in the files that are named. Unless
 they say so, they cover the rules, and not the page that shows them.
 
-- **Every launched queen is counted exactly once.** A colony's tally is always just what the week's
-  flights did with its twelve queens, and no move rewrites a day that has been flown (flight, game).
-- **The gulls never eat beyond the day's limit.** On a fine day they eat their fill, and the survivors
-  take all that they can of their ground's free sites. In the rain nobody is eaten and nobody settles
-  (flight, game).
+- **Every queen is counted exactly once.** A colony's tally is just what the week's flights did with
+  its twelve, and no move rewrites a flown day (flight, game).
+- **The gulls never eat beyond their limit, and no ground has more nests than sites.** Rain, meals,
+  landings and points follow the rules above (flight, game). The grounds' sizes are only tested.
 - **No seat is favored, if the lots are fair** and the week doesn't line up by seat. A colony's losses
-  and nests are its exact share rounded up or down, and on average they're exactly its share. A
-  flight's result depends on the order of the line, and not on the seats (flight/fairness, flight,
-  shares, line, game).
-- **Rivals can't peek.** A rival knows only its own forecast and queens, the gulls, the free sites,
-  and each other colony's scouts, mark, queens left and past bluffs. It sends its scouts without
-  seeing yours, and its queens without knowing your launch (game). Its mark, its ground and its launch
-  on Sunday follow the rules above (rivals). How many it sends otherwise is only tested.
-- **No ground holds more nests than it has sites,** nobody marks or flies to a full one, and a
-  colony's points are just its nests' worth (flight, game). That the grounds have 20, 12 and 8 sites
-  is only tested.
+  and nests are its share rounded up or down, and exactly its share on average. A result depends on
+  the order of the line, and not on the seats (flight/fairness, flight, shares, line, game).
+- **Rivals can't peek.** Each knows only its own forecast and what's public, and chooses without
+  seeing the choice that you're making (game). Its mark, its ground and its launch on Sunday follow
+  the rules above (rivals). How many it sends otherwise is only tested.
 - **A move does what you chose.** It's refused, and changes nothing, just when it's out of turn, needs
-  queens that you don't have, or names a full ground. Your ground starts on the roomiest. Bluffs and
-  the end of the week follow the rules above (game, grounds, saved_move, save).
+  queens that you don't have, or names a full ground. Your starting ground, bluffs and the end of the
+  week follow the rules above (game, grounds, saved_move, save).
 - **Your forecast is your own,** and the whole week is revealed only when it's over (game). The
-  compiler also checks that no view can deal the week again or play ahead (app, package.stet). That
+  compiler checks that no view can deal the week again or play ahead (app, package.stet). That
   nothing else gives the weather away is only tested.
-- **Looking up a day tells the truth, and no secrets.** A flown day gives its own facts, and its
-  report's table and "See what everyone knew" take what each colony did from the same place. A colony
-  that stayed home has no ground, and a week without grounds has no marks, grounds or points. Until
-  the map, any other day gives no rival's forecast, no queens, and no weather unless it's certain
-  (lookup, game).
-- **Three or four days are fine, and weather that's called certain is never wrong.** It's called so
-  just when four flown days have been fine, or four wet (week, game, save).
-- **Each settled queen gets a site of her own** on the map, under her colony's name, and on a ground
-  that her colony chose that week (garden). That it's where she herself landed is only tested.
-- **The winners are just those with the most points,** if they have a nest, and the standings list
-  every colony in that order (standings, game). Your record counts a week just when it ends, and as a
-  win just when you're a winner (save).
-- **Nothing on the page can skip to the map without a yes,** or once the save has changed from the one
-  that the question was about (app). It's only tested that this is the game on show, what the question
-  says, that a double tap can't answer it, and that a yes does reach the map.
-- **No move crashes or hangs the rules,** and nor does loading a save that can be read. Skipping to
-  the map never hangs (game, save). This leaves out a check in dealing a forecast, a check that each
-  new nest has a site on the map, a record that's edited to overflow at 2^56 weeks, and the rest of
-  the page. The other proofs say what an answer is, and not that there always is one.
+- **Looking up a day gives its true facts, and no secrets,** as the rules above say. It gives no ground
+  for a colony that stayed home, and no marks, grounds or points on one lawn (lookup, game).
+- **Three or four days are fine, and certain weather is never wrong.** It's called certain just when
+  four flown days have been fine, or four wet (week, game, save).
+- **Each settled queen gets her own site** on the map, under her colony's name, on a ground that it
+  chose that week (garden). That it's where she herself landed is only tested.
+- **The winners and the standings go by points,** as above (standings, game). Your record counts a
+  week just when it ends, and as a win just when you're a winner (save).
+- **The page can't skip to the map without a yes,** or once the save has changed since the question
+  (app). It's only tested that this save is the one on show, and that a yes reaches the map.
+- **No move or readable save crashes or hangs the rules,** and skipping never hangs (game, save). This
+  leaves out a check in dealing a forecast, a check that each nest has a site on the map, a record
+  that's edited to overflow at 2^56 weeks, and the rest of the page. The other proofs say what an
+  answer is, and not that there always is one.
 
 ## What's only tested
 
-- **The lots are fair.** Over 3,000 weeks, each falls evenly and says nothing of the other lots, the
-  weather or the forecasts, and every result of a flight is as likely however the colonies are seated.
+- **The lots are fair.** Over 3,000 weeks, each falls evenly and says nothing of the rest of the deal.
   A lot is the remainder of a 48-bit number, so it's uneven by a few parts in a trillion.
-- **Forecasts are honest,** so one of 70% comes true about 70% of the time. Every seat's is as good,
-  and neither the gulls nor the day of the week gives away the weather.
+- **Forecasts are honest,** so one of 70% comes true about 70% of the time, in every seat. Neither the
+  gulls nor the day of the week gives away the weather.
 - **Good play pays.** Over 300 weeks without grounds, flying with the crowd founds more than twice the
   nests of any fixed day, reading the scouts beats trusting your forecast, and scouts draw rivals out.
-- **The rivals and the odds behave as described.** Generated weeks match a plain model of the marks,
-  grounds, bluffs and points. Over 300 weeks of each kind, Rockery launches as "How to play" says.
-- **A save rebuilds the game that was played.** save.tests pins a save's text, two deals and the totals
-  of 200 weeks of each kind, since changing the deal or the rivals would change saved games and links.
-- **The page follows its rules.** Each button makes the right move, the scores wait for the queens to
-  land, and a film has one flyer for each queen. The page's figures are compared with the game's all
-  through two weeks without grounds, and with worked examples in weeks that have them. Tests read the
-  canvas's pixels, but not the words on it.
-- **The layout fits,** in Chromium's windows and with the test machine's fonts. It hasn't been tried
-  on a real phone.
-- **A flight has its notes,** which a fake speaker counts and times. The real one is only tested to
-  play without an error, and nobody has listened to it.
+- **The rivals and the odds behave as described,** and generated weeks match a plain model.
+- **A save rebuilds the game that was played.** save.tests pins a save's text and hundreds of weeks'
+  totals, since changing the deal or the rivals would change people's saved games and links.
+- **The page follows its rules,** shows the game's own figures, and makes the move on each button.
+  Tests read the canvas's pixels, but not its words. They measure the layout in Chromium, with the
+  test machine's fonts, and time the notes through a fake speaker. Nobody has tried a real phone, or
+  listened to the sound.
 
 ## The files, in site/src
 
