@@ -82,7 +82,8 @@ pub fn Save.add(edit self, move: SavedMove) -> Bool {
   true
 }
 
-// Sits out the rest of the week, sending nobody. The moves that aren't needed are out of turn.
+// Sits out the rest of the week, sending nobody. Its moves have the older shape, which names no
+// ground, and those that aren't needed are out of turn.
 pub fn Save.finish(edit self) {
   claim terminates
 
