@@ -20,7 +20,10 @@ pub const skipped_day = [SavedMove.scout(0), :launch(0), :sleep]
 
 pub fn SavedMove.new(move: Move, layout: Layout) -> SavedMove {
   // It reads back as the move that you made. On one lawn, your choice is always the lawn.
-  claim if layout == :three_grounds { every ground: Ground { result.to_move(ground) == move } }
+  claim if layout == :three_grounds {
+    every ground: Ground { result.to_move(ground) == move }
+  }
+
   claim if move is :scout(_, :lawn) | :launch(_, :lawn) | :sleep { result.to_move(:lawn) == move }
 
   match move {
